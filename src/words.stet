@@ -1,0 +1,110 @@
+// Splits prose into words, each with the punctuation around it. The manuscript and the notes are
+// both split here, so they agree on what a word is.
+import unicode
+
+// What divides a word from the next one, beyond its punctuation.
+pub type Break = inline | paragraph | section
+
+// Joining `opening`, `text` and `closing` for each word gives the prose back, with each run of
+// white space as one space.
+pub data Word {
+  opening: Text,  // Punctuation that leads into the word, such as an opening quote.
+  text: Text,
+  closing: Text,  // All else up to the next word, including any space.
+  key: Text,      // Two words match if their keys are equal.
+  line: Int,
+  break_after: Break = :inline,
+}
+
+pub fn Word.is_capitalized(self) -> Bool { @text.chars.first() is some(c) and unicode.is_upper(c) }
+pub fn Word.is_lower_case(self) -> Bool { @text.chars.first() is some(c) and unicode.is_lower(c) }
+pub fn Word.is_number(self) -> Bool { @text.chars.first() is some(c) and c.is_digit() }
+
+pub fn is_straight_quote(c: Char) -> Bool { c is '"' | '\'' }
+pub fn can_open_quote(c: Char) -> Bool { is_straight_quote(c) or c is '“' | '‘' | '«' | '„' }
+pub fn can_close_quote(c: Char) -> Bool { is_straight_quote(c) or c is '”' | '’' | '»' }
+
+fn is_apostrophe(c: Char) -> Bool { c is '\'' | '’' | '‘' | 'ʼ' }
+fn is_alphanumeric(c: Char) -> Bool { unicode.is_letter(c) or unicode.category(c).label[0] == 'N' }
+
+// Says whether the character at `at` belongs to the word that's just before it, as the apostrophe
+// does in "don't" and the point in "3.50". A hyphen doesn't, so "well known" matches "well-known".
+fn continues_word(chars: [Char], at: Int) -> Bool {
+  c = chars[at]
+  if is_alphanumeric(c) or unicode.category(c).label[0] == 'M' { return true }
+  next = chars.get(at + 1) else return false
+  if c is '.' | ',' { return chars[at - 1].is_digit() and next.is_digit() }
+  (is_apostrophe(c) or c is '\u{ad}' | '\u{200c}' | '\u{200d}') and is_alphanumeric(next)
+}
+
+// Drops what a proofer wouldn't type: case, accents, ligatures, soft hyphens and curly apostrophes.
+fn key_of(text: Str) -> Text {
+  if text.is_ascii() { return text.lower_ascii() }
+  var key = ""
+  for c in unicode.fold_full(unicode.nfkd(text)).chars {
+    if c is '\u{300}'..='\u{36f}' or unicode.is_default_ignorable(c) { continue }
+    key.push_char(if is_apostrophe(c) { '\'' } else { c })
+  }
+
+  key
+}
+
+// Returns where the next word's opening begins, in the punctuation between two words. That's at an
+// opening quote or bracket after a space, or else after the last space.
+fn opening_start(gap: Str) -> Int {
+  var at = 0
+  for piece in gap.split(' ') {
+    if at > 0 and (at + piece.size == gap.size or is_opening(piece)) { return at }
+    at += piece.size + 1
+  }
+
+  gap.size
+}
+
+// Straight quotes with a space on each side are taken to close, as in `'no.' " He`.
+fn is_opening(piece: Str) -> Bool {
+  first = piece.chars.first() else return false
+  (can_open_quote(first) or first is '(' | '[') and not piece.chars.all(is_straight_quote)
+}
+
+// Returns the words of one paragraph, which begins on line `first_line` of its file.
+pub fn split(paragraph: Str, first_line: Int = 1) -> List<Word> {
+  chars = paragraph.char_list()
+  var words = List<Word>(), gap = "", line = first_line, at = 0
+  while at < chars.size {
+    c = chars[at]
+    at += 1
+    if not is_alphanumeric(c) {
+      if c == '\n' { line += 1 }
+      if not c.is_space() { gap.push_char(c) } else if not gap.ends_with(" ") { gap.push(' ') }
+      continue
+    }
+
+    var text = "{c}"
+    while at < chars.size and continues_word(chars, at) {
+      text.push_char(chars[at])
+      at += 1
+    }
+
+    cut = if words.is_empty() { 0 } else { opening_start(gap) }
+    if edit words.last() is some(previous) { previous.closing = gap[..cut] }
+    words.push(Word {
+      opening: gap[cut..].trim_start(),
+      key: key_of(text),
+      text,
+      closing: "",
+      line,
+    })
+
+    gap.clear()
+  }
+
+  if edit words.last() is some(last) {
+    last.closing = gap.trim_end()
+    last.break_after = :paragraph
+  }
+
+  words
+}
+
+pub fn keys(text: Str) -> List<Text> { split(text).map(word => word.key) }
