@@ -1,0 +1,46 @@
+// The abbreviations whose period may not end a sentence. An entry with a capital only matches a
+// capitalized word, so "Sat." is a day and "sat." isn't.
+import ./words { Word }
+
+pub type Kind =
+  | leads_on       // Something always follows, as after "Dr."
+  | before_number  // An abbreviation only if a number follows, as in "No. 5"
+  | may_end        // Its period may also be the sentence's, as with "etc."
+
+const leads_on = word_set("""
+  Mr Mrs Ms Mx Messrs Mme Mlle Dr Drs Prof Rev Fr Msgr Hon Pres Gov Sen Rep Amb Atty
+  Gen Col Maj Capt Cmdr Cdr Adm Brig Lt Lieut Sgt Cpl Pvt Pfc Det Insp Supt Mt
+  e.g i.e cf viz vs
+  """)
+
+const before_number = word_set("""
+  no nos art fig figs Jan Feb Mar Apr Jun Jul Aug Sep Sept Oct Nov Dec
+  """)
+
+const may_end = word_set("""
+  Jr Sr Sra Srta Esq Ph.D St Ste Ave Blvd Rd Ln Sq Hwy Ft Inc Ltd Co Corp Bros Dept Univ Assn
+  Mon Tue Tues Wed Thu Thur Thurs Fri Sat Sun Wm Geo Chas Thos
+  etc al approx ca vol vols ch chap pp ed apt ext ft lb lbs oz yd mi hr hrs min sec mph
+  """)
+
+pub fn word_set(list: Str) -> Set<Text> { Set.of(list.words().map(word => Text(word))) }
+
+fn is_listed(list: Set<Text>, key: Str, is_capitalized: Bool) -> Bool {
+  if list.has(key) { return true }
+  is_capitalized and key.is_ascii() and list.has("{key[..1].upper_ascii()}{key[1..]}")
+}
+
+// Says which kind of abbreviation ends with `words[at]`, if any, given that a period follows it.
+pub fn kind(words: [Word], at: Int) -> Kind? {
+  // "e.g" and "Ph.D" are two words each.
+  first = if at > 0 and words[at - 1].closing == "." { at - 1 } else { at }
+  key = words[first..at + 1].map(word => word.key).join(".")
+  is_capitalized = words[first].is_capitalized()
+  if is_listed(leads_on, key, is_capitalized) { return :leads_on }
+  if is_listed(before_number, key, is_capitalized) { return :before_number }
+  if is_listed(may_end, key, is_capitalized) { return :may_end }
+
+  // A lone letter is an initial, or ends something like "p.m.", unless it's the pronoun.
+  is_pronoun = key == "i" and not (at > 0 and words[at - 1].closing == ". ")
+  if words[at].is_letter() and not is_pronoun { :may_end } else { none }
+}

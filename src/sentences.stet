@@ -1,0 +1,91 @@
+// Finds where a reader would end each sentence of English prose. Where the reader could either stop
+// or go on, the sentence goes on, since a long retake can be spliced in and half a sentence can't.
+import ./abbreviations { word_set }
+import ./words { Word, can_close_quote }
+
+// Words that have a capital only at the start of a sentence. "I" always has one, so it isn't here.
+const starters = word_set("""
+  a after all also although an and another any anyway are as at because before both but by can
+  could did didn't do does don't each even every everybody everyone everything finally for from
+  had has have he he'd he'll he's her here his how however if in instead is it it's its just later
+  let let's many maybe meanwhile most my neither never no nobody none nor not nothing now of oh on
+  once one only or our perhaps please she she'd she'll she's should since so some somebody someone
+  something soon still suddenly that that's the their then there there's these they they'd they'll
+  they're this those though to until was we we'd we'll we're were what what's when where while who
+  why with without would yes yet you you'd you'll you're your
+  """)
+
+// The punctuation after a word, as a reader hears it.
+type Stop = period | question_or_exclamation | ellipsis | comma | unmarked
+
+fn is_silent(c: Char) -> Bool { can_close_quote(c) or c is ' ' | ')' | ']' | '_' | '*' }
+
+fn stop_after(word: Word) -> Stop {
+  match word.closing.chars.filter(c => not is_silent(c)) {
+    [.., ',' | ';'] => :comma
+    [.., '?' | '!' | '‽'] => :question_or_exclamation
+    [.., '…'] | [.., '.' | '…', '.'] => :ellipsis
+    [.., '.'] => :period
+    else => :unmarked
+  }
+}
+
+fn is_initial(word: Word) -> Bool { word.is_letter() and word.closing.starts_with(".") }
+
+// Says whether a word can only be the first of a sentence, unlike a name or a number.
+fn is_sure_start(word: Word) -> Bool {
+  if word.opening.chars.any(words.can_open_quote) { return true }
+  starters.has(word.key) and not is_initial(word)
+}
+
+// Says whether `prose[at]` numbers an item of a list, as in "2. Add salt."
+fn is_item_number(prose: [Word], at: Int) -> Bool {
+  starts_paragraph = at == 0 or prose[at - 1].break_after is not :inline
+  starts_paragraph and prose[at].is_number() and prose[at].text.size <= 2
+}
+
+fn period_ends_sentence(prose: [Word], at: Int) -> Bool {
+  word = prose[at]
+  next = prose[at + 1]
+  if not word.closing.starts_with(".") or word.closing.chars.any(can_close_quote) { return true }
+  if is_item_number(prose, at) { return false }
+  if word.is_capitalized() and is_initial(word) and is_initial(next) { return false }
+  kind = abbreviations.kind(prose, at) else return true
+  match kind {
+    :leads_on => false
+    :before_number => not next.is_number()
+    :may_end => is_sure_start(next)
+  }
+}
+
+fn ends_within_paragraph(prose: [Word], at: Int) -> Bool {
+  next = prose[at + 1]
+  if not prose[at].closing.ends_with(" ") or next.is_lower_case() { return false }
+  match stop_after(prose[at]) {
+    :period => period_ends_sentence(prose, at)
+    :question_or_exclamation => true
+    :ellipsis => is_sure_start(next)
+    :comma | :unmarked => false
+  }
+}
+
+// A blank line ends a sentence, unless it plainly interrupts one, as a page break can.
+fn ends_at_blank_line(prose: [Word], at: Int) -> Bool {
+  match stop_after(prose[at]) {
+    :period => not (prose[at].closing == "." and abbreviations.kind(prose, at) == :leads_on)
+    :comma => false
+    :question_or_exclamation | :ellipsis | :unmarked => not prose[at + 1].is_lower_case()
+  }
+}
+
+// Says whether `prose[at]` is the first word of a sentence.
+pub fn starts_at(prose: [Word], at: Int) -> Bool {
+  require 0 <= at < prose.size
+
+  if at == 0 { return true }
+  match prose[at - 1].break_after {
+    :inline => ends_within_paragraph(prose, at - 1)
+    :paragraph => ends_at_blank_line(prose, at - 1)
+    :section => true
+  }
+}

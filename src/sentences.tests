@@ -1,0 +1,75 @@
+// Takes prose with "/ " before each sentence but the first, and expects those to be found.
+fn expect_sentences(marked: Str) {
+  prose = marked.replace("/ ", "").split_text("\n\n").flat_map(text => words.split(text))
+  var found = ""
+  for at, word in prose {
+    if at > 0 and starts_at(prose, at) { found.add("/ ") }
+    found.add("{word.opening}{word.text}{word.closing}")
+    if word.break_after is :paragraph and at + 1 < prose.size { found.add("\n\n") }
+  }
+
+  expect found == marked
+}
+
+test "a period, a question mark and an exclamation mark end a sentence" {
+  expect_sentences(
+    each(
+      "It rained. / Did it? / It did! / 40 days passed.",
+      "What?! / Élise knew. / _Never._ / Tom left (at last). / (He was late.) / Tom ran.",
+      "She waited; Tom didn't: Anna had rung — Tom's sister.",
+      "It cost $3.50 at Example.Com in 1999. / Tom paid.",
+    )
+  )
+}
+
+test "a title's period never ends a sentence" {
+  title = each("Dr", "DR", "Mr", "Mrs", "Ms", "Prof", "Capt", "Lt", "e.g", "i.e", "vs")
+  expect_sentences("We met {title}. {each("Reyes", "No", "He")} there. / Tom didn't.")
+}
+
+test "an abbreviation ends a sentence only if the next word must begin one" {
+  expect_sentences(
+    each(
+      "We left at 5 p.m. / The road was dry.",
+      "We left at 5 p.m. Tuesday and drove.",
+      "At 5 p.m. I left.",
+      "St. Paul's is on Baker St. / It is shut.",
+      "The U.S. Army sent tents, pots, etc. / \"Thanks,\" we said.",
+      "Ann Lee, Ph.D., met John Roe Jr. on Sat. Jan. 5 at No. 10. / Tom didn't.",
+    )
+  )
+}
+
+test "an ordinary word isn't taken for an abbreviation" {
+  expect_sentences(
+    "He sat. / Tom said no. / Anna loved art. / Tom loved Jan. / Ed did. / Tom left."
+  )
+}
+
+test "initials don't end a sentence, but the pronoun I does" {
+  expect_sentences(
+    each(
+      "J. R. R. Tolkien and J.A. Smith met A. A. Milne and É. Zola.",
+      "We saw I. M. Pei and Mr. I. Newton.",
+      "So did I. / Tom tried plan B. / It failed.",
+    )
+  )
+}
+
+test "an ellipsis is a pause, unless a sentence must begin after it" {
+  dots = each("...", "…", " . . .")
+  expect_sentences("Well{dots} I think{dots} maybe{dots} Tom knows{dots} / The door shut.")
+}
+
+test "a list's numbers belong to their items" {
+  expect_sentences("1. Boil it.\n\n/ 2. Count to 10. / Serve.")
+}
+
+test "a blank line ends a sentence, unless it interrupts one" {
+  expect_sentences(
+    each(
+      "The Storm\n\n/ It rained at 5 p.m.\n\n/ Tom wrote:\n\n/ Come home.",
+      "She walked to the\n\nend of the pier with Dr.\n\nReyes,\n\nTom and Anna.",
+    )
+  )
+}
