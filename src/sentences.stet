@@ -1,7 +1,8 @@
 // Finds where a reader would end each sentence of English prose. Where the reader could either stop
 // or go on, the sentence goes on, since a long retake can be spliced in and half a sentence can't.
 import ./abbreviations { word_set }
-import ./words { Word, can_close_quote }
+import ./speech_tags
+import ./words { Word, can_close_quote, can_open_quote }
 
 // Words that have a capital only at the start of a sentence. "I" always has one, so it isn't here.
 const starters = word_set("""
@@ -15,8 +16,10 @@ const starters = word_set("""
   why with without would yes yet you you'd you'll you're your
   """)
 
+const emphasis = ascii_set("_*")
+
 // The punctuation after a word, as a reader hears it.
-type Stop = period | question_or_exclamation | ellipsis | comma | unmarked
+type Stop = period | question_or_exclamation | ellipsis | dash | comma | unmarked
 
 fn is_silent(c: Char) -> Bool { can_close_quote(c) or c is ' ' | ')' | ']' | '_' | '*' }
 
@@ -26,15 +29,22 @@ fn stop_after(word: Word) -> Stop {
     [.., '?' | '!' | '‽'] => :question_or_exclamation
     [.., '…'] | [.., '.' | '…', '.'] => :ellipsis
     [.., '.'] => :period
+    [.., '—' | '–' | '-'] => :dash
     else => :unmarked
   }
 }
 
+// The mark before a word such as 'em is an apostrophe.
+fn opens_quote(word: Word) -> Bool {
+  word.opening.chars.any(can_open_quote) and not (word.opening == "'" and word.is_lower_case())
+}
+
+fn closes_quote(word: Word) -> Bool { word.closing.chars.any(can_close_quote) }
 fn is_initial(word: Word) -> Bool { word.is_letter() and word.closing.starts_with(".") }
 
 // Says whether a word can only be the first of a sentence, unlike a name or a number.
 fn is_sure_start(word: Word) -> Bool {
-  if word.opening.chars.any(words.can_open_quote) { return true }
+  if opens_quote(word) { return true }
   starters.has(word.key) and not is_initial(word)
 }
 
@@ -47,7 +57,11 @@ fn is_item_number(prose: [Word], at: Int) -> Bool {
 fn period_ends_sentence(prose: [Word], at: Int) -> Bool {
   word = prose[at]
   next = prose[at + 1]
-  if not word.closing.starts_with(".") or word.closing.chars.any(can_close_quote) { return true }
+  if not word.closing.trim_chars(emphasis).starts_with(".") { return true }
+  if closes_quote(word) {
+    return abbreviations.kind(prose, at) != :leads_on or is_sure_start(next)
+  }
+
   if is_item_number(prose, at) { return false }
   if word.is_capitalized() and is_initial(word) and is_initial(next) { return false }
   kind = abbreviations.kind(prose, at) else return true
@@ -58,14 +72,44 @@ fn period_ends_sentence(prose: [Word], at: Int) -> Bool {
   }
 }
 
+// Says whether `prose[at]` closes a quotation or an aside that's only a part of its sentence, as in
+// `When he shouted "Stop!" I froze`. Speech that follows a comma or a colon isn't such a part.
+fn closes_inset(prose: [Word], at: Int) -> Bool {
+  is_aside = prose[at].closing.has(')')
+  if not is_aside and not closes_quote(prose[at]) { return false }
+  for first in reverse 1..at + 1 {
+    word = prose[first]
+    before = prose[first - 1]
+    if before.break_after is not :inline { return false }
+    if (if is_aside { word.opening.has('(') } else { opens_quote(word) }) {
+      return before.closing == " "
+    }
+
+    if (if is_aside { before.closing.has(')') } else { closes_quote(before) }) { return false }
+  }
+
+  false
+}
+
+// Decides after a question, a cry or speech that breaks off, any of which a speech tag may follow.
+fn utterance_ends_sentence(prose: [Word], at: Int) -> Bool {
+  next = prose[at + 1]
+  if opens_quote(next) { return true }
+  if speech_tags.is_bare_tag(prose, at + 1) { return false }
+  if is_sure_start(next) { return true }
+  if closes_inset(prose, at) { return false }
+  not (closes_quote(prose[at]) and speech_tags.is_tag(prose, at + 1))
+}
+
 fn ends_within_paragraph(prose: [Word], at: Int) -> Bool {
   next = prose[at + 1]
   if not prose[at].closing.ends_with(" ") or next.is_lower_case() { return false }
   match stop_after(prose[at]) {
     :period => period_ends_sentence(prose, at)
-    :question_or_exclamation => true
+    :question_or_exclamation => utterance_ends_sentence(prose, at)
+    :ellipsis | :dash if closes_quote(prose[at]) => utterance_ends_sentence(prose, at)
     :ellipsis => is_sure_start(next)
-    :comma | :unmarked => false
+    :dash | :comma | :unmarked => false
   }
 }
 
@@ -74,7 +118,7 @@ fn ends_at_blank_line(prose: [Word], at: Int) -> Bool {
   match stop_after(prose[at]) {
     :period => not (prose[at].closing == "." and abbreviations.kind(prose, at) == :leads_on)
     :comma => false
-    :question_or_exclamation | :ellipsis | :unmarked => not prose[at + 1].is_lower_case()
+    :question_or_exclamation | :ellipsis | :dash | :unmarked => not prose[at + 1].is_lower_case()
   }
 }
 

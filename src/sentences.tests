@@ -73,3 +73,68 @@ test "a blank line ends a sentence, unless it interrupts one" {
     )
   )
 }
+
+test "speech and its tag are one sentence" {
+  (open, close) = each(("\"", "\""), ("“", "”"), ("'", "'"), ("‘", "’"))
+  tag = each(
+    "she asked",
+    "asked Anna",
+    "Anna asked",
+    "I asked him",
+    "I ask",
+    "She asked softly",
+    "She asked him",
+    "Dr. Reyes demanded of the nurse",
+    "Mrs. van der Berg finally shouted, rising",
+    "Anna's little brother said",
+    "Mary-Jane and J. Smith had cried",
+  )
+
+  expect_sentences(
+    "Tom sat. / {open}Is it you{each("?", "!", "?!", "…", "—", ",")}{close} {tag}. / He rose."
+  )
+}
+
+test "speech ends its sentence if what follows isn't a tag" {
+  next = each(
+    "She turned away.",
+    "Anna turned away.",
+    "I left.",
+    "Tom said nothing.",
+    "He asked for the bill.",
+    "Anna turned and said so.",
+    "Anna left. / Tom asked why.",
+    "\"Anna asked.\"",
+  )
+
+  expect_sentences("\"Is it you{each("?", "!", "…", "—", ".")}\" / {next}")
+}
+
+test "a speech can hold several sentences, and be split by its tag" {
+  expect_sentences(
+    each(
+      `"Stop. / Who's there?" she asked. / "Tom?"`,
+      `"If you go," Anna said, "I go." / Tom nodded.`,
+      `"Did he say 'why?'" Anna asked. / "Did you get 'em?" / Tom nodded.`,
+      `"Why?" / She said, "Because."`,
+    )
+  )
+}
+
+test "a thought can have a tag too" {
+  expect_sentences(
+    "Where was he? Anna wondered. / _Why?_ I thought. / Who knew? / Tom asked a nurse."
+  )
+}
+
+test "a quotation or an aside in the middle of a sentence doesn't end it" {
+  expect_sentences(
+    each(
+      `When he shouted "Stop!" I froze. / He shouted "Stop!" / Then he ran.`,
+      `He shouted, "Stop!" / Tom froze.`,
+      `She gave it (who knows why?) Tom's name. / (Why?) / Tom knew.`,
+      `The so-called "Dr." Reyes came. / "Call the Dr." / He did.`,
+      `"It's 5 p.m." / Tom rose with _Dr_. Reyes.`,
+    )
+  )
+}

@@ -1,0 +1,83 @@
+// Recognizes a speech tag that begins with a capital, such as "Anna asked" or "I said". One in
+// lower case, such as "she asked", needs no recognizing, since no sentence starts that way.
+import ./abbreviations { word_set }
+import ./words { Word }
+
+const verbs = word_set("""
+  added adds admitted agreed announced answered answers argued asked asks barked begged began
+  bellowed blurted boomed breathed called calls challenged chimed chorused coaxed commanded
+  complained continued continues countered cried cries croaked declared demanded demands drawled
+  echoed enquired exclaimed exclaims explained gasped groaned growled grumbled grunted guessed
+  hissed hollered howled inquired inquires insisted insists interjected interrupted joked managed
+  moaned mouthed mumbled murmured murmurs mused muttered mutters objected offered ordered panted
+  persisted pleaded pleads pressed prodded prompted protested queried questioned quipped rasped
+  remarked repeated repeats replied replies responded retorted roared said says scoffed screamed
+  screams screeched shouted shouts shrieked snapped snaps snarled sneered sobbed spat spluttered
+  sputtered squeaked squealed stammered stuttered suggested teased think thinks thought thundered
+  told urged ventured wailed warned whimpered whined whispered whispers wondered wonders yelled
+  yells yelped
+  """)
+
+// Only "I" takes these. After a name they'd more likely be nouns.
+const first_person_verbs = word_set("""
+  add answer ask beg call cry demand exclaim gasp hiss insist mumble murmur mutter plead repeat
+  reply say scream shout snap tell whisper wonder yell
+  """)
+
+// Words in lower case that can come between the start of a speaker's name and the verb.
+const links = word_set("al almost and bin da de del der di du had la le of the then van von would")
+
+// Verbs of speech that tell of silence when one of these follows, as in "Tom said nothing."
+const silences = word_set("no nothing")
+
+// Words that follow the verb in a tag more often than in a sentence of its own.
+const tails = word_set("again aloud as at back her him me them us")
+
+fn is_adverb(word: Word) -> Bool { word.key.ends_with("ly") }
+
+// Says whether the next word is in the same phrase as `prose[at]`.
+fn runs_on(prose: [Word], at: Int) -> Bool {
+  word = prose[at]
+  if at + 1 == prose.size or word.break_after is not :inline { return false }
+  is_abbreviated = word.closing.trim() == "." and abbreviations.kind(prose, at) is not none
+  prose[at + 1].opening.is_empty() and (word.closing is " " | "-" or is_abbreviated)
+}
+
+// Returns the position of the verb, if the words from `start` are a speaker and a verb of speech.
+fn find_verb(prose: [Word], start: Int) -> Int? {
+  var nouns_allowed = 0  // Two may follow a possessive, as in "Anna's little brother".
+  for at in start..prose.size {
+    word = prose[at]
+    if at > start {
+      if verbs.has(word.key) { return at }
+      if prose[start].key == "i" and first_person_verbs.has(word.key) { return at }
+    }
+
+    if word.key.ends_with("'s") {
+      nouns_allowed = 2
+    } else if not (word.is_capitalized() or links.has(word.key) or is_adverb(word)) {
+      if nouns_allowed == 0 { return none }
+      nouns_allowed -= 1
+    }
+
+    if not runs_on(prose, at) { return none }
+  }
+
+  none
+}
+
+// Says whether a tag begins at `start`, however it goes on, as in "Anna asked the driver".
+pub fn is_tag(prose: [Word], start: Int) -> Bool {
+  verb = find_verb(prose, start) else return false
+  not (runs_on(prose, verb) and silences.has(prose[verb + 1].key))
+}
+
+// Says whether a tag begins at `start` that couldn't stand as a sentence, as in "She asked softly."
+pub fn is_bare_tag(prose: [Word], start: Int) -> Bool {
+  verb = find_verb(prose, start) else return false
+  if verb + 1 < prose.size and not prose[verb + 1].opening.is_empty() {
+    return prose[verb].closing.contains(".")  // Otherwise it leads into the next speech.
+  }
+
+  not runs_on(prose, verb) or is_adverb(prose[verb + 1]) or tails.has(prose[verb + 1].key)
+}
