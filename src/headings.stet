@@ -1,0 +1,79 @@
+// Recognizes a chapter's heading, and works out the names that a note may call the chapter by.
+import ./numerals
+import ./words { Word }
+
+pub type Name = number(Int) | title(List<Text>)
+
+pub data Heading {
+  text: Text,
+  depth: Int,  // How many # it begins with.
+  names: List<Name>,
+}
+
+pub fn Heading.is_numbered(self) -> Bool { @names.any(name => name is :number(_)) }
+
+// Parts of a book that are chapters without a number.
+const part_names: List<Text> = [
+  "acknowledgements", "acknowledgments", "afterword", "dedication", "epigraph", "epilogue",
+  "foreword", "interlude", "introduction", "preface", "prologue",
+]
+
+// Returns what a note means by its chapter. "3", "Ch. 3" and "Chapter Three" are the same name.
+pub fn name_of(text: Str) -> Name {
+  keys = words.keys(text)
+  start = if keys.first() is some("chapter" | "chap" | "ch") { 1 } else { 0 }
+  if numerals.read(keys[start..]) is some(number) { :number(number) } else { :title(keys) }
+}
+
+fn keys_of(line: [Word]) -> List<Text> { line.map(word => word.key) }
+
+// Says whether the first `size` words stand apart, as a label does from the title after it.
+fn is_set_off(line: [Word], size: Int) -> Bool {
+  size == line.size
+    or line[size - 1].closing.chars.any(c => c is ':' | '.' | '—' | '–')
+    or line[size - 1].closing.contains("- ")
+}
+
+// Returns the label that a line begins with, such as "Chapter 3", "3." or "Prologue", and how many
+// words it has.
+fn find_label(line: [Word]) -> (Name, Int)? {
+  first = try line.first()
+  if part_names.has(first.key) and is_set_off(line, 1) { return (:title([first.key]), 1) }
+  start = if first.key == "chapter" { 1 } else { 0 }
+  for size in reverse start + 1..min(start + numerals.max_words, line.size) + 1 {
+    number = numerals.read(keys_of(line[start..size])) else continue
+    if is_set_off(line, size) or (start == 1 and line[size].is_capitalized()) {
+      return (:number(number), size)
+    }
+  }
+
+  none
+}
+
+// Returns the heading that a line would be, if it stood by itself.
+pub fn read(line: Str) -> Heading? {
+  trimmed = line.trim()
+  depth = trimmed.skip(0, "#")
+  is_marked = depth > 0 and trimmed[depth..].starts_with(" ")
+  text = if is_marked { trimmed.trim_chars("#").trim() } else { trimmed }
+  if not is_marked and not has_label_word(text) { return none }
+  parts = words.split(text)
+  if parts.is_empty() { return none }
+
+  var names: List<Name> = [:title(keys_of(parts))]
+  if find_label(parts) is some((label, size)) {
+    names.push(label)
+    if size < parts.size { names.push(:title(keys_of(parts[size..]))) }
+  } else if not is_marked {
+    return none
+  }
+
+  Heading { text, depth, names }
+}
+
+// Without a #, a heading has to begin with a word such as "Chapter", and no quote before it.
+fn has_label_word(text: Str) -> Bool {
+  first = text[..text.bytes.find_where(b => not b.is_letter()) else text.size]
+  key = first.lower_ascii()
+  first != key and (key == "chapter" or part_names.has(key))
+}
