@@ -109,3 +109,8 @@ pub fn split(paragraph: Str, first_line: Int = 1) -> List<Word> {
 }
 
 pub fn keys(text: Str) -> List<Text> { split(text).map(word => word.key) }
+
+// Splits a file into lines, which may end in LF, CR LF or a lone CR.
+pub fn lines(file: Str) -> List<Text> {
+  file.replace("\r\n", "\n").replace("\r", "\n").lines().map(line => Text(line))
+}

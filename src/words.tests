@@ -51,3 +51,5 @@ test "the words join to give the prose back" (parts: List<Piece>) {
   expect words.map(word => "{word.opening}{word.text}{word.closing}").join("")
     == unicode.words(prose).join(" ")
 }
+
+expect lines("\u{feff}a\r\nb\rc\n\nd") == ["a", "b", "c", "", "d"]

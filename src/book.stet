@@ -1,0 +1,132 @@
+// Reads a manuscript into one list of words, divided into chapters and sentences.
+import unicode
+import ./headings { Heading }
+import ./sentences
+import ./span { Span }
+import ./words { Word }
+
+// Only the text before the first heading has no heading.
+pub data Chapter { heading: Heading?, span: Span }
+
+pub data Book {
+  words: List<Word>,
+  starts_sentence: List<Bool>,  // One for each word.
+  chapters: List<Chapter>,      // In order. Each word is in exactly one.
+} where starts_sentence.size == words.size
+
+const front_matter = "Front matter"
+
+pub fn Chapter.title(self) -> Str {
+  if @heading is some(heading) { heading.text } else { front_matter }
+}
+
+pub fn Book.has_headings(self) -> Bool { @chapters.any(chapter => chapter.heading is not none) }
+
+// Returns the chapters that a note may mean. There can be several, as when each part of the book
+// has a chapter 1. A manuscript with no headings is one chapter, whatever the note calls it.
+pub fn Book.chapters_named(self, text: Str) -> List<Chapter> {
+  if not @has_headings() { return @chapters }
+  name = headings.name_of(text)
+  is_front = name == :number(0) or name == headings.name_of(front_matter)
+  @chapters.filter(chapter => if chapter.heading is some(heading) {
+    heading.names.has(name)
+  } else {
+    is_front
+  })
+}
+
+pub fn Book.chapter_at(self, at: Int) -> read Chapter {
+  @chapters[@chapters.partition_point(chapter => chapter.span.end <= at)]
+}
+
+type Line = blank | scene_break | heading(Heading) | prose
+
+// Says whether the line at `at` is in the middle of a sentence, as "Chapter 2." is after "as told
+// in".
+fn is_mid_sentence(lines: [Text], at: Int) -> Bool {
+  if lines.get(at + 1) is some(next) and words.split(next).first() is some(word) {
+    if word.is_lower_case() { return true }
+  }
+
+  previous = lines.get(at - 1) else return false
+  if headings.read(previous) is not none { return false }
+  words.split(previous).last() is some(word) and word.is_lower_case() and word.closing is "" | ","
+}
+
+fn classify(lines: [Text], at: Int) -> Line {
+  line = unicode.trim(lines[at])
+  if line.is_empty() { return :blank }
+  if line.chars.all(c => c is ' ' | '*' | '#' | '-' | '=' | '_' | '~' | '•' | '⁂') {
+    return :scene_break
+  }
+
+  heading = headings.read(line) else return :prose
+  if heading.depth == 0 and is_mid_sentence(lines, at) { :prose } else { :heading(heading) }
+}
+
+type Reader {
+  words: List<Word> = [],
+  chapters: List<Chapter> = [],
+  heading: Heading? = none,  // Of the chapter that's being read.
+  paragraph: Text = "",      // The lines of prose that aren't in `words` yet.
+  paragraph_line: Int = 1,
+}
+
+fn Reader.add_prose(edit self, line: Str, number: Int) {
+  if @paragraph.is_empty() { @paragraph_line = number }
+  @paragraph.add("{line}\n")
+}
+
+fn Reader.end_paragraph(edit self) {
+  @words.append(words.split(@paragraph, @paragraph_line))
+  @paragraph.clear()
+}
+
+fn Reader.end_section(edit self) {
+  @end_paragraph()
+  if edit @words.last() is some(last) { last.break_after = :section }
+}
+
+fn Reader.end_chapter(edit self) {
+  start = @chapters.last()?.span.end else 0
+  if start == @words.size { return }
+  @chapters.push(Chapter { heading: @heading, span: Span { start, end: @words.size } })
+}
+
+// Says whether a heading only divides the chapter, as "## Noon" does below "# Chapter 1".
+fn Reader.is_subheading(self, heading: Heading) -> Bool {
+  @heading is some(current)
+    and current.is_numbered()
+    and 0 < current.depth < heading.depth
+    and not heading.text.lower_ascii().starts_with("chapter")
+}
+
+// The narrator reads a heading aloud, so its words are in the chapter too.
+fn Reader.add_heading(edit self, heading: Heading, number: Int) {
+  @end_section()
+  if not @is_subheading(heading) {
+    @end_chapter()
+    @heading = heading
+  }
+
+  @add_prose(heading.text, number)
+  @end_section()
+}
+
+pub fn read(manuscript: Str) -> Book {
+  lines = words.lines(manuscript)
+  var reader = Reader {}
+  for at, line in lines {
+    match classify(lines, at) {
+      :blank => reader.end_paragraph()
+      :scene_break => reader.end_section()
+      :heading(heading) => reader.add_heading(heading, at + 1)
+      :prose => reader.add_prose(line, at + 1)
+    }
+  }
+
+  reader.end_section()
+  reader.end_chapter()
+  starts_sentence = List.filled_by(reader.words.size, at => sentences.starts_at(reader.words, at))
+  Book { words: take reader.words, starts_sentence, chapters: take reader.chapters }
+}

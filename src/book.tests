@@ -1,0 +1,68 @@
+fn titles(chapters: [Chapter]) -> List<Text> { chapters.map(chapter => Text(chapter.title())) }
+fn titles_in(manuscript: Str) -> List<Text> { titles(read(manuscript).chapters) }
+
+fn first_words(book: Book) -> List<Text> {
+  var found = List<Text>()
+  for at, word in book.words {
+    if book.starts_sentence[at] { found.push("{word.line}:{word.text}") }
+  }
+
+  found
+}
+
+test "headings divide the book, with or without blank lines" {
+  lines: List<Text> = ["My Book", "Prologue", "It began.", "Chapter 1: The end", "Chapter 2", "So."]
+  expect titles_in(lines.join(each("\n", "\n\n", "\r\n")))
+    == ["Front matter", "Prologue", "Chapter 1: The end", "Chapter 2"]
+}
+
+test "a wrapped line that begins with Chapter is prose" {
+  prose = each("It is all told in\nChapter 2.", "I read.\nChapter 2\nwas dull.")
+  expect titles_in("Chapter 1\n\n{prose}") == ["Chapter 1"]
+}
+
+test "a subheading stays in its numbered chapter" {
+  expect titles_in("# Book\n## 1. Day\n### Noon\n### 2\nHot.\n## Night\n# 2\n## Chapter 3")
+    == ["Book", "1. Day", "Night", "2", "Chapter 3"]
+}
+
+test "a sentence runs over a line's end, but not over a heading or a scene break" {
+  book = read("# 1\nit rained\nAll day. We sat,\n* * *\nand Dr.\n# 2\n\n\nso on")
+  expect first_words(book) == ["1:1", "2:it", "3:We", "5:and", "6:2", "9:so"]
+}
+
+test "a name finds every chapter that has it" {
+  book = read("By Ann\n\nChapter 1: Up\n\nChapter 2\n\nChapter One: Down")
+  expect titles(book.chapters_named("1")) == ["Chapter 1: Up", "Chapter One: Down"]
+  expect titles(book.chapters_named("down")) == ["Chapter One: Down"]
+  expect titles(book.chapters_named(each("0", "front matter"))) == ["Front matter"]
+  expect book.chapters_named("3").is_empty()
+}
+
+test "a manuscript with no headings answers to any chapter" {
+  expect read("It rained.").chapters_named("7").size == 1
+}
+
+table Sample  | text: Str {
+  heading     | "Chapter 1"
+  marked      | "# 2"
+  deeper      | "## Noon"
+  blank       | ""
+  scene_break | "***"
+  sentence    | "It rained."
+  fragment    | "and so,"
+}
+
+test "each word is in one chapter, which begins a sentence" (lines: List<Sample>) {
+  manuscript = lines.map(line => line.text).join("\n")
+  book = read(manuscript)
+  expect book.words.map(word => word.key) == words.keys(manuscript)
+  var end = 0
+  for chapter in book.chapters {
+    expect chapter.span.start == end and book.starts_sentence[end]
+    expect book.chapter_at(end) == chapter and book.chapter_at(chapter.span.end - 1) == chapter
+    end = chapter.span.end
+  }
+
+  expect end == book.words.size
+}
