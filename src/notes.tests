@@ -1,0 +1,50 @@
+fn parse(text: Str) -> Mistake { Note { line: 1, text }.mistake() }
+
+test "every line is a note, but for blank ones and remarks" {
+  expect read("// Proofed by Ann\na\n \t\n# 3 | b\r\na")
+    == [Note { line: 2, text: "a" }, Note { line: 4, text: "# 3 | b" }, Note { line: 5, text: "a" }]
+}
+
+test "fields are divided by bars or by tabs" {
+  expect parse(
+    each(
+      "3|4:07|Dr. Reyes|say RAY-es",
+      " 3\t| 4:07 | Dr. Reyes | say RAY-es ",
+      "3\t4:07\tDr. Reyes\tsay RAY-es\t",
+    )
+  )
+    == Mistake {
+      chapter: "3",
+      time: "4:07",
+      words: "Dr. Reyes",
+      quote: Quote { keys: ["dr", "reyes"], faulty: Span { start: 0, end: 2 } },
+      comment: "say RAY-es",
+    }
+}
+
+test "a comment may be left out, or have bars in it" {
+  expect parse(each("3 | 4:07 | a", "3 | 4:07 | a |")).comment == ""
+  expect parse("3 | 4:07 | a | b | c").comment == "b | c"
+}
+
+test "marks pick the faulty words out of a longer quote" {
+  expect parse("3 | 4:07 | she [[walked on]], alone").quote
+    == Quote { keys: ["she", "walked", "on", "alone"], faulty: Span { start: 1, end: 3 } }
+}
+
+test "a time is kept as it was written" {
+  time = each("0:00", "75:59", "1:04:07", "00:04:07.250")
+  expect parse("3 | {time} | a").time == time
+}
+
+test "a note that can't be understood says why" {
+  expect parse(each("just a thought", "3 | 4:07")) fails :few_fields
+  expect parse(" | 4:07 | a") fails :no_chapter
+  expect parse(
+    "3 | {each("", "407", "4:7", "4:60", "1:60:00", "-4:07", "4:07.", "1:2:03:04")} | a"
+  ) fails :bad_time
+  expect parse("3 | 4:07 | {each("", "?!")} | b") fails :no_words
+  expect parse(
+    "3 | 4:07 | {each("[[a", "a]]", "]]a[[", "a [[]]", "[[a]] [[b]]", "[[walk]]ed")}"
+  ) fails :bad_marks
+}
