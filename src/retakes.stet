@@ -1,0 +1,59 @@
+// Merges passages that overlap, so that nothing is recorded twice.
+import ./notes { Mistake, Note }
+import ./span { Span }
+
+// A note that has found its place. `passage` is the sentences around the `fault`.
+pub data Pickup { note: Note, mistake: Mistake, fault: Span, passage: Span }
+
+pub data Retake { passage: Span, pickups: List<Pickup> }
+
+// Says whether a retake is just its pickups' passages, and couldn't be split without cutting one.
+pub spec fn is_tight(retake: Retake) -> Bool {
+  (every pickup in retake.pickups { retake.passage.holds(pickup.passage) })
+    and (any pickup in retake.pickups { pickup.passage.start == retake.passage.start })
+    and (any pickup in retake.pickups { pickup.passage.end == retake.passage.end })
+    and every at in retake.passage.start + 1..retake.passage.end {
+      any pickup in retake.pickups { pickup.passage.start < at < pickup.passage.end }
+    }
+}
+
+// Says whether the retakes are in book order, with no word in two of them.
+pub spec fn are_in_order(retakes: [Retake]) -> Bool {
+  every later in 0..retakes.size {
+    every earlier in 0..later { retakes[earlier].passage.end <= retakes[later].passage.start }
+  }
+}
+
+pub spec fn all_pickups(retakes: [Retake]) -> [Pickup] {
+  retakes.flat_map(retake => retake.pickups)
+}
+
+fn Retake.absorb(edit self, take pickup: Pickup) {
+  @passage.end = max(@passage.end, pickup.passage.end)
+  @pickups.push(pickup)
+}
+
+// Within a retake, pickups are in the order of their faults, and then in the order they were given.
+pub fn merge(pickups: [Pickup]) -> List<Retake> {
+  claim is_permutation(all_pickups(result), pickups)
+  claim are_in_order(result)
+  claim every retake in result { is_tight(retake) }
+
+  sorted = pickups.sorted_by(pickup => (pickup.passage.start, pickup.fault.start))
+  var retakes = List<Retake>()
+  for at, pickup in sorted {
+    invariant identical(all_pickups(retakes), sorted[..at])
+    invariant are_in_order(retakes) and every retake in retakes { is_tight(retake) }
+    invariant every retake in retakes {
+      every later in sorted[at..] { retake.passage.start <= later.passage.start }
+    }
+
+    if edit retakes.last() is some(last) and pickup.passage.start < last.passage.end {
+      last.absorb(pickup)
+    } else {
+      retakes.push(Retake { passage: pickup.passage, pickups: [pickup] })
+    }
+  }
+
+  retakes
+}
