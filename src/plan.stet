@@ -1,0 +1,104 @@
+// Decides what becomes of each note: it joins a retake, or it's set aside for a person.
+import ./book { Book }
+import ./notes { Flaw, Mistake, Note }
+import ./places
+import ./retakes { Pickup, Retake, all_pickups }
+
+// A place is the position where the note's quote begins.
+pub type Reason =
+  | unreadable(Flaw)
+  | no_such_chapter(Mistake)
+  | not_found(Mistake, elsewhere: List<Size>)
+  | several_places(Mistake, places: List<Size>)
+
+pub data SetAside { note: Note, reason: Reason }
+pub data Plan { retakes: List<Retake>, set_aside: List<SetAside> }
+
+spec fn fits(book: Book, mistake: Mistake, at: Int) -> Bool {
+  places.fits(book, book.chapters_named(mistake.chapter), mistake.quote, at)
+}
+
+// Says whether a pickup is at the only place where its words fit, and is widened from there.
+spec fn is_well_placed(book: Book, pickup: Pickup) -> Bool {
+  faulty = pickup.mistake.quote.faulty
+  place = pickup.fault.start - faulty.start
+  pickup.fault.end == place + faulty.end
+    and fits(book, pickup.mistake, place)
+    and (every at: Size {
+      if fits(book, pickup.mistake, at) { at == place }
+    })
+    and places.is_widened(book, pickup.fault, pickup.passage)
+}
+
+// Says whether the words really do fit no place, or more than one.
+spec fn is_justified(book: Book, reason: Reason) -> Bool {
+  match reason {
+    :unreadable(_) => true
+    :no_such_chapter(mistake) | :not_found(mistake, _) => every at: Size {
+      not fits(book, mistake, at)
+    }
+    :several_places(mistake, found) => found.size > 0
+      and (any at in found { at != found[0] })
+      and every at in found { fits(book, mistake, at) }
+  }
+}
+
+type Verdict = placed(Pickup) | set_aside(Reason)
+
+fn judge(book: Book, note: Note) -> Verdict {
+  claim match result {
+    :placed(pickup) => pickup.note == note and is_well_placed(book, pickup)
+    :set_aside(reason) => is_justified(book, reason)
+  }
+
+  mistake = note.mistake() catch flaw { return :set_aside(:unreadable(flaw)) }
+  chapters = book.chapters_named(mistake.chapter)
+  if chapters.is_empty() { return :set_aside(:no_such_chapter(mistake)) }
+  match places.search(book, chapters, mistake.quote) {
+    :nowhere => :set_aside(:not_found(mistake, places.find_all(book, book.chapters, mistake.quote)))
+    :several(found) => :set_aside(:several_places(mistake, found))
+    :once(place) => {
+      fault = places.fault_at(mistake.quote, place)
+      :placed(Pickup { note, mistake, fault, passage: places.widen(book, fault) })
+    }
+  }
+}
+
+pub fn make(book: Book, notes: [Note]) -> Plan {
+  // No note is lost, repeated or made up.
+  claim is_permutation(
+    all_pickups(result.retakes).map(pickup => pickup.note)
+      + result.set_aside.map(item => item.note),
+    notes,
+  )
+
+  claim every pickup in all_pickups(result.retakes) { is_well_placed(book, pickup) }
+  claim every item in result.set_aside { is_justified(book, item.reason) }
+  claim retakes.are_in_order(result.retakes)
+  claim every retake in result.retakes { retakes.is_tight(retake) }
+
+  // The narrator never has to start or stop in the middle of a sentence.
+  claim every retake in result.retakes {
+    places.is_splice_point(book, retake.passage.start)
+      and places.is_splice_point(book, retake.passage.end)
+  }
+
+  var pickups = List<Pickup>(), set_aside = List<SetAside>()
+  for at, note in notes {
+    invariant is_permutation(
+      pickups.map(pickup => pickup.note) + set_aside.map(item => item.note),
+      notes[..at],
+    )
+
+    invariant every pickup in pickups { is_well_placed(book, pickup) }
+
+    match judge(book, note) {
+      :placed(pickup) => pickups.push(pickup)
+      :set_aside(reason) => set_aside.push(SetAside { note, reason })
+    }
+  }
+
+  merged = retakes.merge(pickups)
+  proof permutation_all(all_pickups(merged), pickups, pickup => is_well_placed(book, pickup))
+  Plan { retakes: merged, set_aside }
+}

@@ -1,0 +1,29 @@
+const manuscript = "# 1\nIt rained. It poured. Tom ran.\n# 2\nThe sun rose."
+
+fn plan_for(file: Str) -> Plan { make(book.read(manuscript), notes.read(file)) }
+
+fn lines_by_retake(plan: Plan) -> List<List<Int>> {
+  plan.retakes.map(retake => retake.pickups.map(pickup => pickup.note.line))
+}
+
+test "notes are gathered into retakes in book order, whatever their times" {
+  plan = plan_for("2 | 0:01 | sun\n1 | 0:01 | ran\n1 | 0:09 | rained\n1 | 0:05 | Tom")
+  expect lines_by_retake(plan) == [[3], [4, 2], [1]] and plan.set_aside.is_empty()
+}
+
+test "words that only give context don't widen the retake" {
+  expect lines_by_retake(plan_for("1 | 0:01 | rained. [[It]]\n1 | 0:02 | rained")) == [[2], [1]]
+  expect lines_by_retake(plan_for("1 | 0:01 | rained. It\n1 | 0:02 | poured")) == [[1, 2]]
+}
+
+test "a note without exactly one place is set aside, with the reason" {
+  plan = plan_for("oops\n3 | 0:01 | sun\n1 | 0:01 | sun\n1 | 0:01 | moon\n1 | 0:01 | it")
+  expect plan.retakes.is_empty()
+  expect plan.set_aside.map(item => item.reason) is [
+    :unreadable(:few_fields),
+    :no_such_chapter(_),
+    :not_found(_, [9]),
+    :not_found(_, []),
+    :several_places(_, [1, 3]),
+  ]
+}
