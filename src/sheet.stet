@@ -1,0 +1,148 @@
+// Lays out the pickup sheet as plain text.
+import printf
+import unicode
+import unicode/wrapping
+import ./book { Book }
+import ./notes { Mistake }
+import ./places
+import ./plan { Plan, SetAside }
+import ./retakes { Pickup, Retake }
+import ./span { Span }
+
+const page_width = 76
+const max_places_listed = 5
+const context_words = 4  // On each side of a place that's listed.
+
+// Returns the manuscript's text, with [[ and ]] around the faults, which are in order of their
+// starts. Faults that overlap share one pair of marks.
+fn marked_text(book: Book, passage: Span, faults: [Span], paragraph_break: Str) -> Text {
+  var text = "", next_fault = 0, marked_end = 0
+  for at in passage.start..passage.end {
+    word = book.words[at]
+    text.add(word.opening)
+    while faults.get(next_fault) is some(fault) and fault.start == at {
+      if marked_end <= at { text.add("[[") }
+      marked_end = max(marked_end, fault.end)
+      next_fault += 1
+    }
+
+    text.add(word.text)
+    if marked_end == at + 1 { text.add("]]") }
+    text.add(word.closing)
+    if word.break_after is not :inline { text.add(paragraph_break) }
+  }
+
+  text.trim_end()
+}
+
+// Adds text that's wrapped to the page, with `lead` before its first row and as many spaces before
+// the others. All that comes from the files goes through here, so none of it can drive a terminal.
+fn add_wrapped(edit page: Text, lead: Str, text: Str) {
+  var margin = Text(lead)
+  for line in text.split('\n') {
+    safe = printf.replace_control_chars(unicode.words(line).join(" "))
+    if safe.is_empty() {
+      page.add("\n")
+      continue
+    }
+
+    for row in wrapping.at_spaces(
+      safe,
+      F64(page_width - lead.size),
+      word => F64(unicode.display_width(word)),
+    ) {
+      page.add("{margin}{row}\n")
+      margin = " ".repeat(lead.size)
+    }
+  }
+}
+
+fn add_title(edit page: Text, title: Str) {
+  page.add("\n\n")
+  add_wrapped(edit page, "", title)
+  page.add("=".repeat(min(unicode.display_width(title), page_width)) + "\n")
+}
+
+fn describe(pickup: Pickup) -> Text {
+  mistake = pickup.mistake
+  comment = if mistake.comment.is_empty() { "" } else { " - {mistake.comment}" }
+  "[note {pickup.note.line}] {mistake.time} {mistake.words}{comment}"
+}
+
+fn add_retake(edit page: Text, book: Book, retake: Retake, number: Int) {
+  page.add("\nRetake {number} (manuscript line {book.words[retake.passage.start].line})\n\n")
+  faults = retake.pickups.map(pickup => pickup.fault)
+  add_wrapped(edit page, "    ", marked_text(book, retake.passage, faults, "\n\n"))
+  page.add("\n")
+  for pickup in retake.pickups { add_wrapped(edit page, "  * ", describe(pickup)) }
+}
+
+// Each place is written as a longer quote, which can be pasted into the note to choose it.
+fn add_places(edit page: Text, book: Book, mistake: Mistake, found: [Size]) {
+  for place in found.first_items(max_places_listed) {
+    chapter = book.chapter_at(place)
+    context = Span {
+      start: max(place - context_words, chapter.span.start),
+      end: min(place + mistake.quote.keys.size + context_words, chapter.span.end),
+    }
+
+    quote = marked_text(book, context, [places.fault_at(mistake.quote, place)], " ")
+    add_wrapped(edit page, "    - ", "{chapter.title()}, line {book.words[place].line}: {quote}")
+  }
+
+  if found.size > max_places_listed {
+    page.add("    - and {found.size - max_places_listed} more\n")
+  }
+}
+
+fn add_set_aside(edit page: Text, book: Book, item: SetAside) {
+  page.add("\n")
+  add_wrapped(edit page, "  * ", "[note {item.note.line}] {item.note.text}")
+  match item.reason {
+    :unreadable(flaw) => add_wrapped(edit page, "    ", flaw.message)
+    :no_such_chapter(_) =>
+      page.add("    The manuscript has no such chapter. Its chapters are listed below.\n")
+    :not_found(_, []) => page.add("    These words aren't in the manuscript.\n")
+    :not_found(mistake, elsewhere) => {
+      page.add("    These words aren't in that chapter, but they are here:\n")
+      add_places(edit page, book, mistake, elsewhere)
+    }
+    :several_places(mistake, found) => {
+      page.add("    These words fit {found.size} places. Quote more, to choose one:\n")
+      add_places(edit page, book, mistake, found)
+    }
+  }
+}
+
+fn summary(plan: Plan) -> Text {
+  placed = plan.retakes.sum(retake => retake.pickups.size)
+  total = (placed + plan.set_aside.size).with_noun("note", "notes")
+  retake_count = plan.retakes.size.with_noun("retake", "retakes")
+  "{total}: {placed.with_commas()} in {retake_count}, {plan.set_aside.size.with_commas()} set aside."
+}
+
+pub fn render(book: Book, plan: Plan) -> Text {
+  var page = "PICKUP SHEET\n{summary(plan)}\n", chapter_end = 0
+  if not plan.retakes.is_empty() {
+    page.add("Read each passage whole. Faulty words are [[marked]].\n")
+  }
+
+  for index, retake in plan.retakes {
+    if retake.passage.start >= chapter_end and book.has_headings() {
+      chapter = book.chapter_at(retake.passage.start)
+      add_title(edit page, chapter.title())
+      chapter_end = chapter.span.end
+    }
+
+    add_retake(edit page, book, retake, index + 1)
+  }
+
+  if not plan.set_aside.is_empty() { add_title(edit page, "SET ASIDE: for a person to resolve") }
+  for item in plan.set_aside { add_set_aside(edit page, book, item) }
+  if plan.set_aside.any(item => item.reason is :no_such_chapter(_)) {
+    page.add("\nThe manuscript's chapters:\n")
+    for chapter in book.chapters { add_wrapped(edit page, "    ", chapter.title()) }
+  }
+
+  page
+}
