@@ -2,12 +2,13 @@
 import printf
 import unicode
 import unicode/wrapping
-import ./book { Book }
+import ./book { Book, Chapter }
 import ./notes { Mistake }
 import ./places
 import ./plan { Plan, SetAside }
 import ./retakes { Pickup, Retake }
 import ./span { Span }
+import ./words { Word }
 
 const page_width = 76
 const max_places_listed = 5
@@ -29,7 +30,7 @@ fn marked_text(book: Book, passage: Span, faults: [Span], paragraph_break: Str) 
     text.add(word.text)
     if marked_end == at + 1 { text.add("]]") }
     text.add(word.closing)
-    if word.break_after is not :inline { text.add(paragraph_break) }
+    if word.break_after is not :inline and at + 1 < passage.end { text.add(paragraph_break) }
   }
 
   text.trim_end()
@@ -65,8 +66,8 @@ fn add_title(edit page: Text, title: Str) {
 
 fn describe(pickup: Pickup) -> Text {
   mistake = pickup.mistake
-  comment = if mistake.comment.is_empty() { "" } else { " - {mistake.comment}" }
-  "[note {pickup.note.line}] {mistake.time} {mistake.words}{comment}"
+  comment = if mistake.comment.is_empty() { "" } else { ": {mistake.comment}" }
+  "[note {pickup.note.line}] {mistake.time} \"{mistake.words}\"{comment}"
 }
 
 fn add_retake(edit page: Text, book: Book, retake: Retake, number: Int) {
@@ -77,16 +78,26 @@ fn add_retake(edit page: Text, book: Book, retake: Retake, number: Int) {
   for pickup in retake.pickups { add_wrapped(edit page, "  * ", describe(pickup)) }
 }
 
+fn is_joined_to_next(word: Word) -> Bool {
+  word.break_after is :inline and not word.closing.has(' ')
+}
+
+// Adds a few words on each side, without stopping inside something like "p.m." or "well-known".
+fn context_around(book: Book, chapter: Chapter, quote: Span) -> Span {
+  var start = max(quote.start - context_words, chapter.span.start)
+  var end = min(quote.end + context_words, chapter.span.end)
+  while start > chapter.span.start and is_joined_to_next(book.words[start - 1]) { start -= 1 }
+  while end < chapter.span.end and is_joined_to_next(book.words[end - 1]) { end += 1 }
+  Span { start, end }
+}
+
 // Each place is written as a longer quote, which can be pasted into the note to choose it.
 fn add_places(edit page: Text, book: Book, mistake: Mistake, found: [Size]) {
   for place in found.first_items(max_places_listed) {
     chapter = book.chapter_at(place)
-    context = Span {
-      start: max(place - context_words, chapter.span.start),
-      end: min(place + mistake.quote.keys.size + context_words, chapter.span.end),
-    }
-
-    quote = marked_text(book, context, [places.fault_at(mistake.quote, place)], " ")
+    context =
+      context_around(book, chapter, Span { start: place, end: place + mistake.quote.keys.size })
+    quote = marked_text(book, context, [places.fault_at(mistake.quote, place)], " / ")
     add_wrapped(edit page, "    - ", "{chapter.title()}, line {book.words[place].line}: {quote}")
   }
 

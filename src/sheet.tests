@@ -42,3 +42,10 @@ test "control characters don't reach the terminal" {
 }
 
 expect sheet_for("It rained.", "") == "PICKUP SHEET\n0 notes: 0 in 0 retakes, 0 set aside.\n"
+
+test "a listed place shows its breaks, and doesn't stop inside an abbreviation" {
+  expect sheet_for("# 1\nGo.\n# 2\nWe left at about 6 p.m. today.", "1 | 0:01 | we")
+    .ends_with("    - 2, line 4: 2 / [[We]] left at about 6\n")
+  expect sheet_for("# 1\nGo.\n# 2\nWe left at 6 p.m. today.", "1 | 0:01 | we")
+    .ends_with("    - 2, line 4: 2 / [[We]] left at 6 p.m.\n")
+}
