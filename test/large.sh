@@ -1,0 +1,33 @@
+#!/bin/sh
+# Runs a book that's longer than War and Peace, with 6,000 notes in reverse order, through $PROGRAM.
+set -eu
+
+awk 'BEGIN {
+  for (chapter = 1; chapter <= 100; chapter++) {
+    print "Chapter " chapter "\n"
+    for (n = 1; n <= 500; n++) print "“Is crate c" chapter "x" n " here?” Dr. Reyes asked. The hold was dark.\n"
+  }
+}' > book
+
+awk 'BEGIN {
+  for (chapter = 100; chapter >= 1; chapter--) {
+    for (n = 500; n >= 1; n -= 10) print chapter " | 1:00 | c" chapter "x" n " | slurred"
+    for (n = 1; n <= 5; n++) print chapter " | 1:00 | the hold | everywhere\n" chapter " | 1:00 | the moon | nowhere"
+  }
+}' > notes
+
+code=0
+"$PROGRAM" book notes > sheet || code=$?
+test "$code" = 1
+grep -qx '6,000 notes: 5,000 in 5,000 retakes, 1,000 set aside.' sheet
+
+# Each note is there once.
+sed -n 's/^  \* \[note \([0-9]*\)\].*/\1/p' sheet | sort -n > listed
+seq 6000 | cmp - listed
+
+# The retakes are whole sentences, in book order.
+awk 'BEGIN {
+  for (chapter = 1; chapter <= 100; chapter++)
+    for (n = 10; n <= 500; n += 10) print "    “Is crate [[c" chapter "x" n "]] here?” Dr. Reyes asked."
+}' > expected
+grep '^    “Is crate' sheet | cmp - expected
