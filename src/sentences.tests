@@ -82,6 +82,10 @@ test "speech and its tag are one sentence" {
     "Anna asked",
     "I asked him",
     "I ask",
+    "Lady Catherine interposed",
+    "Anna wheedled softly",
+    "Mrs. Long's niece wanted to know",
+    "Anna cut in",
     "She asked softly",
     "She asked him",
     "Dr. Reyes demanded of the nurse",
@@ -100,6 +104,10 @@ test "speech ends its sentence if what follows isn't a tag" {
     "She turned away.",
     "Anna turned away.",
     "I left.",
+    "Anna shrugged.",
+    "Anna opened the door.",
+    "Anna cut into the cake.",
+    "He laughed.",
     "Tom said nothing.",
     "He asked for the bill.",
     "Anna turned and said so.",

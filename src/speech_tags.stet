@@ -24,6 +24,18 @@ const first_person_verbs = word_set("""
   reply say scream shout snap tell whisper wonder yell
   """)
 
+const phrases: List<Text> = [
+  "broke in", "burst out", "cut in", "put in", "wanted to know", "went on",
+]
+
+// Verbs that can stand alone after a name, and plainly aren't a way of speaking.
+const actions = word_set("""
+  arrived blinked blushed bowed died disappeared entered flinched flushed followed frowned glared
+  grimaced grinned hesitated jumped knocked listened looked moved nodded obeyed paled paused
+  pointed relaxed returned scowled shivered shrugged shuddered smiled smirked stared stiffened
+  stirred stopped swallowed trembled turned vanished waited watched waved winced winked
+  """)
+
 // Words in lower case that can come between the start of a speaker's name and the verb.
 const links = word_set("al almost and bin da de del der di du had la le of the then van von would")
 
@@ -43,16 +55,29 @@ fn runs_on(prose: [Word], at: Int) -> Bool {
   prose[at + 1].opening.is_empty() and (word.closing is " " | "-" or is_abbreviated)
 }
 
-// Returns the position of the verb, if the words from `start` are a speaker and a verb of speech.
-fn find_verb(prose: [Word], start: Int) -> Int? {
+fn is_listed_verb(prose: [Word], start: Int, at: Int) -> Bool {
+  key = prose[at].key
+  verbs.has(key) or (prose[start].key == "i" and first_person_verbs.has(key))
+}
+
+// No list has every verb, so one that stands alone, as in "Anna wheedled.", gets the benefit of the
+// doubt.
+fn may_be_speech(prose: [Word], at: Int) -> Bool {
+  word = prose[at]
+  following = prose[at..].first_items(3).map(next => next.key).join(" ")
+  if phrases.any(phrase => "{following} ".starts_with("{phrase} ")) { return true }
+  word.is_lower_case()
+    and word.key.ends_with("ed")
+    and not actions.has(word.key)
+    and (not runs_on(prose, at) or is_adverb(prose[at + 1]))
+}
+
+// Returns the position of the verb, if the words from `start` are a speaker and then such a verb.
+fn find_verb(prose: [Word], start: Int, is_verb: fn(Int) -> Bool) -> Int? {
   var nouns_allowed = 0  // Two may follow a possessive, as in "Anna's little brother".
   for at in start..prose.size {
     word = prose[at]
-    if at > start {
-      if verbs.has(word.key) { return at }
-      if prose[start].key == "i" and first_person_verbs.has(word.key) { return at }
-    }
-
+    if at > start and is_verb(at) { return at }
     if word.key.ends_with("'s") {
       nouns_allowed = 2
     } else if not (word.is_capitalized() or links.has(word.key) or is_adverb(word)) {
@@ -68,13 +93,14 @@ fn find_verb(prose: [Word], start: Int) -> Int? {
 
 // Says whether a tag begins at `start`, however it goes on, as in "Anna asked the driver".
 pub fn is_tag(prose: [Word], start: Int) -> Bool {
-  verb = find_verb(prose, start) else return false
+  verb = find_verb(prose, start, at => is_listed_verb(prose, start, at) or may_be_speech(prose, at))
+    else return false
   not (runs_on(prose, verb) and silences.has(prose[verb + 1].key))
 }
 
 // Says whether a tag begins at `start` that couldn't stand as a sentence, as in "She asked softly."
 pub fn is_bare_tag(prose: [Word], start: Int) -> Bool {
-  verb = find_verb(prose, start) else return false
+  verb = find_verb(prose, start, at => is_listed_verb(prose, start, at)) else return false
   if verb + 1 < prose.size and not prose[verb + 1].opening.is_empty() {
     return prose[verb].closing.contains(".")  // Otherwise it leads into the next speech.
   }
