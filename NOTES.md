@@ -18,3 +18,27 @@
 4. I record nothing twice, and no sentence that has no mistake in it.
 5. Retakes come in book order, whatever order the notes are in.
 6. A retake has the manuscript's own words and punctuation, with just the faulty words marked.
+
+## Other rules
+- A line of notes that can't be understood, even just for its time, is set aside with the reason.
+- Identical notes are each kept. Within a retake, notes are in the order of their faulty words, and
+  those set aside are in the order of the notes file.
+- Words match whole: "Anna" doesn't match "Anna's". A hyphen divides words. A quote may run across
+  sentences and paragraphs, but not across chapters.
+- Words outside a note's `[[ ]]` only find the place, and don't widen the retake.
+- If several chapters have the name that a note gives, all of them are searched, and the words must
+  fit one place among them.
+- Text before the first heading is the chapter `0` or `Front matter`. If there are no headings, the
+  whole manuscript is searched, whatever chapter a note gives.
+- A heading is read aloud, so a note may be about its words. A deeper `#` heading inside a numbered
+  chapter stays in that chapter, unless it begins with "Chapter".
+- A line such as `Chapter 2.` is prose if it's in the middle of a wrapped sentence.
+- A heading or a scene break, such as `* * *`, always ends a sentence. A blank line does unless the
+  sentence plainly goes on. A single line break never does by itself.
+- A title such as "Dr." never ends a sentence, even where it means "Drive", unless a quote closes
+  after it. After "etc.", "p.m.", an initial or an ellipsis, the sentence only ends before a word
+  such as "The" or "She", or an opening quote.
+- A retake may begin or end inside a long speech, so its quotation marks may not pair up.
+- The sheet is 76 columns wide. It leaves out scene breaks and paragraphs with no words, shows
+  control characters as U+FFFD, and lists at most five of a note's places.
+- A manuscript with no words is refused. A notes file with no notes gives an empty sheet.
