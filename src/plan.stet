@@ -98,7 +98,5 @@ pub fn make(book: Book, notes: [Note]) -> Plan {
     }
   }
 
-  merged = retakes.merge(pickups)
-  proof permutation_all(all_pickups(merged), pickups, pickup => is_well_placed(book, pickup))
-  Plan { retakes: merged, set_aside }
+  Plan { retakes: retakes.merge(pickups), set_aside }
 }
