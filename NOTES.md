@@ -1,14 +1,7 @@
 # Notes
 
 ## Open questions about the spec
-- **Do passages that only touch overlap?** Taken as no. Mistakes in neighboring sentences are two
-  retakes, unless some note's words run across both sentences.
-- **What if a reader could either stop or go on,** as after "p.m." and before a name? The sentence
-  goes on. A retake that's too long costs seconds, and one that's too short can't be spliced in.
-- **Should the audio time choose among several places?** No. It would be a guess, so the note is set
-  aside, even if all the places are in one sentence.
-- **What if the words are only in another chapter?** The note is set aside, and the sheet says where
-  they are. Either the chapter or the words could be the slip.
+None.
 
 ## Rules that must always hold
 1. Every note is on the sheet exactly once, in a retake or set aside.
@@ -18,8 +11,19 @@
 4. I record nothing twice, and no sentence that has no mistake in it.
 5. Retakes come in book order, whatever order the notes are in.
 6. A retake has the manuscript's own words and punctuation, with just the faulty words marked.
+7. A retake never begins or ends between a title such as "Dr." and the name that follows it.
+8. A paragraph is divided into the same sentences, whichever finished paragraph, heading or scene
+   break comes before it.
 
 ## Other rules
+- Passages that only touch stay apart. Mistakes in neighboring sentences are two retakes, unless some
+  note's words run across both sentences.
+- A doubtful sentence end runs on, as after "p.m." and before a name. A retake that's too long costs
+  seconds, and one that's too short can't be spliced in.
+- The audio time never chooses among places. A note that fits several is set aside, even if they're
+  all in one sentence.
+- A note whose words are only in another chapter is set aside, and the sheet says where they are.
+- An abbreviation is read the same way wherever its sentence stands.
 - A line of notes that can't be understood, even just for its time, is set aside with the reason.
 - Identical notes are each kept. Within a retake, notes are in the order of their faulty words, and
   those set aside are in the order of the notes file.
