@@ -66,3 +66,69 @@ test "each word is in one chapter, which begins a sentence" (lines: List<Sample>
 
   expect end == book.words.size
 }
+
+// A word of each kind that bears on where a sentence ends.
+table Token     | text: Str {
+  name          | "Reyes"
+  starter       | "The"
+  verb          | "asked"
+  title         | "Dr"
+  may_end       | "St"
+  before_number | "No"
+  number        | "5"
+  initial       | "E"
+  pronoun       | "I"
+  dotted        | "Ph.D"
+  letter        | "g"
+}
+
+table Marks | before: Str | after: Str {
+  period    | ""          | "."
+  bare      | ""          | ""
+  question  | ""          | "?"
+  ellipsis  | ""          | "…"
+  opens     | "“"         | "."
+  closes    | ""          | "!”"
+  aside     | "("         | ".)"
+}
+
+const finished_texts: List<Text> = [
+  "It was late.\n\n",
+  "Was it?\n\n",
+  "“Go.”\n\n",
+  "He wrote:\n\n",
+  "The Storm\n\n",
+  "We left at 6 p.m.\n\n",
+  "Try plan E.\n\n",
+  "So did I.\n\n",
+  "“Call the Dr.”\n\n",
+  "“Go on.\n\n",
+  "It was late.\n* * *\n",
+  "He saw Dr.\n\n* * *\n\n",
+  "Chapter 1\n\n",
+  "CHAPTER I.\n\n",
+  "# Noon.\n",
+]
+
+// Expects a paragraph, and the text before it, each to be divided as it is by itself.
+fn expect_divided_alike(parts: [(Token, Marks)]) {
+  paragraph = parts.map(((token, marks)) => "{marks.before}{token.text}{marks.after}").join(" ")
+  alone = read(paragraph)
+
+  // A word in lower case may carry on the sentence before, as after `"Why?"` and a page break.
+  may_carry_on = alone.words.first() is some(word) and word.is_lower_case()
+  for before in finished_texts {
+    earlier = read(before).starts_sentence
+    var found = read("{before}{paragraph}").starts_sentence
+    if may_carry_on { found[earlier.size] = true }
+    expect (before, found) == (before, earlier + alone.starts_sentence)
+  }
+}
+
+test "a paragraph is divided the same way after any finished text" (parts: List<(Token, Marks)>) {
+  expect_divided_alike(parts)
+}
+
+test "every way to open a paragraph is divided the same way after any finished text" {
+  expect_divided_alike([(each(Token.all), each(Marks.all)), (each(Token.all), :period)])
+}

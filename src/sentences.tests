@@ -40,6 +40,13 @@ test "an abbreviation ends a sentence only if the next word must begin one" {
   )
 }
 
+test "an abbreviation is read the same way wherever its sentence stands" {
+  ending = each("It was late.", "Was it?", "“Go!”", "“Go.”", "“Go—”", "“Go…”", "(He left.)")
+  before = each("", "{ending} / ", "{ending}\n\n/ ")
+  opening = each("Dr. Reyes", "St. John", "No. 5", "J. Smith", "I. Newton", "E.g. Tom", "Ph.D. Tom")
+  expect_sentences("{before}{each("", "“", "_")}{opening} stood there. / Tom didn't.")
+}
+
 test "an ordinary word isn't taken for an abbreviation" {
   expect_sentences(
     "He sat. / Tom said no. / Anna loved art. / Tom loved Jan. / Ed did. / Tom left."
