@@ -2,7 +2,7 @@
 // or go on, the sentence goes on, since a long retake can be spliced in and half a sentence can't.
 import ./abbreviations { word_set }
 import ./speech_tags
-import ./words { Word, can_close_quote, can_open_quote }
+import ./words { Word, closes_quote, opens_quote, stop_after }
 
 // Words that have a capital only at the start of a sentence. "I" always has one, so it isn't here.
 const starters = word_set("""
@@ -18,28 +18,6 @@ const starters = word_set("""
 
 const emphasis = ascii_set("_*")
 
-// The punctuation after a word, as a reader hears it.
-type Stop = period | question_or_exclamation | ellipsis | dash | comma | unmarked
-
-fn is_silent(c: Char) -> Bool { can_close_quote(c) or c is ' ' | ')' | ']' | '_' | '*' }
-
-fn stop_after(word: Word) -> Stop {
-  match word.closing.chars.filter(c => not is_silent(c)) {
-    [.., ',' | ';'] => :comma
-    [.., '?' | '!' | '‽'] => :question_or_exclamation
-    [.., '…'] | [.., '.' | '…', '.'] => :ellipsis
-    [.., '.'] => :period
-    [.., '—' | '–' | '-'] => :dash
-    else => :unmarked
-  }
-}
-
-// The mark before a word such as 'em is an apostrophe.
-fn opens_quote(word: Word) -> Bool {
-  word.opening.chars.any(can_open_quote) and not (word.opening == "'" and word.is_lower_case())
-}
-
-fn closes_quote(word: Word) -> Bool { word.closing.chars.any(can_close_quote) }
 fn is_initial(word: Word) -> Bool { word.is_letter() and word.closing.starts_with(".") }
 
 // Says whether a word can only be the first of a sentence, unlike a name or a number.

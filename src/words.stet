@@ -21,9 +21,9 @@ pub fn Word.is_lower_case(self) -> Bool { @text.chars.first() is some(c) and uni
 pub fn Word.is_letter(self) -> Bool { @key.char_count() == 1 and not @is_number() }
 pub fn Word.is_number(self) -> Bool { @text.chars.first() is some(c) and c.is_digit() }
 
-pub fn is_straight_quote(c: Char) -> Bool { c is '"' | '\'' }
-pub fn can_open_quote(c: Char) -> Bool { is_straight_quote(c) or c is '“' | '‘' | '«' | '„' }
-pub fn can_close_quote(c: Char) -> Bool { is_straight_quote(c) or c is '”' | '’' | '»' }
+fn is_straight_quote(c: Char) -> Bool { c is '"' | '\'' }
+fn can_open_quote(c: Char) -> Bool { is_straight_quote(c) or c is '“' | '‘' | '«' | '„' }
+fn can_close_quote(c: Char) -> Bool { is_straight_quote(c) or c is '”' | '’' | '»' }
 
 fn is_apostrophe(c: Char) -> Bool { c is '\'' | '’' | '‘' | 'ʼ' }
 fn is_alphanumeric(c: Char) -> Bool { unicode.is_letter(c) or unicode.category(c).label[0] == 'N' }
@@ -114,3 +114,26 @@ pub fn keys(text: Str) -> List<Text> { split(text).map(word => word.key) }
 pub fn lines(file: Str) -> List<Text> {
   file.replace("\r\n", "\n").replace("\r", "\n").lines().map(line => Text(line))
 }
+
+// The punctuation after a word, as a reader hears it.
+pub type Stop = period | question_or_exclamation | ellipsis | dash | comma | unmarked
+
+fn is_silent(c: Char) -> Bool { can_close_quote(c) or c is ' ' | ')' | ']' | '_' | '*' }
+
+pub fn stop_after(word: Word) -> Stop {
+  match word.closing.chars.filter(c => not is_silent(c)) {
+    [.., ',' | ';'] => :comma
+    [.., '?' | '!' | '‽'] => :question_or_exclamation
+    [.., '…'] | [.., '.' | '…', '.'] => :ellipsis
+    [.., '.'] => :period
+    [.., '—' | '–' | '-'] => :dash
+    else => :unmarked
+  }
+}
+
+// The mark before a word such as 'em is an apostrophe.
+pub fn opens_quote(word: Word) -> Bool {
+  word.opening.chars.any(can_open_quote) and not (word.opening == "'" and word.is_lower_case())
+}
+
+pub fn closes_quote(word: Word) -> Bool { word.closing.chars.any(can_close_quote) }
