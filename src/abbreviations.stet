@@ -1,6 +1,6 @@
 // The abbreviations whose period may not end a sentence. An entry with a capital only matches a
 // capitalized word, so "Sat." is a day and "sat." isn't.
-import ./words { Word }
+import ./words { Word, closes_quote, opens_quote, stop_after }
 
 pub type Kind =
   | leads_on       // Something always follows, as after "Dr."
@@ -30,17 +30,34 @@ fn is_listed(list: Set<Text>, key: Str, is_capitalized: Bool) -> Bool {
   is_capitalized and key.is_ascii() and list.has("{key[..1].upper_ascii()}{key[1..]}")
 }
 
+// Returns the word before `words[at]` in its paragraph. Earlier paragraphs have no say in how an
+// abbreviation is read.
+fn word_before(words: [Word], at: Int) -> read Word? {
+  before = try words.get(at - 1)
+  if before.break_after is :inline { before } else { none }
+}
+
+fn may_open_sentence(words: [Word], at: Int) -> Bool {
+  before = word_before(words, at) else return true
+  match stop_after(before) {
+    :period | :question_or_exclamation => true
+    :ellipsis | :dash => closes_quote(before) or opens_quote(words[at])
+    :comma | :unmarked => false
+  }
+}
+
 // Says which kind of abbreviation ends with `words[at]`, if any, given that a period follows it.
 pub fn kind(words: [Word], at: Int) -> Kind? {
   // "e.g" and "Ph.D" are two words each.
-  first = if at > 0 and words[at - 1].closing == "." { at - 1 } else { at }
+  first = if word_before(words, at)?.closing is some(".") { at - 1 } else { at }
   key = words[first..at + 1].map(word => word.key).join(".")
   is_capitalized = words[first].is_capitalized()
   if is_listed(leads_on, key, is_capitalized) { return :leads_on }
   if is_listed(before_number, key, is_capitalized) { return :before_number }
   if is_listed(may_end, key, is_capitalized) { return :may_end }
 
-  // A lone letter is an initial, or ends something like "p.m.", unless it's the pronoun.
-  is_pronoun = key == "i" and not (at > 0 and words[at - 1].closing == ". ")
+  // A lone letter is an initial, or ends something like "p.m.", unless it's the pronoun that
+  // ends "So did I."
+  is_pronoun = key == "i" and not may_open_sentence(words, at)
   if words[at].is_letter() and not is_pronoun { :may_end } else { none }
 }
