@@ -154,3 +154,13 @@ test "a quotation or an aside in the middle of a sentence doesn't end it" {
     )
   )
 }
+
+test "a title stays with its name after a period with no space, and in italics over a page break" {
+  expect_sentences(
+    each(
+      "We met Lt.Col. Voss there. / Tom didn't.",
+      "It was late.Mrs. Long waved.",
+      "She walked with _Dr._\n\nReyes to the pier.",
+    )
+  )
+}
