@@ -30,6 +30,11 @@ fn is_listed(list: Set<Text>, key: Str, is_capitalized: Bool) -> Bool {
   is_capitalized and key.is_ascii() and list.has("{key[..1].upper_ascii()}{key[1..]}")
 }
 
+// Says whether a word is one such as "Dr", by itself and whatever is around it.
+pub spec fn is_title(word: Word) -> Bool {
+  word.is_capitalized() and not word.is_letter() and is_listed(leads_on, word.key, true)
+}
+
 // Returns the word before `words[at]` in its paragraph. Earlier paragraphs have no say in how an
 // abbreviation is read.
 fn word_before(words: [Word], at: Int) -> read Word? {

@@ -114,6 +114,11 @@ fn Reader.add_heading(edit self, heading: Heading, number: Int) {
 }
 
 pub fn read(manuscript: Str) -> Book {
+  // The narrator never has to start or stop between a title and the name after it.
+  claim every at in 0..result.words.size {
+    if sentences.follows_title(result.words, at) { not result.starts_sentence[at] }
+  }
+
   lines = words.lines(manuscript)
   var reader = Reader {}
   for at, line in lines {

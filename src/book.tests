@@ -92,6 +92,8 @@ table Marks | before: Str | after: Str {
   aside     | "("         | ".)"
 }
 
+fn spell(token: Token, marks: Marks) -> Text { "{marks.before}{token.text}{marks.after}" }
+
 const finished_texts: List<Text> = [
   "It was late.\n\n",
   "Was it?\n\n",
@@ -112,7 +114,7 @@ const finished_texts: List<Text> = [
 
 // Expects a paragraph, and the text before it, each to be divided as it is by itself.
 fn expect_divided_alike(parts: [(Token, Marks)]) {
-  paragraph = parts.map(((token, marks)) => "{marks.before}{token.text}{marks.after}").join(" ")
+  paragraph = parts.map(((token, marks)) => spell(token, marks)).join(" ")
   alone = read(paragraph)
 
   // A word in lower case may carry on the sentence before, as after `"Why?"` and a page break.
@@ -131,4 +133,37 @@ test "a paragraph is divided the same way after any finished text" (parts: List<
 
 test "every way to open a paragraph is divided the same way after any finished text" {
   expect_divided_alike([(each(Token.all), each(Marks.all)), (each(Token.all), :period)])
+}
+
+table Title | text: Str {
+  plain     | "Dr."
+  capitals  | "MRS."
+  italic    | "_Capt._"
+  bold      | "**Mr**."
+  quoted    | "“Ms."
+  doubled   | "Lt.Col."
+}
+
+table Gap    | text: Str {
+  space      | " "
+  no_break   | "\u{a0}"
+  line_break | "\n"
+  blank_line | "\n\n"
+}
+
+test "no sentence begins between a title and a name, whatever is around them" (
+  earlier: List<(Token, Marks, Gap?)>,
+  name: (Token, Marks),
+) {
+  before = earlier.map(((token, marks, gap)) => "{spell(token, marks)}{gap?.text else ""}").join("")
+
+  // Letters that run straight into a title would make it another word.
+  apart = if earlier.last() is some((_, :bare, none)) { "-" } else { "" }
+  for title in Title.all {
+    for gap in Gap.all {
+      starts = read("{before}{apart}{title.text}{gap.text}{spell(name.0, name.1)}").starts_sentence
+      at = words.split("{before}{apart}{title.text}").size
+      expect (title, gap, starts[at]) == (title, gap, false)
+    }
+  }
 }

@@ -100,9 +100,22 @@ fn ends_at_blank_line(prose: [Word], at: Int) -> Bool {
   }
 }
 
+// Says whether `prose[at]` comes straight after a title and its period, as "Reyes" does in
+// "Dr. Reyes". A blank line may be between them, but no heading or scene break.
+pub spec fn follows_title(prose: [Word], at: Int) -> Bool {
+  0 < at < prose.size
+    and abbreviations.is_title(prose[at - 1])
+    and match prose[at - 1].break_after {
+      :inline => prose[at - 1].closing == ". "
+      :paragraph => prose[at - 1].closing == "."
+      :section => false
+    }
+}
+
 // Says whether `prose[at]` is the first word of a sentence.
 pub fn starts_at(prose: [Word], at: Int) -> Bool {
   require 0 <= at < prose.size
+  claim if follows_title(prose, at) { not result }
 
   if at == 0 { return true }
   match prose[at - 1].break_after {

@@ -121,6 +121,8 @@ pub type Stop = period | question_or_exclamation | ellipsis | dash | comma | unm
 fn is_silent(c: Char) -> Bool { can_close_quote(c) or c is ' ' | ')' | ']' | '_' | '*' }
 
 pub fn stop_after(word: Word) -> Stop {
+  claim if word.closing is "." | ". " { result is :period }
+
   match word.closing.chars.filter(c => not is_silent(c)) {
     [.., ',' | ';'] => :comma
     [.., '?' | '!' | '‽'] => :question_or_exclamation
