@@ -53,8 +53,10 @@ fn may_open_sentence(words: [Word], at: Int) -> Bool {
 
 // Says which kind of abbreviation ends with `words[at]`, if any, given that a period follows it.
 pub fn kind(words: [Word], at: Int) -> Kind? {
-  // "e.g" and "Ph.D" are two words each.
-  first = if word_before(words, at)?.closing is some(".") { at - 1 } else { at }
+  // "e.g" and "Ph.D" are two words each, but a word such as the "Col" of "Lt.Col" stands by itself.
+  stands_alone = words[at].is_capitalized() and not words[at].is_letter()
+  is_joined = word_before(words, at)?.closing is some(".") and not stands_alone
+  first = if is_joined { at - 1 } else { at }
   key = words[first..at + 1].map(word => word.key).join(".")
   is_capitalized = words[first].is_capitalized()
   if is_listed(leads_on, key, is_capitalized) { return :leads_on }

@@ -94,7 +94,10 @@ fn ends_within_paragraph(prose: [Word], at: Int) -> Bool {
 // A blank line ends a sentence, unless it plainly interrupts one, as a page break can.
 fn ends_at_blank_line(prose: [Word], at: Int) -> Bool {
   match stop_after(prose[at]) {
-    :period => not (prose[at].closing == "." and abbreviations.kind(prose, at) == :leads_on)
+    :period => {
+      is_bare_period = prose[at].closing.trim_chars(emphasis) == "."
+      not (is_bare_period and abbreviations.kind(prose, at) == :leads_on)
+    }
     :comma => false
     :question_or_exclamation | :ellipsis | :dash | :unmarked => not prose[at + 1].is_lower_case()
   }
