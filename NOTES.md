@@ -23,8 +23,9 @@ None.
 - The audio time never chooses among places. A note that fits several is set aside, even if they're
   all in one sentence.
 - A note whose words are only in another chapter is set aside, and the sheet says where they are.
-- An abbreviation is read the same way wherever its sentence stands. "I." is an initial at the start
-  of a sentence or after another abbreviation, and otherwise the pronoun.
+- An abbreviation is read the same way wherever its sentence stands. One with a capital needs no
+  space before it, as in "Lt.Col."
+- "I." is an initial at the start of a sentence or after an abbreviation, and otherwise the pronoun.
 - A line of notes that can't be understood, even just for its time, is set aside with the reason.
 - Identical notes are each kept. Within a retake, notes are in the order of their faulty words, and
   those set aside are in the order of the notes file.

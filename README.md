@@ -52,9 +52,14 @@ book and every list of notes:
 - A retake begins and ends at sentence boundaries, holds all of its notes' faulty words, and has no
   sentence that they don't touch.
 - Retakes are in book order, and no word is in two of them. Passages only merge if they overlap.
+- No sentence boundary, and so no retake's start or end, comes after a listed title such as `Dr.`
+  whose period is followed by just a space or a blank line.
 
 The reading is only tested: splitting the files into words and notes, understanding a note's line,
-finding chapters and matching their names, and finding where sentences end. That last one goes by
+finding chapters and matching their names, and the rest of finding where sentences end. That goes by
 rules of thumb, so an unlisted abbreviation or an unusual speech tag can end a sentence early.
+Looking a title up in the list, titles in italics, and abbreviations that aren't always titles, such
+as `St.` and `No.`, are only tested. So is the rule that a paragraph is divided the same way whatever
+finished text comes before it.
 Printing the sheet, with its marks, is only tested too. The tests compare whole sheets with a simple
 model's, and run a book of 550,000 words with 6,000 notes, which takes a few seconds.
