@@ -44,6 +44,8 @@ None.
 - A title such as "Dr." never ends a sentence, even where it means "Drive", unless a quote closes
   after it. After "etc.", "p.m.", an initial or an ellipsis, the sentence only ends before a word
   such as "The" or "She", or an opening quote.
+- "St.", "Sr.", "Sra." and "Srta." are read like "etc.", and not as titles. So a blank line after
+  one ends the sentence, as it must after "Baker St."
 - A retake may begin or end inside a long speech, so its quotation marks may not pair up.
 - The sheet is 76 columns wide. It leaves out scene breaks and paragraphs with no words, shows
   control characters as U+FFFD, and lists at most five of a note's places.
