@@ -18,11 +18,17 @@ spec fn fits(book: Book, mistake: Mistake, at: Int) -> Bool {
   places.fits(book, book.chapters_named(mistake.chapter), mistake.quote, at)
 }
 
-// Says whether a pickup is at the only place where its words fit, and is widened from there.
+// Says whether `mistake` is what the note's own line says.
+spec fn says(note: Note, mistake: Mistake) -> Bool {
+  note.mistake() returns understood and understood == mistake
+}
+
+// Says whether a pickup is at the only place where its note's words fit, and is widened from there.
 spec fn is_well_placed(book: Book, pickup: Pickup) -> Bool {
   faulty = pickup.mistake.quote.faulty
   place = pickup.fault.start - faulty.start
-  pickup.fault.end == place + faulty.end
+  says(pickup.note, pickup.mistake)
+    and pickup.fault.end == place + faulty.end
     and fits(book, pickup.mistake, place)
     and (every at: Size {
       if fits(book, pickup.mistake, at) { at == place }
@@ -30,16 +36,21 @@ spec fn is_well_placed(book: Book, pickup: Pickup) -> Bool {
     and places.is_widened(book, pickup.fault, pickup.passage)
 }
 
-// Says whether the words really do fit no place, or more than one.
-spec fn is_justified(book: Book, reason: Reason) -> Bool {
+// Says whether the reason is true of this note, and lists just the places where its words are.
+spec fn is_justified(book: Book, note: Note, reason: Reason) -> Bool {
   match reason {
-    :unreadable(_) => true
-    :no_such_chapter(mistake) | :not_found(mistake, _) => every at: Size {
-      not fits(book, mistake, at)
-    }
-    :several_places(mistake, found) => found.size > 0
+    :unreadable(flaw) => note.mistake() fails found and found == flaw
+    :no_such_chapter(mistake) =>
+      says(note, mistake) and book.chapters_named(mistake.chapter).is_empty()
+    :not_found(mistake, elsewhere) => says(note, mistake)
+      and not book.chapters_named(mistake.chapter).is_empty()
+      and (every at: Size { not fits(book, mistake, at) })
+      and every at: Size {
+        elsewhere.has(at) == places.fits(book, book.chapters, mistake.quote, at)
+      }
+    :several_places(mistake, found) => says(note, mistake)
       and (any at in found { at != found[0] })
-      and every at in found { fits(book, mistake, at) }
+      and every at: Size { found.has(at) == fits(book, mistake, at) }
   }
 }
 
@@ -48,7 +59,7 @@ type Verdict = placed(Pickup) | set_aside(Reason)
 fn judge(book: Book, note: Note) -> Verdict {
   claim match result {
     :placed(pickup) => pickup.note == note and is_well_placed(book, pickup)
-    :set_aside(reason) => is_justified(book, reason)
+    :set_aside(reason) => is_justified(book, note, reason)
   }
 
   mistake = note.mistake() catch flaw { return :set_aside(:unreadable(flaw)) }
@@ -73,9 +84,20 @@ pub fn make(book: Book, notes: [Note]) -> Plan {
   )
 
   claim every pickup in all_pickups(result.retakes) { is_well_placed(book, pickup) }
-  claim every item in result.set_aside { is_justified(book, item.reason) }
+  claim every item in result.set_aside { is_justified(book, item.note, item.reason) }
   claim retakes.are_in_order(result.retakes)
   claim every retake in result.retakes { retakes.is_tight(retake) }
+
+  // Nobody is asked to resolve a note that's readable and fits one place.
+  claim every item in result.set_aside {
+    if item.note.mistake() returns mistake {
+      every place: Size {
+        if fits(book, mistake, place) {
+          any other: Size { other != place and fits(book, mistake, other) }
+        }
+      }
+    }
+  }
 
   // The narrator never has to start or stop in the middle of a sentence.
   claim every retake in result.retakes {
