@@ -66,9 +66,16 @@ fn read_quote(text: Str) -> Quote {
   Quote { keys, faulty: Span { start: leading.size, end: leading.size + faulty.size } }
 }
 
-// Rows that are pasted from a spreadsheet have tabs in place of bars.
+// Rows that are pasted from a spreadsheet have tabs in place of bars, but may have bars in their
+// comments.
+fn is_tabbed(line: Str) -> Bool {
+  second = line.cut('|').0.split('\t').get(1)
+  if second is some(field) and is_time(unicode.trim(field)) { return true }
+  line.count("|") < 2 and line.has('\t')
+}
+
 pub fn Note.mistake(self) -> Mistake {
-  separator = if @text.count("|") < 2 and @text.has('\t') { "\t" } else { "|" }
+  separator = if is_tabbed(@text) { "\t" } else { "|" }
   fields = @text.split_text(separator).list()
   [chapter, time, quoted, ..] = fields.map(unicode.trim) else fail Flaw.few_fields
   if chapter.is_empty() { fail Flaw.no_chapter }

@@ -48,3 +48,72 @@ test "a note that can't be understood says why" {
     "3 | 4:07 | {each("[[a", "a]]", "]]a[[", "a [[]]", "[[a]] [[b]]", "[[walk]]ed")}"
   ) fails :bad_marks
 }
+
+test "a row from a spreadsheet may have any number of bars in its comment" {
+  comment = each("a | b", "a | b | c", "a | 4:08 | b | c")
+  expect parse("3\t4:07\tword\t{comment}").comment == comment
+}
+
+table Divider | text: Str {
+  bar         | "|"
+  spaced_bar  | " | "
+  aligned_bar | "\t\t|\t"
+  tab         | "\t"
+  spaced_tab  | " \t "
+}
+
+table Term   | text: Str   | keys: Str {
+  plain      | "door"      | "door"
+  title      | "Dr."       | "dr"
+  speech     | "“Why?”"    | "why"
+  hyphenated | "Well-read" | "well read"
+  accented   | "Café’s"    | "cafe's"
+  bracketed  | "[sic]"     | "sic"
+  time       | "4:07"      | "4 07"
+}
+
+table Scrap | text: Str {
+  word      | "slow"
+  bar       | "|"
+  tab       | "\t"
+  time      | "4:08"
+  marks     | "[["
+  slashes   | "//"
+}
+
+fn spell(terms: [Term]) -> Text { terms.map(term => term.text).join(" ") }
+
+fn keys_of(terms: [Term]) -> List<Text> {
+  terms.flat_map(term => term.keys.words().map(key => Text(key)))
+}
+
+test "a note in the right form is understood as it was written" (
+  before: List<Term>,
+  first: Term,
+  rest: List<Term>,
+  after: List<Term>,
+  scraps: List<Scrap>,
+) {
+  faulty = [first] + rest
+  is_marked = before.size + after.size > 0
+  quoted = if is_marked {
+    "{spell(before)} [[{spell(faulty)}]] {spell(after)}"
+  } else {
+    spell(faulty)
+  }
+
+  comment = scraps.map(scrap => scrap.text).join("")
+  start = keys_of(before).size
+  for divider in Divider.all {
+    expect parse(["Chapter 3", "1:04:07", quoted, comment].join(divider.text)) == Mistake {
+      chapter: "Chapter 3",
+      time: "1:04:07",
+      words: quoted.trim(),
+      quote: Quote {
+        keys: keys_of(before + faulty + after),
+        faulty: Span { start, end: start + keys_of(faulty).size },
+      },
+      comment: comment.trim(),
+    }
+  }
+}
