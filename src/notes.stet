@@ -25,6 +25,17 @@ fn is_note(line: Str) -> Bool {
 }
 
 pub fn read(file: Str) -> List<Note> {
+  spec lines = words.lines(file)
+
+  // Each line that isn't blank or a remark is one note, under its own number.
+  claim every note in result {
+    1 <= note.line <= lines.size and note.text == lines[note.line - 1] and is_note(note.text)
+  }
+
+  claim every at in 0..lines.size {
+    if is_note(lines[at]) { result.count(note => note.line == at + 1) == 1 }
+  }
+
   var notes = List<Note>()
   for at, text in words.lines(file) {
     if is_note(text) { notes.push(Note { line: at + 1, text }) }
@@ -50,6 +61,26 @@ fn is_time(text: Str) -> Bool {
 
 // Reads words such as `she [[walked]] home`. Without marks, they're all faulty.
 fn read_quote(text: Str) -> Quote {
+  claim if fails flaw { flaw is :no_words | :bad_marks }
+
+  // Without marks, any words will do.
+  claim if not text.contains("[[") and not text.contains("]]") {
+    succeeds == (words.keys(text).size > 0)
+      and if succeeds {
+        result.keys == words.keys(text)
+          and result.faulty.start == 0
+          and result.faulty.end == result.keys.size
+      }
+  }
+
+  // With marks, the faulty words are the ones between them.
+  claim if succeeds and text.cut_text("[[") is (before, some(rest)) {
+    rest.cut_text("]]") is (inside, some(after))
+      and result.keys[..result.faulty.start] == words.keys(before)
+      and result.keys[result.faulty.start..result.faulty.end] == words.keys(inside)
+      and result.keys[result.faulty.end..] == words.keys(after)
+  }
+
   if not text.contains("[[") and not text.contains("]]") {
     keys = words.keys(text)
     if keys.is_empty() { fail Flaw.no_words }
@@ -69,12 +100,35 @@ fn read_quote(text: Str) -> Quote {
 // Rows that are pasted from a spreadsheet have tabs in place of bars, but may have bars in their
 // comments.
 fn is_tabbed(line: Str) -> Bool {
+  claim if not line.has('\t') { not result }
+  claim if line.has('\t') and line.count("|") == 0 { result }
+
   second = line.cut('|').0.split('\t').get(1)
   if second is some(field) and is_time(unicode.trim(field)) { return true }
   line.count("|") < 2 and line.has('\t')
 }
 
 pub fn Note.mistake(self) -> Mistake {
+  spec written = @text.split_text(if is_tabbed(@text) { "\t" } else { "|" })
+
+  // A line is refused only for a flaw that it has.
+  claim if fails flaw {
+    match flaw {
+      :few_fields => written.size < 3
+      :no_chapter => unicode.trim(written[0]).is_empty()
+      :bad_time => not is_time(unicode.trim(written[1]))
+      :no_words | :bad_marks => read_quote(unicode.trim(written[2])) fails _
+    }
+  }
+
+  // Each field comes from its own place in the line.
+  claim if succeeds {
+    result.chapter == unicode.trim(written[0])
+      and result.time == unicode.trim(written[1])
+      and result.words == unicode.trim(written[2])
+      and result.quote == read_quote(unicode.trim(written[2]))
+  }
+
   separator = if is_tabbed(@text) { "\t" } else { "|" }
   fields = @text.split_text(separator).list()
   [chapter, time, quoted, ..] = fields.map(unicode.trim) else fail Flaw.few_fields

@@ -117,3 +117,13 @@ test "a note in the right form is understood as it was written" (
     }
   }
 }
+
+test "only a time's first number and its fraction may pass 59" {
+  for value in 0..100 {
+    digits = value.zero_pad(2)
+    expect is_time("{value}:00") and is_time("{digits}:00:00") and is_time("0:00.{digits}")
+    for time in ["4:{digits}", "4:{digits}.5", "1:{digits}:07", "1:04:{digits}"] {
+      expect (time, is_time(time)) == (time, value < 60)
+    }
+  }
+}
