@@ -27,7 +27,10 @@ pub fn word_set(list: Str) -> Set<Text> { Set.of(list.words().map(word => Text(w
 
 fn is_listed(list: Set<Text>, key: Str, is_capitalized: Bool) -> Bool {
   if list.has(key) { return true }
-  is_capitalized and key.is_ascii() and list.has("{key[..1].upper_ascii()}{key[1..]}")
+  is_capitalized
+    and not key.is_empty()
+    and key.is_ascii()
+    and list.has("{key[..1].upper_ascii()}{key[1..]}")
 }
 
 // Says whether a word is one such as "Dr", by itself and whatever is around it.

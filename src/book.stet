@@ -8,11 +8,28 @@ import ./words { Word }
 // Only the text before the first heading has no heading.
 pub data Chapter { heading: Heading?, span: Span }
 
-pub data Book {
-  words: List<Word>,
-  starts_sentence: List<Bool>,  // One for each word.
-  chapters: List<Chapter>,      // In order. Each word is in exactly one.
+// Says whether the chapters follow one another from the first word, with no gap or overlap.
+spec fn are_consecutive(chapters: [Chapter]) -> Bool {
+  (every i in 0..chapters.size { chapters[i].span.start == end_of(chapters[..i]) })
+    and every later in 0..chapters.size {
+      every earlier in 0..later { chapters[earlier].span.end <= chapters[later].span.start }
+    }
+}
+
+spec fn end_of(chapters: [Chapter]) -> Int { chapters.last()?.span.end else 0 }
+
+pub type Book {
+  pub readonly words: List<Word>,
+  pub readonly starts_sentence: List<Bool>,  // One for each word.
+  pub readonly chapters: List<Chapter>,
 } where starts_sentence.size == words.size
+  // Each word is in exactly one chapter, and no sentence is in two.
+  claim are_consecutive(@chapters) and end_of(@chapters) == @words.size
+  claim every chapter in @chapters {
+    chapter.span.end <= @words.size
+      and @starts_sentence[chapter.span.start]
+      and (chapter.span.end == @words.size or @starts_sentence[chapter.span.end])
+  }
 
 const front_matter = "Front matter"
 
@@ -25,6 +42,13 @@ pub fn Book.has_headings(self) -> Bool { @chapters.any(chapter => chapter.headin
 // Returns the chapters that a note may mean. There can be several, as when each part of the book
 // has a chapter 1. A manuscript with no headings is one chapter, whatever the note calls it.
 pub fn Book.chapters_named(self, text: Str) -> List<Chapter> {
+  claim every chapter in result { @chapters.has(chapter) }
+  claim every chapter in @chapters {
+    if chapter.heading is some(heading) {
+      result.has(chapter) == heading.names.has(headings.name_of(text))
+    }
+  }
+
   if not @has_headings() { return @chapters }
   name = headings.name_of(text)
   is_front = name == :number(0) or name == headings.name_of(front_matter)
@@ -36,6 +60,10 @@ pub fn Book.chapters_named(self, text: Str) -> List<Chapter> {
 }
 
 pub fn Book.chapter_at(self, at: Int) -> read Chapter {
+  claim if 0 <= at < @words.size {
+    @chapters.has(result) and result.span.start <= at < result.span.end
+  }
+
   @chapters[@chapters.partition_point(chapter => chapter.span.end <= at)]
 }
 
@@ -71,6 +99,14 @@ type Reader {
   paragraph: Text = "",      // The lines of prose that aren't in `words` yet.
   paragraph_line: Int = 1,
 }
+  claim are_consecutive(@chapters)
+  claim every chapter in @chapters {
+    chapter.span.end <= @words.size and @words[chapter.span.end - 1].break_after is :section
+  }
+
+spec fn Reader.is_between_sections(self) -> Bool {
+  if @words.last() is some(last) { last.break_after is :section } else { true }
+}
 
 fn Reader.add_prose(edit self, line: Str, number: Int) {
   if @paragraph.is_empty() { @paragraph_line = number }
@@ -88,6 +124,8 @@ fn Reader.end_section(edit self) {
 }
 
 fn Reader.end_chapter(edit self) {
+  proved require @is_between_sections()
+
   start = @chapters.last()?.span.end else 0
   if start == @words.size { return }
   @chapters.push(Chapter { heading: @heading, span: Span { start, end: @words.size } })

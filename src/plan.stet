@@ -1,5 +1,7 @@
 // Decides what becomes of each note: it joins a retake, or it's set aside for a person.
-import ./book { Book }
+part plan_proofs
+
+import ./book { Book, Chapter }
 import ./notes { Flaw, Mistake, Note }
 import ./places
 import ./retakes { Pickup, Retake, all_pickups }
@@ -34,6 +36,14 @@ spec fn is_well_placed(book: Book, pickup: Pickup) -> Bool {
       if fits(book, pickup.mistake, at) { at == place }
     })
     and places.is_widened(book, pickup.fault, pickup.passage)
+}
+
+spec fn is_in_its_chapter(book: Book, retake: Retake) -> Bool {
+  every pickup in retake.pickups {
+    any chapter in book.chapters_named(pickup.mistake.chapter) {
+      chapter.span.holds(retake.passage)
+    }
+  }
 }
 
 // Says whether the reason is true of this note, and lists just the places where its words are.
@@ -103,6 +113,11 @@ pub fn make(book: Book, notes: [Note]) -> Plan {
   claim every retake in result.retakes {
     places.is_splice_point(book, retake.passage.start)
       and places.is_splice_point(book, retake.passage.end)
+  }
+
+  // A retake stays in one chapter, and that's one which each of its notes names.
+  claim every retake in result.retakes { is_in_its_chapter(book, retake) } by {
+    stays_in_chapter(book, retake)
   }
 
   var pickups = List<Pickup>(), set_aside = List<SetAside>()

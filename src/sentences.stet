@@ -118,6 +118,7 @@ pub spec fn follows_title(prose: [Word], at: Int) -> Bool {
 // Says whether `prose[at]` is the first word of a sentence.
 pub fn starts_at(prose: [Word], at: Int) -> Bool {
   require 0 <= at < prose.size
+  claim if at == 0 or prose[at - 1].break_after is :section { result }
   claim if follows_title(prose, at) { not result }
 
   if at == 0 { return true }
