@@ -46,6 +46,16 @@ spec fn is_in_its_chapter(book: Book, retake: Retake) -> Bool {
   }
 }
 
+// Says whether a retake holds its notes' faulty words, and lists the notes in their order.
+pub spec fn has_faults_in_order(retake: Retake) -> Bool {
+  (every pickup in retake.pickups { retake.passage.holds(pickup.fault) })
+    and every later in 0..retake.pickups.size {
+      every earlier in 0..later {
+        retake.pickups[earlier].fault.start <= retake.pickups[later].fault.start
+      }
+    }
+}
+
 // Says whether the reason is true of this note, and lists just the places where its words are.
 spec fn is_justified(book: Book, note: Note, reason: Reason) -> Bool {
   match reason {
@@ -118,6 +128,10 @@ pub fn make(book: Book, notes: [Note]) -> Plan {
   // A retake stays in one chapter, and that's one which each of its notes names.
   claim every retake in result.retakes { is_in_its_chapter(book, retake) } by {
     stays_in_chapter(book, retake)
+  }
+
+  claim every retake in result.retakes { has_faults_in_order(retake) } by {
+    faults_are_in_order(book, retake)
   }
 
   var pickups = List<Pickup>(), set_aside = List<SetAside>()

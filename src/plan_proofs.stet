@@ -54,3 +54,10 @@ proof fn stays_in_chapter(book: Book, retake: Retake) {
     fault_is_in_chapter(book, pickup)
   }
 }
+
+// A fault is in its passage's first sentence, so a later passage has a later fault.
+proof fn faults_are_in_order(book: Book, retake: Retake) {
+  require retakes.is_tight(retake), retakes.is_sorted(retake)
+  require every pickup in retake.pickups { is_well_placed(book, pickup) }
+  claim has_faults_in_order(retake)
+}

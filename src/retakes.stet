@@ -24,6 +24,18 @@ pub spec fn are_in_order(retakes: [Retake]) -> Bool {
   }
 }
 
+// Says whether a retake's pickups are in the order of their passages, and then of their faults.
+pub spec fn is_sorted(retake: Retake) -> Bool {
+  every later in 0..retake.pickups.size {
+    every earlier in 0..later { may_precede(retake.pickups[earlier], retake.pickups[later]) }
+  }
+}
+
+spec fn may_precede(first: Pickup, second: Pickup) -> Bool {
+  first.passage.start < second.passage.start
+    or (first.passage.start == second.passage.start and first.fault.start <= second.fault.start)
+}
+
 pub spec fn all_pickups(retakes: [Retake]) -> [Pickup] {
   retakes.flat_map(retake => retake.pickups)
 }
@@ -37,7 +49,7 @@ fn Retake.absorb(edit self, take pickup: Pickup) {
 pub fn merge(pickups: [Pickup]) -> List<Retake> {
   claim is_permutation(all_pickups(result), pickups)
   claim are_in_order(result)
-  claim every retake in result { is_tight(retake) }
+  claim every retake in result { is_tight(retake) and is_sorted(retake) }
 
   sorted = pickups.sorted_by(pickup => (pickup.passage.start, pickup.fault.start))
   var retakes = List<Retake>()
@@ -46,6 +58,13 @@ pub fn merge(pickups: [Pickup]) -> List<Retake> {
     invariant are_in_order(retakes) and every retake in retakes { is_tight(retake) }
     invariant every retake in retakes {
       every later in sorted[at..] { retake.passage.start <= later.passage.start }
+    }
+
+    invariant every retake in retakes { is_sorted(retake) }
+    invariant every retake in retakes {
+      every earlier in retake.pickups {
+        every later in sorted[at..] { may_precede(earlier, later) }
+      }
     }
 
     if edit retakes.last() is some(last) and pickup.passage.start < last.passage.end {

@@ -3,9 +3,10 @@ import printf
 import unicode
 import unicode/wrapping
 import ./book { Book, Chapter }
+import ./marks
 import ./notes { Mistake }
 import ./places
-import ./plan { Plan, SetAside }
+import ./plan { Plan, SetAside, has_faults_in_order }
 import ./retakes { Pickup, Retake }
 import ./span { Span }
 import ./words { Word }
@@ -13,28 +14,6 @@ import ./words { Word }
 const page_width = 76
 const max_places_listed = 5
 const context_words = 4  // On each side of a place that's listed.
-
-// Returns the manuscript's text, with [[ and ]] around the faults, which are in order of their
-// starts. Faults that overlap share one pair of marks.
-fn marked_text(book: Book, passage: Span, faults: [Span], paragraph_break: Str) -> Text {
-  var text = "", next_fault = 0, marked_end = 0
-  for at in passage.start..passage.end {
-    word = book.words[at]
-    text.add(word.opening)
-    while faults.get(next_fault) is some(fault) and fault.start == at {
-      if marked_end <= at { text.add("[[") }
-      marked_end = max(marked_end, fault.end)
-      next_fault += 1
-    }
-
-    text.add(word.text)
-    if marked_end == at + 1 { text.add("]]") }
-    text.add(word.closing)
-    if word.break_after is not :inline and at + 1 < passage.end { text.add(paragraph_break) }
-  }
-
-  text.trim_end()
-}
 
 // Adds text that's wrapped to the page, with `lead` before its first row and as many spaces before
 // the others. All that comes from the files goes through here, so none of it can drive a terminal.
@@ -70,10 +49,26 @@ fn describe(pickup: Pickup) -> Text {
   "[note {pickup.note.line}] {mistake.time} \"{mistake.words}\"{comment}"
 }
 
+// Returns what the narrator reads, before it's wrapped to the page.
+fn script_of(book: Book, retake: Retake) -> Text {
+  proved require has_faults_in_order(retake)
+  claim result.bytes
+    == marks.printed(
+      book,
+      retake.passage,
+      retake.pickups.map(pickup => pickup.fault),
+      "\n\n",
+      retake.passage.end,
+    ).trim_end()
+
+  marks.marked_text(book, retake.passage, retake.pickups.map(pickup => pickup.fault), "\n\n")
+}
+
 fn add_retake(edit page: Text, book: Book, retake: Retake, number: Int) {
+  proved require has_faults_in_order(retake)
+
   page.add("\nRetake {number} (manuscript line {book.words[retake.passage.start].line})\n\n")
-  faults = retake.pickups.map(pickup => pickup.fault)
-  add_wrapped(edit page, "    ", marked_text(book, retake.passage, faults, "\n\n"))
+  add_wrapped(edit page, "    ", script_of(book, retake))
   page.add("\n")
   for pickup in retake.pickups { add_wrapped(edit page, "  * ", describe(pickup)) }
 }
@@ -97,7 +92,7 @@ fn add_places(edit page: Text, book: Book, mistake: Mistake, found: [Size]) {
     chapter = book.chapter_at(place)
     context =
       context_around(book, chapter, Span { start: place, end: place + mistake.quote.keys.size })
-    quote = marked_text(book, context, [places.fault_at(mistake.quote, place)], " / ")
+    quote = marks.marked_text(book, context, [places.fault_at(mistake.quote, place)], " / ")
     add_wrapped(edit page, "    - ", "{chapter.title()}, line {book.words[place].line}: {quote}")
   }
 
@@ -133,6 +128,8 @@ fn summary(plan: Plan) -> Text {
 }
 
 pub fn render(book: Book, plan: Plan) -> Text {
+  proved require every retake in plan.retakes { has_faults_in_order(retake) }
+
   var page = "PICKUP SHEET\n{summary(plan)}\n", chapter_end = 0
   if not plan.retakes.is_empty() {
     page.add("Read each passage whole. Faulty words are [[marked]].\n")
