@@ -31,7 +31,10 @@ fn is_alphanumeric(c: Char) -> Bool { unicode.is_letter(c) or unicode.category(c
 // Says whether the character at `at` belongs to the word that's just before it, as the apostrophe
 // does in "don't" and the point in "3.50". A hyphen doesn't, so "well known" matches "well-known".
 fn continues_word(chars: [Char], at: Int) -> Bool {
+  claim if result { not chars[at].is_space() }
+
   c = chars[at]
+  if c.is_space() { return false }
   if is_alphanumeric(c) or unicode.category(c).label[0] == 'M' { return true }
   next = chars.get(at + 1) else return false
   if c is '.' | ',' { return chars[at - 1].is_digit() and next.is_digit() }
@@ -68,40 +71,67 @@ fn is_opening(piece: Str) -> Bool {
   (can_open_quote(first) or first is '(' | '[') and not piece.chars.all(is_straight_quote)
 }
 
+// Returns the text with one space for each run of white space, and none for a run that it begins
+// with.
+spec fn spaced(chars: [Char]) -> [u8] {
+  last = chars.last() else return []
+  earlier = chars[..chars.size - 1]
+  if not last.is_space() { return spaced(earlier) + "{last}".bytes }
+  if earlier.last() is some(c) and not c.is_space() {
+    spaced(earlier) + [' ']
+  } else {
+    spaced(earlier)
+  }
+}
+
+spec fn joined(words: [Word]) -> [u8] {
+  words.flat_map(word => word.opening.bytes + word.text.bytes + word.closing.bytes)
+}
+
 // Returns the words of one paragraph, which begins on line `first_line` of its file.
 pub fn split(paragraph: Str, first_line: Int = 1) -> List<Word> {
+  // No letter or punctuation is lost, added or moved, unless there are no words at all.
+  spec prose = spaced(paragraph.char_list())
+  claim result.is_empty() or joined(result) == prose or joined(result) + [' '] == prose
+
   chars = paragraph.char_list()
   var words = List<Word>(), gap = "", line = first_line, at = 0
   while at < chars.size {
+    invariant 0 <= at <= chars.size
+    invariant joined(words) + gap.bytes == spaced(chars[..at])
+    invariant if words.last() is some(word) { word.closing.is_empty() }
+
     c = chars[at]
     at += 1
-    if not is_alphanumeric(c) {
+    if c.is_space() {
       if c == '\n' { line += 1 }
-      if not c.is_space() { gap.push_char(c) } else if not gap.ends_with(" ") { gap.push(' ') }
+      if at > 1 and not chars[at - 2].is_space() { gap.push(' ') }
+      continue
+    }
+
+    if not is_alphanumeric(c) {
+      gap.push_char(c)
       continue
     }
 
     var text = "{c}"
     while at < chars.size and continues_word(chars, at) {
+      invariant 0 < at <= chars.size
+      invariant joined(words) + gap.bytes + text.bytes == spaced(chars[..at])
+
       text.push_char(chars[at])
       at += 1
     }
 
     cut = if words.is_empty() { 0 } else { opening_start(gap) }
     if edit words.last() is some(previous) { previous.closing = gap[..cut] }
-    words.push(Word {
-      opening: gap[cut..].trim_start(),
-      key: key_of(text),
-      text,
-      closing: "",
-      line,
-    })
+    words.push(Word { opening: gap[cut..], key: key_of(text), text, closing: "", line })
 
     gap.clear()
   }
 
   if edit words.last() is some(last) {
-    last.closing = gap.trim_end()
+    last.closing = gap.trim_suffix(" ")
     last.break_after = :paragraph
   }
 
