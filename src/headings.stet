@@ -50,12 +50,18 @@ fn find_label(line: [Word]) -> (Name, Int)? {
   none
 }
 
+// Drops the marks that end "## Rain ##", but not the # of "C#".
+fn without_closing_marks(text: Str) -> Str {
+  bare = text.trim_end_chars("#")
+  if bare.trim_end().size < bare.size { bare } else { text }
+}
+
 // Returns the heading that a line would be, if it stood by itself.
 pub fn read(line: Str) -> Heading? {
   trimmed = line.trim()
   depth = trimmed.skip(0, "#")
   is_marked = depth > 0 and trimmed[depth..].starts_with(" ")
-  text = if is_marked { trimmed.trim_chars("#").trim() } else { trimmed }
+  text = if is_marked { without_closing_marks(trimmed[depth..]).trim() } else { trimmed }
   if not is_marked and not has_label_word(text) { return none }
   parts = words.split(text)
   if parts.is_empty() { return none }

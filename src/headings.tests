@@ -45,3 +45,7 @@ test "prose isn't a heading" {
     )
   ) is none
 }
+
+test "a heading loses its marks, but not a # of its own" {
+  expect read(each("# Learning C#", "## Learning C# ##", "# Learning C#\t#"))?.text == "Learning C#"
+}

@@ -50,6 +50,49 @@ test "a listed place shows its breaks, and doesn't stop inside an abbreviation" 
     .ends_with("    - 2, line 4: 2 / [[We]] left at 6 p.m.\n")
 }
 
+table Piece | text: Str {
+  word      | "wörd"
+  long_word | "Llanfairpwllgwyngyllgogerychwyrndrobwllllantysiliogogogoch"
+  wide      | "漢字"
+  digit     | "7"
+  space     | " "
+  no_break  | "\u{a0}"
+  tab       | "\t"
+  period    | "."
+  question  | "?"
+  quote     | "\""
+  opening   | "“"
+  closing   | "’"
+  dash      | "—"
+  star      | "*"
+  hash      | "#"
+  bracket   | "("
+}
+
+// A line of prose. It has at least one word, and begins with no #, which would make it a heading.
+data Row { before: List<Piece>, after: List<Piece> }
+
+fn Row.text(self) -> Text {
+  lead = if @before.has(:hash) { "(" } else { "" }
+  "{lead}{@before.map(piece => piece.text).join("")}x{@after.map(piece => piece.text).join("")}"
+}
+
+fn on_one_line(text: Str) -> Text { unicode.words(text).join(" ") }
+
+test "a retake of a whole chapter is the manuscript's own text, wrapped to the page" (
+  title: List<Piece>,
+  paragraphs: List<(Row, Row?)>,
+) {
+  heading = "1. {title.map(piece => piece.text).join("")}x{each("", "#", "?")}"
+  prose = paragraphs.map(((first, second)) => "{first.text()}\n{second?.text() else ""}")
+  expected = List.filled(1, heading) + prose + ["The end"]
+  page = sheet_on("# {expected.join("\n\n")}", [on_one_line(expected.join(" "))])
+  script = page.cut_text("(manuscript line 1)\n\n").1?.cut_text("\n\n  * [note 1]").0 else ""
+  expect script.split_text("\n\n").map(on_one_line)
+    == "[[{expected.map(on_one_line).join("\n")}]]".lines().map(on_one_line)
+  expect script.lines().all(row => unicode.display_width(row) <= 76 or unicode.words(row).size == 1)
+}
+
 // The rest of this file compares the sheet with a slow model. The model builds its book from known
 // sentences, so it shares no code with the program.
 table Name | text: Str {
