@@ -1,0 +1,339 @@
+// Compares whole sheets with a slow model's. The model builds its book from known sentences and
+// headings, and its notes from known words, so it reads neither and shares no code with the
+// program.
+import ./book
+import ./notes
+import ./plan
+import ./sheet
+
+table Name | text: Str {
+  ann      | "Ann"
+  bo       | "Bo"
+  cy       | "Cy"
+}
+
+// Each is one sentence, with names in place of the 1 and the 2.
+table Shape | text: Str {
+  plain     | "1, 2."
+  titled    | "Dr. 1 2!"
+  speech    | "\"1 2?\" she asked."
+  named_tag | "“1?” Mrs. 2 asked."
+  untagged  | "“1, 2!”"
+}
+
+// `answers_to` has those of the notes' chapters that are names for it.
+table Heading | marks: Str | text: Str               | answers_to: Str {
+  one         | ""         | "Chapter 1"             | "1, Ch. One"
+  two         | ""         | "CHAPTER II: The Storm" | "2, the storm"
+  prologue    | ""         | "Prologue"              | "Prologue"
+  numbered    | "# "       | "1. Ann"                | "1, Ch. One, Ann"
+  titled      | "# "       | "The Storm"             | "the storm"
+  deeper      | "## "      | "Noon"                  | "Noon"
+}
+
+const chapter_names: List<Text> = [
+  "1", "2", "0", "Ch. One", "the storm", "Prologue", "Ann", "Noon", "9",
+]
+
+type Gap = space | line_break | blank_line | scene_break
+
+// A sentence, with what comes before it. It's wrapped onto a second line if `is_wrapped`.
+data Sentence { gap: Gap, shape: Shape, first: Name, second: Name, is_wrapped: Bool }
+data Section { heading: Heading, is_spaced: Bool, sentences: List<Sentence> }
+
+data Word {
+  before: Text,
+  text: Text,
+  after: Text,
+  line: Int,
+  chapter: Int,
+  starts_sentence: Bool,
+  starts_paragraph: Bool,
+}
+
+data Chapter { title: Text, names: List<Text> }
+data Model { manuscript: Text = "", words: List<Word> = [], chapters: List<Chapter> = [] }
+
+const punctuation = ascii_set(".,:?!\"")
+
+fn Model.add_sentence(edit self, text: Str, is_new_paragraph: Bool, is_wrapped: Bool) {
+  for at, token in text.words().list() {
+    if at > 0 {
+      @manuscript.add(if at == 1 and is_wrapped { "\n" } else { " " })
+    }
+
+    bare = token.trim_prefix("“").trim_suffix("”").trim_chars(punctuation)
+    (before, after) = token.cut_text(bare)
+    @words.push(Word {
+      before,
+      text: bare,
+      after: after else "",
+      line: @manuscript.count("\n") + 1,
+      chapter: @chapters.size - 1,
+      starts_sentence: at == 0,
+      starts_paragraph: at == 0 and is_new_paragraph,
+    })
+
+    @manuscript.add(token)
+  }
+}
+
+fn Model.add_prose(edit self, sentences: [Sentence]) {
+  for at, sentence in sentences {
+    @manuscript.add(match sentence.gap {
+      :space => " "
+      :line_break => "\n"
+      :blank_line => "\n\n"
+      :scene_break => "\n* * *\n"
+    })
+
+    text = sentence.shape.text.replace("1", sentence.first.text).replace("2", sentence.second.text)
+    @add_sentence(text, at == 0 or sentence.gap is :blank_line | :scene_break, sentence.is_wrapped)
+  }
+
+  @manuscript.add("\n")
+}
+
+fn model_of(front: [Sentence], sections: [Section]) -> Model {
+  var model = Model {}, is_in_numbered = false
+  if front.size > 0 {
+    model.chapters.push(Chapter {
+      title: "Front matter",
+      names: if sections.is_empty() { chapter_names } else { ["0"] },
+    })
+
+    model.add_prose(front)
+  }
+
+  for section in sections {
+    heading = section.heading
+    if not (heading is :deeper and is_in_numbered) {
+      names = heading.answers_to.split_text(", ").map(name => Text(name))
+      model.chapters.push(Chapter { title: heading.text, names })
+      is_in_numbered = heading is :numbered
+    }
+
+    margin = if section.is_spaced { "\n" } else { "" }
+    model.manuscript.add("{margin}{heading.marks}")
+    model.add_sentence(heading.text, true, false)
+    model.manuscript.add("\n{margin}")
+    model.add_prose(section.sentences)
+  }
+
+  model
+}
+
+type Few = Int where 0 <= it <= 3
+
+// A note on the words from `at`, with `before` and `after` words outside its marks. Unless it
+// strays, it names the chapter where they begin.
+data Remark { at: u8, before: Few, extra_faulty: Few, after: Few, name: u8, slip: Slip? }
+type Slip = strays | absent_word | bad_time | commented_out | blank_line_before
+
+// A note's faulty words are `words[from..to]`.
+data Note { line: Int, chapter: Text, words: List<Text>, from: Int, to: Int, time: Text }
+
+fn Model.note_for(self, remark: Remark, line: Int) -> Note {
+  start = Int(remark.at) % @words.size
+  size = remark.before + 1 + remark.extra_faulty + remark.after
+  var words = @words[start..].first_items(size).map(word => word.text.upper_ascii())
+  if remark.slip is some(:absent_word) { words[0] = "moon" }
+  names = if remark.slip is some(:strays) {
+    chapter_names
+  } else {
+    @chapters[@words[start].chapter].names
+  }
+
+  from = min(remark.before, words.size - 1)
+  Note {
+    line,
+    chapter: names[Int(remark.name) % names.size],
+    from,
+    to: min(from + 1 + remark.extra_faulty, words.size),
+    words,
+    time: if remark.slip is some(:bad_time) { "soon" } else { "{remark.name}:07" },
+  }
+}
+
+fn Note.quote(self) -> Text {
+  if @to - @from == @words.size { return @words.join(" ") }
+  faulty = "[[{@words[@from..@to].join(" ")}]]"
+  "{@words[..@from].join(" ")} {faulty} {@words[@to..].join(" ")}".trim()
+}
+
+fn Note.text(self) -> Text { "{@chapter} | {@time} | {@quote()} | again {@line}" }
+
+// Returns each position in the book where a note's words begin, and are all in one chapter.
+fn Model.places(self, note: Note) -> List<Int> {
+  var found = List<Int>()
+  for at, first in @words {
+    run = @words[at..].first_items(note.words.size).filter(word => word.chapter == first.chapter)
+    if run.map(word => word.text.upper_ascii()) == note.words { found.push(at) }
+  }
+
+  found
+}
+
+// A note whose faulty words are the book's from `first` to `last`, inclusive.
+data Hit { note: Note, first: Int, last: Int }
+
+fn Note.at(self, place: Int) -> Hit {
+  Hit { note: self, first: place + @from, last: place + @to - 1 }
+}
+
+fn Model.passage(self, start: Int, end: Int, hits: [Hit], paragraph_break: Str) -> Text {
+  var text = ""
+  for at in start..end {
+    word = @words[at]
+    is_faulty = hits.any(hit => hit.first <= at <= hit.last)
+    opens = is_faulty and not hits.any(hit => hit.first < at <= hit.last)
+    closes = is_faulty and not hits.any(hit => hit.first <= at < hit.last)
+    if at > start {
+      text.add(if word.starts_paragraph { paragraph_break } else { " " })
+    }
+
+    text.add("{word.before}{if opens { "[[" } else { "" }}{word.text}")
+    text.add("{if closes { "]]" } else { "" }}{word.after}")
+  }
+
+  text
+}
+
+fn wrapped(lead: Str, text: Str) -> Text {
+  var rows: List<Text> = [Text(lead)]
+  for at, word in text.words().list() {
+    if at == 0 {
+      rows[0].add(word)
+    } else if rows[rows.size - 1].char_count() + 1 + word.char_count() <= 76 {
+      rows[rows.size - 1].add(" {word}")
+    } else {
+      rows.push("{" ".repeat(lead.size)}{word}")
+    }
+  }
+
+  "{rows.join("\n")}\n"
+}
+
+fn underlined(title: Str) -> Text { "\n\n{title}\n{"=".repeat(title.size)}\n" }
+
+// Cuts the book at each sentence's start that no fault runs across, and keeps the faulty pieces.
+fn Model.retakes(self, hits: [Hit], has_headings: Bool) -> List<Text> {
+  var found = List<Text>(), start = 0, chapter = -1
+  for end in 1..@words.size + 1 {
+    if end < @words.size and not @words[end].starts_sentence { continue }
+    if hits.any(hit => hit.first < end <= hit.last) { continue }
+    inside = hits.filter(hit => start <= hit.first < end).sorted_by(hit => hit.first)
+    if inside.size > 0 {
+      first = @words[start]
+      var text = ""
+      if has_headings and first.chapter != chapter {
+        text.add(underlined(@chapters[first.chapter].title))
+      }
+
+      chapter = first.chapter
+      text.add("\nRetake {found.size + 1} (manuscript line {first.line})\n\n")
+      for paragraph in @passage(start, end, inside, "\n").lines() {
+        text.add("{wrapped("    ", paragraph)}\n")
+      }
+
+      for hit in inside {
+        note = hit.note
+        text.add(
+          wrapped("  * ", "[note {note.line}] {note.time} \"{note.quote()}\": again {note.line}")
+        )
+      }
+
+      found.push(text)
+    }
+
+    start = end
+  }
+
+  found
+}
+
+fn Model.listed(self, note: Note, places: [Int]) -> Text {
+  var text = ""
+  for place in places.first_items(5) {
+    first = @words[place]
+    start = max(place - 4, @words.count(word => word.chapter < first.chapter))
+    end = min(place + note.words.size + 4, @words.count(word => word.chapter <= first.chapter))
+    quote = @passage(start, end, [note.at(place)], " / ")
+    text.add(wrapped("    - ", "{@chapters[first.chapter].title}, line {first.line}: {quote}"))
+  }
+
+  if places.size > 5 { text.add("    - and {places.size - 5} more\n") }
+  text
+}
+
+const no_such_chapter = "The manuscript has no such chapter. Its chapters are listed below.\n"
+
+fn Model.sheet(self, all_notes: [Note], has_headings: Bool) -> Text {
+  var hits = List<Hit>(), set_aside = ""
+  for note in all_notes {
+    anywhere = @places(note)
+    here = anywhere.filter(at => @chapters[@words[at].chapter].names.has(note.chapter))
+    reason: Text = if note.time == "soon" {
+      "The time isn't in the form 4:07 or 1:04:07.\n"
+    } else if here is [place] {
+      hits.push(note.at(place))
+      continue
+    } else if here.size > 1 {
+      "These words fit {here.size} places. Quote more, to choose one:\n{@listed(note, here)}"
+    } else if not @chapters.any(chapter => chapter.names.has(note.chapter)) {
+      no_such_chapter
+    } else if anywhere.is_empty() {
+      "These words aren't in the manuscript.\n"
+    } else {
+      "These words aren't in that chapter, but they are here:\n{@listed(note, anywhere)}"
+    }
+
+    set_aside.add("\n{wrapped("  * ", "[note {note.line}] {note.text()}")}    {reason}")
+  }
+
+  retakes = @retakes(hits, has_headings)
+  var page = "PICKUP SHEET\n{all_notes.size.with_noun("note", "notes")}: {hits.size} in "
+  page.add(
+    "{retakes.size.with_noun("retake", "retakes")}, {all_notes.size - hits.size} set aside.\n"
+  )
+  if hits.size > 0 {
+    page.add("Read each passage whole. Faulty words are [[marked]].\n")
+  }
+
+  page.add(retakes.join(""))
+  if not set_aside.is_empty() {
+    page.add(underlined("SET ASIDE: for a person to resolve") + set_aside)
+  }
+
+  if set_aside.contains(no_such_chapter) {
+    page.add("\nThe manuscript's chapters:\n")
+    for chapter in @chapters { page.add("    {chapter.title}\n") }
+  }
+
+  page
+}
+
+test "the sheet matches a simple model" (
+  front: List<Sentence>,
+  sections: List<Section>,
+  remarks: List<Remark>,
+) {
+  model = model_of(front, sections)
+  if model.words.is_empty() { return }  // The command refuses such a manuscript.
+
+  var lines = List<Text>(), written = List<Note>()
+  for remark in remarks {
+    if remark.slip is some(:blank_line_before) { lines.push("") }
+    note = model.note_for(remark, lines.size + 1)
+    if remark.slip is some(:commented_out) {
+      lines.push("// {note.text()}")
+    } else {
+      lines.push(note.text())
+      written.push(note)
+    }
+  }
+
+  whole = book.read(model.manuscript)
+  expect sheet.render(whole, plan.make(whole, notes.read(lines.join("\n"))))
+    == model.sheet(written, sections.size > 0)
+}
