@@ -47,12 +47,22 @@ const tails = word_set("again aloud as at back her him me them us")
 
 fn is_adverb(word: Word) -> Bool { word.key.ends_with("ly") }
 
+// Italics and bold change nothing about who is speaking.
+fn without_emphasis(marks: Str) -> Text { marks.replace("_", "").replace("*", "") }
+
+// Says whether a word's apostrophe comes after it, as in "James' mother".
+fn is_bare_possessive(word: Word) -> Bool {
+  word.key.ends_with("s") and word.closing is "' " | "’ "
+}
+
 // Says whether the next word is in the same phrase as `prose[at]`.
 fn runs_on(prose: [Word], at: Int) -> Bool {
   word = prose[at]
   if at + 1 == prose.size or word.break_after is not :inline { return false }
-  is_abbreviated = word.closing.trim() == "." and abbreviations.kind(prose, at) is not none
-  prose[at + 1].opening.is_empty() and (word.closing is " " | "-" or is_abbreviated)
+  closing = without_emphasis(word.closing)
+  is_abbreviated = closing.trim() == "." and abbreviations.kind(prose, at) is not none
+  without_emphasis(prose[at + 1].opening).is_empty()
+    and (closing is " " | "-" or is_abbreviated or is_bare_possessive(word))
 }
 
 fn is_listed_verb(prose: [Word], start: Int, at: Int) -> Bool {
@@ -78,9 +88,10 @@ fn find_verb(prose: [Word], start: Int, is_verb: fn(Int) -> Bool) -> Int? {
   for at in start..prose.size {
     word = prose[at]
     if at > start and is_verb(at) { return at }
-    if word.key.ends_with("'s") {
+    is_in_name = word.is_capitalized() or links.has(word.key) or (at > start and word.is_number())
+    if word.key.ends_with("'s") or is_bare_possessive(word) {
       nouns_allowed = 2
-    } else if not (word.is_capitalized() or links.has(word.key) or is_adverb(word)) {
+    } else if not (is_in_name or is_adverb(word)) {
       if nouns_allowed == 0 { return none }
       nouns_allowed -= 1
     }
@@ -91,19 +102,28 @@ fn find_verb(prose: [Word], start: Int, is_verb: fn(Int) -> Bool) -> Int? {
   none
 }
 
+// One can speak to nobody, as in "Anna asked no one in particular."
+fn tells_of_silence(prose: [Word], at: Int) -> Bool {
+  silences.has(prose[at].key) and not (runs_on(prose, at) and prose[at + 1].key == "one")
+}
+
 // Says whether a tag begins at `start`, however it goes on, as in "Anna asked the driver".
 pub fn is_tag(prose: [Word], start: Int) -> Bool {
   verb = find_verb(prose, start, at => is_listed_verb(prose, start, at) or may_be_speech(prose, at))
     else return false
-  not (runs_on(prose, verb) and silences.has(prose[verb + 1].key))
+  not (runs_on(prose, verb) and tells_of_silence(prose, verb + 1))
 }
 
 // Says whether a tag begins at `start` that couldn't stand as a sentence, as in "She asked softly."
 pub fn is_bare_tag(prose: [Word], start: Int) -> Bool {
   verb = find_verb(prose, start, at => is_listed_verb(prose, start, at)) else return false
+  if runs_on(prose, verb) {
+    return is_adverb(prose[verb + 1]) or tails.has(prose[verb + 1].key)
+  }
+
   if verb + 1 < prose.size and not prose[verb + 1].opening.is_empty() {
     return prose[verb].closing.contains(".")  // Otherwise it leads into the next speech.
   }
 
-  not runs_on(prose, verb) or is_adverb(prose[verb + 1]) or tails.has(prose[verb + 1].key)
+  true
 }

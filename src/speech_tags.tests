@@ -1,0 +1,132 @@
+// Puts drawn speeches and tags in a manuscript, and expects the sentences that a reader would hear.
+import ./book
+
+// Takes a manuscript with "/ " before each sentence but the first, and expects those to be found.
+fn expect_sentences(marked: Str) {
+  whole = book.read(marked.replace("/ ", ""))
+  var found = ""
+  for at, word in whole.words {
+    if at > 0 and whole.starts_sentence[at] { found.add("/ ") }
+    found.add("{word.opening}{word.text}{word.closing}")
+    if word.break_after is not :inline { found.add(" ") }
+  }
+
+  expect found.trim() == marked.words().list().join(" ")
+}
+
+table Lead  | text: Str {
+  nothing   | ""
+  sentence  | "Tom sat. / "
+  speech    | "“Go!” / "
+  paragraph | "It was 5 p.m.\n\n/ "
+  heading   | "Chapter 1\n/ "
+}
+
+table Quotes   | open: Str | close: Str {
+  curly        | "“"       | "”"
+  straight     | "\""      | "\""
+  single       | "‘"       | "’"
+  plain_single | "'"       | "'"
+  nested       | "“‘"      | "’”"
+  angled       | "« "      | " »"
+  italic       | "_“"      | "”_"
+  stressed     | "“_"      | "_”"
+}
+
+table Speech   | text: Str {
+  word         | "Why"
+  name         | "Is it Anna"
+  titled       | "Who is Dr. Reyes"
+  abbreviation | "At 5 p.m."
+  pronoun      | "Was it I"
+  number       | "Is it No. 5"
+  sentences    | "Stop. / Who's there"
+}
+
+table Ending | text: Str {
+  question   | "?"
+  cry        | "!"
+  both       | "?!"
+  ellipsis   | "…"
+  dots       | "..."
+  dash       | "—"
+  comma      | ","
+}
+
+table Speaker | text: Str {
+  pronoun     | "she"
+  noun        | "the old man"
+  first       | "I"
+  name        | "Anna"
+  full_name   | "Élise O’Brien"
+  hyphenated  | "Mary-Jane"
+  titled      | "Lt. Col. Voss"
+  initials    | "J. R. Hale"
+  particle    | "Mrs. van der Berg"
+  two         | "Tom and Anna"
+  relative    | "Anna’s little brother"
+  bare_owner  | "James’ mother"
+  numbered    | "Agent 7"
+  italic      | "_Anna_"
+  bold_title  | "**Dr.** Reyes"
+}
+
+table Verb | text: Str {
+  asked    | "asked"
+  said     | "said"
+  present  | "whispers"
+  adverb   | "finally cried"
+  italic   | "_shouted_"
+}
+
+table Tail | text: Str {
+  nothing  | ""
+  adverb   | " softly"
+  italic   | " _again_"
+  listener | " the driver"
+  titled   | " to Mr. Okafor"
+  nobody   | " no one in particular"
+  clause   | ", rising"
+  speech   | ", “or not at all”"
+}
+
+data Tagged {
+  lead: Lead,
+  quotes: Quotes,
+  speech: Speech,
+  ending: Ending,
+  speaker: Speaker,
+  verb: Verb,
+  tail: Tail,
+  is_wrapped: Bool,
+}
+
+fn Tagged.text(self) -> Text {
+  spoken = "{@quotes.open}{@speech.text}{@ending.text}{@quotes.close}"
+  gap = if @is_wrapped { "\n" } else { " " }
+  "{@lead.text}{spoken}{gap}{@speaker.text}{gap}{@verb.text}{@tail.text}. / Tom rose."
+}
+
+test "any speech keeps any tag, and the sentence ends with the tag" (drawn: Tagged) {
+  expect_sentences(drawn.text())
+}
+
+test "every speaker, verb and tail make a tag" {
+  tag = "{each(Speaker.all).text} {each(Verb.all).text}{each(Tail.all).text}"
+  expect_sentences("“Why?” {tag}. / Tom rose.")
+}
+
+test "every listed verb and phrase makes a tag" {
+  for verb in verbs.keys() + phrases { expect_sentences("“Why?” Anna {verb} at once. / Tom rose.") }
+  for verb in first_person_verbs { expect_sentences("“Why?” I {verb} at once. / Tom rose.") }
+}
+
+test "a speech doesn't take an action for its tag" (drawn: Tagged) {
+  if drawn.ending is :comma or drawn.speaker is :pronoun | :noun { return }
+  spoken = "{drawn.quotes.open}{drawn.speech.text}{drawn.ending.text}{drawn.quotes.close}"
+  for action in [
+    "shrugged", "opened the door", "said nothing", "said no more", "left. / Tom asked",
+  ] {
+    expect_sentences("{drawn.lead.text}{spoken} / {drawn.speaker.text} {action}.")
+  }
+}
