@@ -157,6 +157,18 @@ pub fn read(manuscript: Str) -> Book {
     if sentences.follows_title(result.words, at) { not result.starts_sentence[at] }
   }
 
+  // Nor between a speech and its tag, or where there's no punctuation.
+  claim every at in 0..result.words.size {
+    if sentences.begins_tag(result.words, at) or sentences.follows_space(result.words, at) {
+      not result.starts_sentence[at]
+    }
+  }
+
+  // Nor to read on past a plain full stop.
+  claim every at in 0..result.words.size {
+    if sentences.follows_full_stop(result.words, at) { result.starts_sentence[at] }
+  }
+
   lines = words.lines(manuscript)
   var reader = Reader {}
   for at, line in lines {

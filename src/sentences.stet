@@ -115,11 +115,36 @@ pub spec fn follows_title(prose: [Word], at: Int) -> Bool {
     }
 }
 
+// Says whether `prose[at]` begins the tag of a question or a cry, as "she" does in
+// `“Why?” she asked` and "Anna" does in `“Why?” Anna asked.`
+pub spec fn begins_tag(prose: [Word], at: Int) -> Bool {
+  0 < at < prose.size
+    and words.ends_speech(prose[at - 1])
+    and (prose[at].is_lower_case()
+      or (prose[at - 1].break_after is :inline and speech_tags.is_name_and_verb(prose, at)))
+}
+
+// Says whether there's only a space before `prose[at]`, where no reader would stop.
+pub spec fn follows_space(prose: [Word], at: Int) -> Bool {
+  0 < at < prose.size and prose[at - 1].break_after is :inline and prose[at - 1].closing == " "
+}
+
+// Says whether `prose[at]` comes after an ordinary word and its period, and isn't in lower case.
+pub spec fn follows_full_stop(prose: [Word], at: Int) -> Bool {
+  0 < at < prose.size
+    and prose[at - 1].closing == (if prose[at - 1].break_after is :inline { ". " } else { "." })
+    and not (prose[at - 1].is_letter() or prose[at - 1].is_number() or prose[at].is_lower_case())
+    and abbreviations.kind(prose, at - 1) is none
+}
+
 // Says whether `prose[at]` is the first word of a sentence.
 pub fn starts_at(prose: [Word], at: Int) -> Bool {
   require 0 <= at < prose.size
   claim if at == 0 or prose[at - 1].break_after is :section { result }
+  claim if follows_full_stop(prose, at) { result }
   claim if follows_title(prose, at) { not result }
+  claim if begins_tag(prose, at) { not result }
+  claim if follows_space(prose, at) { not result }
 
   if at == 0 { return true }
   match prose[at - 1].break_after {

@@ -48,7 +48,11 @@ const tails = word_set("again aloud as at back her him me them us")
 fn is_adverb(word: Word) -> Bool { word.key.ends_with("ly") }
 
 // Italics and bold change nothing about who is speaking.
-fn without_emphasis(marks: Str) -> Text { marks.replace("_", "").replace("*", "") }
+fn without_emphasis(marks: Str) -> Text {
+  claim if not marks.has('_') and not marks.has('*') { result == marks }
+
+  marks.replace("_", "").replace("*", "")
+}
 
 // Says whether a word's apostrophe comes after it, as in "James' mother".
 fn is_bare_possessive(word: Word) -> Bool {
@@ -114,8 +118,24 @@ pub fn is_tag(prose: [Word], start: Int) -> Bool {
   not (runs_on(prose, verb) and tells_of_silence(prose, verb + 1))
 }
 
+// Says whether the words from `start` are a name, a listed verb and a period, as in "Anna asked."
+pub spec fn is_name_and_verb(prose: [Word], start: Int) -> Bool {
+  0 <= start
+    and start + 1 < prose.size
+    and prose[start].is_capitalized()
+    and prose[start].opening.is_empty()
+    and prose[start].closing == " "
+    and prose[start].break_after is :inline
+    and prose[start + 1].opening.is_empty()
+    and verbs.has(prose[start + 1].key)
+    and prose[start + 1].closing is "." | ". "
+    and abbreviations.kind(prose, start + 1) is none
+}
+
 // Says whether a tag begins at `start` that couldn't stand as a sentence, as in "She asked softly."
 pub fn is_bare_tag(prose: [Word], start: Int) -> Bool {
+  claim if is_name_and_verb(prose, start) { result }
+
   verb = find_verb(prose, start, at => is_listed_verb(prose, start, at)) else return false
   if runs_on(prose, verb) {
     return is_adverb(prose[verb + 1]) or tails.has(prose[verb + 1].key)

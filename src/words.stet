@@ -150,10 +150,34 @@ pub type Stop = period | question_or_exclamation | ellipsis | dash | comma | unm
 
 fn is_silent(c: Char) -> Bool { can_close_quote(c) or c is ' ' | ')' | ']' | '_' | '*' }
 
+// Says whether a word ends a question or a cry in double quotes, as in `“Why?”`.
+pub spec fn ends_speech(word: Word) -> Bool {
+  match word.break_after {
+    :inline => word.closing is "?” " | "!” " | "?\" " | "!\" "
+    :paragraph => word.closing is "?”" | "!”" | "?\"" | "!\""
+    :section => false
+  }
+}
+
 pub fn stop_after(word: Word) -> Stop {
   claim if word.closing is "." | ". " { result is :period }
+  claim if word.closing == " " { result is :unmarked }
+  claim if ends_speech(word) { result is :question_or_exclamation }
 
-  match word.closing.chars.filter(c => not is_silent(c)) {
+  spec marks = word.closing.char_list()
+  prove if ends_speech(word) {
+    marks.size >= 2 and marks[0] is '?' | '!' and every c in marks[1..] { is_silent(c) }
+  }
+
+  prove if ends_speech(word) {
+    marks == [marks[0]] + marks[1..] and marks[1..].filter(c => not is_silent(c)).size == 0
+  }
+
+  prove if ends_speech(word) { marks.filter(c => not is_silent(c)) == [marks[0]] }
+  heard = word.closing.chars.filter(c => not is_silent(c))
+  prove heard == marks.filter(c => not is_silent(c))
+  prove if ends_speech(word) { heard.size == 1 and heard[0] is '?' | '!' }
+  match heard {
     [.., ',' | ';'] => :comma
     [.., '?' | '!' | '‽'] => :question_or_exclamation
     [.., '…'] | [.., '.' | '…', '.'] => :ellipsis
