@@ -21,13 +21,16 @@ const some_set_aside: u8 = 1
 const bad_input: u8 = 2
 const output_lost: u8 = 3
 
-fn main() -> u8 {
-  options = cli.read<Options>("pickups") catch e { return cli.report(e) }
-  (manuscript, note_file) = (
-    io.read_text(options.manuscript.path()),
-    io.read_text(options.notes.path()),
-  ) catch e {
-    return io.report(bad_input, "pickups: {e}")
+// Prints the sheet, and returns the exit code.
+fn print_sheet(manuscript: Str, note_file: Str) -> u8 {
+  spec the_book = book.read(manuscript)
+  spec the_plan = plan.make(the_book, notes.read(note_file))
+  claim (result == bad_input) == the_book.words.is_empty()
+
+  // Unless it reports a failure, what's printed is the sheet for these two files, and all of it.
+  claim if result != bad_input and result != output_lost {
+    io.printed() == sheet.render(the_book, the_plan).bytes
+      and result == if the_plan.set_aside.is_empty() { 0 } else { some_set_aside }
   }
 
   whole = book.read(manuscript)
@@ -41,4 +44,16 @@ fn main() -> u8 {
   }
 
   if decided.set_aside.is_empty() { 0 } else { some_set_aside }
+}
+
+fn main() -> u8 {
+  options = cli.read<Options>("pickups") catch e { return cli.report(e) }
+  (manuscript, note_file) = (
+    io.read_text(options.manuscript.path()),
+    io.read_text(options.notes.path()),
+  ) catch e {
+    return io.report(bad_input, "pickups: {e}")
+  }
+
+  print_sheet(manuscript, note_file)
 }
