@@ -48,6 +48,8 @@ test "a listed place shows its breaks, and doesn't stop inside an abbreviation" 
     .ends_with("    - 2, line 4: 2 / [[We]] left at about 6\n")
   expect sheet_for("# 1\nGo.\n# 2\nWe left at 6 p.m. today.", "1 | 0:01 | we")
     .ends_with("    - 2, line 4: 2 / [[We]] left at 6 p.m.\n")
+  expect sheet_for("# 1\nGo.\n# 2\nAt 6 p.m. we all had left.", "1 | 0:01 | left")
+    .ends_with("    - 2, line 4: p.m. we all had [[left]].\n")
 }
 
 table Piece | text: Str {
@@ -69,12 +71,14 @@ table Piece | text: Str {
   bracket   | "("
 }
 
+fn spell(pieces: [Piece]) -> Text { pieces.map(piece => piece.text).join("") }
+
 // A line of prose. It has at least one word, and begins with no #, which would make it a heading.
 data Row { before: List<Piece>, after: List<Piece> }
 
 fn Row.text(self) -> Text {
   lead = if @before.has(:hash) { "(" } else { "" }
-  "{lead}{@before.map(piece => piece.text).join("")}x{@after.map(piece => piece.text).join("")}"
+  "{lead}{spell(@before)}x{spell(@after)}"
 }
 
 fn on_one_line(text: Str) -> Text { unicode.words(text).join(" ") }
@@ -83,7 +87,7 @@ test "a retake of a whole chapter is the manuscript's own text, wrapped to the p
   title: List<Piece>,
   paragraphs: List<(Row, Row?)>,
 ) {
-  heading = "1. {title.map(piece => piece.text).join("")}x{each("", "#", "?")}"
+  heading = "1. {spell(title)}x{each("", "#", "?")}"
   prose = paragraphs.map(((first, second)) => "{first.text()}\n{second?.text() else ""}")
   expected = List.filled(1, heading) + prose + ["The end"]
   page = sheet_on("# {expected.join("\n\n")}", [on_one_line(expected.join(" "))])
@@ -91,4 +95,17 @@ test "a retake of a whole chapter is the manuscript's own text, wrapped to the p
   expect script.split_text("\n\n").map(on_one_line)
     == "[[{expected.map(on_one_line).join("\n")}]]".lines().map(on_one_line)
   expect script.lines().all(row => unicode.display_width(row) <= 76 or unicode.words(row).size == 1)
+}
+
+test "each note is listed once, whatever its line and the manuscript hold" (
+  rows: List<Row>,
+  written: List<(List<Piece>, List<Piece>, List<Piece>, Bool)>,
+) {
+  lines = written.map(((before, faulty, after, is_readable)) => {
+    "1 | {if is_readable { "0:01" } else { "" }} | {spell(before)}[[{spell(faulty)}]]{spell(after)}"
+  })
+
+  page = sheet_for(rows.map(row => row.text()).join("\n"), lines.join("\n"))
+  expect page.count("[note ") == lines.size
+  for number in 1..lines.size + 1 { expect page.count("\n  * [note {number}] ") == 1 }
 }
