@@ -40,9 +40,40 @@ pub spec fn all_pickups(retakes: [Retake]) -> [Pickup] {
   retakes.flat_map(retake => retake.pickups)
 }
 
+// Says whether a pickup sorts after all of a retake's own.
+spec fn comes_after(pickup: Pickup, retake: Retake) -> Bool {
+  retake.passage.start <= pickup.passage.start
+    and every earlier in retake.pickups { may_precede(earlier, pickup) }
+}
+
 fn Retake.absorb(edit self, take pickup: Pickup) {
+  proved require is_tight(self), is_sorted(self)
+  proved require comes_after(pickup, self), pickup.passage.start < @passage.end
+  claim is_tight(self) and is_sorted(self)
+  claim @passage.start == old @passage.start and identical(@pickups, old @pickups + [old pickup])
+
   @passage.end = max(@passage.end, pickup.passage.end)
   @pickups.push(pickup)
+}
+
+// Adds a pickup to the last retake if they overlap, and otherwise begins a new one.
+fn add(edit retakes: List<Retake>, pickup: Pickup) {
+  proved require are_in_order(retakes)
+  proved require every retake in retakes {
+    is_tight(retake) and is_sorted(retake) and comes_after(pickup, retake)
+  }
+
+  claim identical(all_pickups(retakes), all_pickups(old retakes) + [pickup])
+  claim are_in_order(retakes)
+  claim every retake in retakes {
+    is_tight(retake) and is_sorted(retake) and comes_after(pickup, retake)
+  }
+
+  if edit retakes.last() is some(last) and pickup.passage.start < last.passage.end {
+    last.absorb(pickup)
+  } else {
+    retakes.push(Retake { passage: pickup.passage, pickups: [pickup] })
+  }
 }
 
 // Within a retake, pickups are in the order of their faults, and then in the order they were given.
@@ -55,23 +86,11 @@ pub fn merge(pickups: [Pickup]) -> List<Retake> {
   var retakes = List<Retake>()
   for at, pickup in sorted {
     invariant identical(all_pickups(retakes), sorted[..at])
-    invariant are_in_order(retakes) and every retake in retakes { is_tight(retake) }
-    invariant every retake in retakes {
-      every later in sorted[at..] { retake.passage.start <= later.passage.start }
-    }
+    invariant are_in_order(retakes)
+    invariant every retake in retakes { is_tight(retake) and is_sorted(retake) }
+    invariant at == sorted.size or every retake in retakes { comes_after(sorted[at], retake) }
 
-    invariant every retake in retakes { is_sorted(retake) }
-    invariant every retake in retakes {
-      every earlier in retake.pickups {
-        every later in sorted[at..] { may_precede(earlier, later) }
-      }
-    }
-
-    if edit retakes.last() is some(last) and pickup.passage.start < last.passage.end {
-      last.absorb(pickup)
-    } else {
-      retakes.push(Retake { passage: pickup.passage, pickups: [pickup] })
-    }
+    add(edit retakes, pickup)
   }
 
   retakes
