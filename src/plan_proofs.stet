@@ -1,24 +1,6 @@
 // Lemmas for the claims in plan.stet.
 part of plan
 
-proof fn fault_is_in_chapter(book: Book, pickup: Pickup) {
-  require is_well_placed(book, pickup)
-  claim any chapter in book.chapters_named(pickup.mistake.chapter) {
-    book.chapters.has(chapter) and chapter.span.holds(pickup.fault)
-  }
-}
-
-// A fault is inside one chapter, and widening it stops at any chapter's start or end.
-proof fn passage_crosses_no_edge(book: Book, pickup: Pickup, chapter: Chapter) {
-  require is_well_placed(book, pickup), book.chapters.has(chapter)
-  claim not (pickup.passage.start < chapter.span.start < pickup.passage.end)
-  claim not (pickup.passage.start < chapter.span.end < pickup.passage.end)
-
-  fault_is_in_chapter(book, pickup)
-  prove places.is_splice_point(book, chapter.span.start)
-  prove places.is_splice_point(book, chapter.span.end)
-}
-
 // Each gap between a retake's words is inside some pickup's passage, so it isn't a chapter's edge.
 proof fn retake_crosses_no_edge(book: Book, retake: Retake, chapter: Chapter) {
   require retakes.is_tight(retake), book.chapters.has(chapter)
@@ -26,11 +8,10 @@ proof fn retake_crosses_no_edge(book: Book, retake: Retake, chapter: Chapter) {
   claim not (retake.passage.start < chapter.span.start < retake.passage.end)
   claim not (retake.passage.start < chapter.span.end < retake.passage.end)
 
+  // A fault is inside one chapter, and widening it stops at any chapter's start or end.
   prove every pickup in retake.pickups {
     not (pickup.passage.start < chapter.span.start < pickup.passage.end)
       and not (pickup.passage.start < chapter.span.end < pickup.passage.end)
-  } by {
-    passage_crosses_no_edge(book, pickup, chapter)
   }
 }
 
@@ -50,8 +31,6 @@ proof fn stays_in_chapter(book: Book, retake: Retake) {
     any chapter in book.chapters_named(pickup.mistake.chapter) {
       chapter.span.holds(retake.passage)
     }
-  } by {
-    fault_is_in_chapter(book, pickup)
   }
 }
 

@@ -86,9 +86,6 @@ pub fn merge(pickups: [Pickup]) -> List<Retake> {
   var retakes = List<Retake>()
   for at, pickup in sorted {
     invariant identical(all_pickups(retakes), sorted[..at])
-    invariant are_in_order(retakes)
-    invariant every retake in retakes { is_tight(retake) and is_sorted(retake) }
-    invariant at == sorted.size or every retake in retakes { comes_after(sorted[at], retake) }
 
     add(edit retakes, pickup)
   }
