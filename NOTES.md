@@ -1,7 +1,8 @@
 # Notes
 
 ## Open questions about the spec
-None.
+- Should the sheet use other marks for a manuscript that has `[[ ]]` of its own? Today those are
+  printed as they stand, so they look like faulty words. The notes under the retake give the real ones.
 
 ## Rules that must always hold
 1. Every note is on the sheet exactly once, in a retake or set aside.
@@ -14,6 +15,9 @@ None.
 7. A retake never begins or ends between a title such as "Dr." and the name that follows it.
 8. A paragraph is divided into the same sentences, whichever finished paragraph, heading or scene
    break comes before it.
+9. A retake never begins or ends between a speech and its tag, as in `“Why?” she asked.`
+10. A retake stays in one chapter.
+11. A note in the right form is never set aside as unreadable.
 
 ## Other rules
 - Passages that only touch stay apart. Mistakes in neighboring sentences are two retakes, unless some
@@ -27,6 +31,8 @@ None.
   space before it, as in "Lt.Col."
 - "I." is an initial at the start of a sentence or after an abbreviation, and otherwise the pronoun.
 - A line of notes that can't be understood, even just for its time, is set aside with the reason.
+- A line of notes is divided at its tabs if a time follows the first one, before any bar, or if it has
+  fewer than two bars. Its comment may have either.
 - Identical notes are each kept. Within a retake, notes are in the order of their faulty words, and
   those set aside are in the order of the notes file.
 - Words match whole: "Anna" doesn't match "Anna's". A hyphen divides words. A quote may run across
@@ -46,6 +52,9 @@ None.
   such as "The" or "She", or an opening quote.
 - "St.", "Sr.", "Sra." and "Srta." are read like "etc.", and not as titles. So a blank line after
   one ends the sentence, as it must after "Baker St."
+- Italics and bold don't change how a speech tag is read. "Tom said nothing" isn't a tag, but
+  "Anna asked no one" is.
+- A heading loses the `#` marks at its end only if a space comes before them, so "C#" keeps its own.
 - A retake may begin or end inside a long speech, so its quotation marks may not pair up.
 - The sheet is 76 columns wide. It leaves out scene breaks and paragraphs with no words, shows
   control characters as U+FFFD, and lists at most five of a note's places.

@@ -44,22 +44,52 @@ Sentences end where a reader would end them, so not after `Dr.` or an initial, a
 listed in src/abbreviations.stet, and the verbs of speech in src/speech_tags.stet.
 
 ## What's proved and what's tested
-Once the files have been read into words, chapters, sentences and notes, these are proved for every
-book and every list of notes:
-- Each note ends up exactly once, in a retake or set aside.
-- A note that was understood gets a retake if its words fit exactly one place in its chapter, and
-  otherwise is set aside.
+The proofs hold for every book and every list of notes, in any run that finishes. That the program
+doesn't crash is only tested.
+
+**Notes.** Proved:
+- Each note ends up exactly once, in a retake or set aside, and no line makes two notes.
+- A note is unreadable only if it has too few fields, no chapter, or a time or words that are
+  refused. Words without `[[ ]]` are refused only if there are none.
+- Otherwise it's searched for by the chapter and words on its own line, and its faulty words are those
+  between its `[[ ]]`, or all of them. It gets a retake if they fit exactly one place in that chapter.
+- If they don't, it's set aside, for a reason that's true of it and with the places where they do fit.
+
+Only tested: dividing the file into lines, skipping blank lines and remarks, choosing between bars
+and tabs, which times and which uses of `[[ ]]` are accepted, the comment, and ignoring case and
+accents. So are recognizing headings, and working out which chapters a name stands for.
+
+**Retakes.** Proved:
 - A retake begins and ends at sentence boundaries, holds all of its notes' faulty words, and has no
   sentence that they don't touch.
+- It stays in one chapter, which is one that each of its notes' names stands for.
 - Retakes are in book order, and no word is in two of them. Passages only merge if they overlap.
-- No sentence boundary, and so no retake's start or end, comes after a listed title such as `Dr.`
-  whose period is followed by just a space or a blank line.
+- A retake's notes are in the order of their faulty words.
 
-The reading is only tested: splitting the files into words and notes, understanding a note's line,
-finding chapters and matching their names, and the rest of finding where sentences end. That goes by
-rules of thumb, so an unlisted abbreviation or an unusual speech tag can end a sentence early.
-Looking a title up in the list, titles in italics, and abbreviations that aren't always titles, such
-as `St.` and `No.`, are only tested. So is the rule that a paragraph is divided the same way whatever
-finished text comes before it.
-Printing the sheet, with its marks, is only tested too. The tests compare whole sheets with a simple
-model's, and run a book of 550,000 words with 6,000 notes, which takes a few seconds.
+**Sentences.** Proved:
+- No boundary comes after a listed title such as `Dr.` whose period is followed by just a space or a
+  blank line, or between two words that have just a space between them.
+- No boundary parts a question or a cry in double quotes from a tag in lower case, as in
+  `“Why?” she asked`, even over a blank line. Within a paragraph, the same goes for a tag that's one
+  name, a listed verb and a period, as in `“Why?” Anna asked.`
+- There is a boundary between a plain period and a word that isn't in lower case, unless the period
+  follows a lone letter, a number or a word that's read as an abbreviation.
+
+The rest goes by rules of thumb, so an unlisted abbreviation or an unusual tag, such as
+`Anna, smiling, asked`, can end a sentence early. Only tested: looking words up in the lists, titles
+in italics, abbreviations that aren't always titles, such as `St.` and `No.`, and that a paragraph is
+divided the same way whatever finished text comes before it. Other speeches and tags are tested on
+drawn mixes of quotes, endings, speakers and verbs.
+
+**The printed passage.** Proved:
+- Splitting a paragraph that has words loses, adds and moves nothing, but for making each run of
+  white space one space, and dropping it at the ends.
+- Before it's wrapped, a retake's text is its words and their punctuation, in order, with a blank line
+  between paragraphs and marks around just the faulty words.
+- Unless the command reports a failure, it prints the whole sheet, and exits with 0 just when no note
+  is set aside.
+
+Only tested: gathering the manuscript's lines into paragraphs, wrapping, and laying out the sheet,
+which includes putting every retake and note on it. The tests compare whole sheets, byte for byte, with
+a simple model's that has paragraphs, titled headings, `[[ ]]` and each reason for setting a note aside.
+They also run a book of 550,000 words with 6,000 notes, which takes a few seconds.
