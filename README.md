@@ -82,8 +82,8 @@ divided the same way whatever finished text comes before it. Other speeches and 
 drawn mixes of quotes, endings, speakers and verbs.
 
 **The printed passage.** Proved:
-- Splitting a paragraph that has words loses, adds and moves nothing, but for making each run of
-  white space one space, and dropping it at the ends.
+- Splitting a paragraph that has a letter or a digit loses, adds and moves nothing, but for making
+  each run of white space one space, and dropping it at the ends.
 - Before it's wrapped, a retake's text is its words and their punctuation, in order, with a blank line
   between paragraphs and marks around just the faulty words.
 - Unless the command reports a failure, it prints the whole sheet, and exits with 0 just when no note

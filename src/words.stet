@@ -93,11 +93,14 @@ pub fn split(paragraph: Str, first_line: Int = 1) -> List<Word> {
   // No letter or punctuation is lost, added or moved, unless there are no words at all.
   spec prose = spaced(paragraph.char_list())
   claim result.is_empty() or joined(result) == prose or joined(result) + [' '] == prose
+  claim result.is_empty()
+    == every c in paragraph.char_list() { c.is_space() or not is_alphanumeric(c) }
 
   chars = paragraph.char_list()
   var words = List<Word>(), gap = "", line = first_line, at = 0
   while at < chars.size {
     invariant 0 <= at <= chars.size
+    invariant words.is_empty() == every c in chars[..at] { c.is_space() or not is_alphanumeric(c) }
     invariant joined(words) + gap.bytes == spaced(chars[..at])
     invariant if words.last() is some(word) { word.closing.is_empty() }
 
@@ -117,6 +120,7 @@ pub fn split(paragraph: Str, first_line: Int = 1) -> List<Word> {
     var text = "{c}"
     while at < chars.size and continues_word(chars, at) {
       invariant 0 < at <= chars.size
+      invariant any i in 0..at { not chars[i].is_space() and is_alphanumeric(chars[i]) }
       invariant joined(words) + gap.bytes + text.bytes == spaced(chars[..at])
 
       text.push_char(chars[at])
