@@ -27,3 +27,11 @@ test "a note without exactly one place is set aside, with the reason" {
     :several_places(_, [1, 3]),
   ]
 }
+
+test "prose that looks like a heading doesn't hide a note's other place" {
+  prose =
+    each("He read Smith’s\nIntroduction. It was dull.", "Dedication. That was what he lacked.")
+  whole = book.read("Chapter 1\n\nThe door shut.\n\n{prose}\n\nThe door opened.")
+  plan = make(whole, notes.read("1 | 9:00 | door"))
+  expect plan.set_aside.map(item => item.reason) is [:several_places(_, [_, _])]
+}
