@@ -167,3 +167,60 @@ test "no sentence begins between a title and a name, whatever is around them" (
     }
   }
 }
+
+// Prose that mentions a part of a book, which goes in place of the @.
+table Mention | text: Str {
+  plain       | "It is all told in @."
+  possessive  | "He read Smith’s @. It was dull."
+  plural      | "He liked the Smiths’ @."
+  opening     | "It was late. See @. Tom did."
+  cited       | "He turned to Book II, @. Tom slept."
+  aside       | "Tom had lied (See @)."
+  titled      | "She wrote to Tom about Anna’s @. Was it true?"
+}
+
+const mentioned: List<Text> = ["Chapter 2", "Chapter Eleven", "Introduction", "Epilogue"]
+
+// Paragraphs whose first word could also be a heading.
+const musings: List<Text> = [
+  "Dedication. That was what Tom lacked.",
+  "Dedication—that was what Tom and Anna lacked.",
+  "Introduction: it was all that Anna wanted from Tom.",
+]
+
+fn wrapped_to(width: Int, paragraph: Str) -> Text {
+  var rows = List<Text>()
+  for word in paragraph.words() {
+    if edit rows.last() is some(row) and row.char_count() + word.char_count() < width {
+      row.add(" {word}")
+    } else {
+      rows.push(word)
+    }
+  }
+
+  rows.join("\n")
+}
+
+test "a paragraph stays whole in its chapter, however it's wrapped" {
+  paragraphs =
+    Mention.all.flat_map(mention => mentioned.map(part => mention.text.replace("@", part)))
+  for paragraph in paragraphs + musings {
+    for width in 16..60 {
+      prose = wrapped_to(width, paragraph)
+      book = read("Chapter 1\n\n{prose}\n\nChapter 2")
+      expect (prose, titles(book.chapters)) == (prose, ["Chapter 1", "Chapter 2"])
+      expect book.starts_sentence == read("Chapter 1\n\n{paragraph}\n\nChapter 2").starts_sentence
+    }
+  }
+}
+
+test "a heading is still one after a title or a signature, or with a sentence for its title" {
+  before = each("A Tale of Two Cities\n", "He left.\n\n", "Yours truly, Anna\n\n")
+  heading = each("CHAPTER I.", "Chapter 1. Tom goes to sea.", "Dedication. To my mother.")
+  expect titles_in("{before}{heading}\n\nIt rained.") == ["Front matter", heading]
+}
+
+test "a heading is still one straight after a chapter's unpunctuated last line" {
+  heading = each("Chapter 2", "CHAPTER II.", "Chapter 2: The long way", "Epilogue: Years later.")
+  expect titles_in("Chapter 1\nYours truly, Anna\n{heading}\nIt rained.") == ["Chapter 1", heading]
+}
