@@ -44,7 +44,8 @@
   whole manuscript is searched, whatever chapter a note gives.
 - A heading is read aloud, so a note may be about its words. A deeper `#` heading inside a numbered
   chapter stays in that chapter, unless it begins with "Chapter".
-- A line such as `Chapter 2.` is prose if it's in the middle of a wrapped sentence.
+- A line such as `Chapter 2.` is prose if it's in the middle of a wrapped sentence. Once a numbered or
+  `#` chapter has begun, so is one such as `Dedication. That was what he lacked.`
 - A heading or a scene break, such as `* * *`, always ends a sentence. A blank line does unless the
   sentence plainly goes on. A single line break never does by itself.
 - A title such as "Dr." never ends a sentence, even where it means "Drive", unless a quote closes

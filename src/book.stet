@@ -78,10 +78,18 @@ fn is_mid_sentence(lines: [Text], at: Int) -> Bool {
 
   previous = lines.get(at - 1) else return false
   if headings.read(previous) is not none { return false }
-  words.split(previous).last() is some(word) and word.is_lower_case() and word.closing is "" | ","
+  before = words.split(previous)
+  last = before.last() else return false
+  if last.closing is not "" | "," | "'" | "’" { return false }
+  if last.is_lower_case() and last.closing is "" | "," { return true }
+
+  // A title or a signature may end in a name too, so both lines have to look like prose.
+  is_punctuated = last.opening.has('(') or last.closing != ""
+  (is_punctuated or headings.has_prose_word(before)) and headings.could_end_sentence(lines[at])
 }
 
-fn classify(lines: [Text], at: Int) -> Line {
+// `current` is the heading of the chapter that the line follows.
+fn classify(lines: [Text], at: Int, current: Heading?) -> Line {
   line = unicode.trim(lines[at])
   if line.is_empty() { return :blank }
   if line.chars.all(c => c is ' ' | '*' | '#' | '-' | '=' | '_' | '~' | '•' | '⁂') {
@@ -89,7 +97,10 @@ fn classify(lines: [Text], at: Int) -> Line {
   }
 
   heading = headings.read(line) else return :prose
-  if heading.depth == 0 and is_mid_sentence(lines, at) { :prose } else { :heading(heading) }
+  if heading.depth > 0 { return :heading(heading) }
+  is_past_front = current is some(chapter) and (chapter.is_numbered() or chapter.depth > 0)
+  if is_past_front and headings.is_front_label_in_prose(line) { return :prose }
+  if is_mid_sentence(lines, at) { :prose } else { :heading(heading) }
 }
 
 type Reader {
@@ -172,7 +183,7 @@ pub fn read(manuscript: Str) -> Book {
   lines = words.lines(manuscript)
   var reader = Reader {}
   for at, line in lines {
-    match classify(lines, at) {
+    match classify(lines, at, reader.heading) {
       :blank => reader.end_paragraph()
       :scene_break => reader.end_section()
       :heading(heading) => reader.add_heading(heading, at + 1)

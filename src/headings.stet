@@ -83,3 +83,33 @@ fn has_label_word(text: Str) -> Bool {
   key = first.lower_ascii()
   first != key and (key == "chapter" or part_names.has(key))
 }
+
+// Words that a title may leave in lower case.
+const minor_words: List<Text> = [
+  "a", "an", "and", "as", "at", "but", "by", "for", "from", "in", "of", "on", "or", "the", "to",
+  "with",
+]
+
+// Says whether a line has a word that a title would have given a capital.
+pub fn has_prose_word(line: [Word]) -> Bool {
+  line.any(word => word.is_lower_case() and not minor_words.has(word.key))
+}
+
+// Says whether a line that begins with a label could be the rest of a sentence, as "Chapter 2. It
+// was dull." could. "CHAPTER II." and "Chapter 2: Rain" couldn't.
+pub fn could_end_sentence(line: Str) -> Bool {
+  parts = words.split(line)
+  first = parts.first() else return false
+  if first.text == first.text.upper_ascii() or line.has(':') { return false }
+  has_prose_word(parts) or parts.any(word => word.closing.chars.any(c => c is '.' | '?' | '!'))
+}
+
+// Says whether a line begins with the name of some front matter, and goes on as a sentence would,
+// as "Dedication. That was what he lacked." does.
+pub fn is_front_label_in_prose(line: Str) -> Bool {
+  parts = words.split(line)
+  [first, second, ..] = parts else return false
+  first.key is "dedication" | "epigraph" | "foreword" | "introduction" | "preface"
+    and has_prose_word(parts)
+    and (first.closing.has('.') or second.is_lower_case())
+}
