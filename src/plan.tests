@@ -35,3 +35,8 @@ test "prose that looks like a heading doesn't hide a note's other place" {
   plan = make(whole, notes.read("1 | 9:00 | door"))
   expect plan.set_aside.map(item => item.reason) is [:several_places(_, [_, _])]
 }
+
+test "a chapter that opens in lower case takes its notes" {
+  whole = book.read("Chapter 1\n\nIt rained.\n\nChapter 2\n…and then it was dry.")
+  expect lines_by_retake(make(whole, notes.read("2 | 0:01 | dry\n1 | 0:01 | then"))) == [[1]]
+}
