@@ -224,3 +224,14 @@ test "a heading is still one straight after a chapter's unpunctuated last line" 
   heading = each("Chapter 2", "CHAPTER II.", "Chapter 2: The long way", "Epilogue: Years later.")
   expect titles_in("Chapter 1\nYours truly, Anna\n{heading}\nIt rained.") == ["Chapter 1", heading]
 }
+
+test "a label that's alone after a break is a heading, whatever text follows it" (
+  parts: List<(Token, Marks)>,
+) {
+  text = parts.map(((token, marks)) => spell(token, marks)).join(" ")
+  for before in ["", "and so\n\n", "and so\n* * *\n", "Chapter 1\n"] {
+    for label in ["Chapter 2", "CHAPTER TWENTY-ONE.", "Epilogue"] {
+      expect titles_in("{before}{label}\n{text}").last() == label
+    }
+  }
+}
