@@ -72,13 +72,15 @@ type Line = blank | scene_break | heading(Heading) | prose
 // Says whether the line at `at` is in the middle of a sentence, as "Chapter 2." is after "as told
 // in".
 fn is_mid_sentence(lines: [Text], at: Int) -> Bool {
+  previous = lines.get(at - 1) else ""
+  before = if headings.read(previous) is none { words.split(previous) } else { [] }
+
+  // Wrapping wouldn't end a paragraph's first line after just a label.
+  if before.is_empty() and headings.is_bare_label(lines[at]) { return false }
   if lines.get(at + 1) is some(next) and words.split(next).first() is some(word) {
     if word.is_lower_case() { return true }
   }
 
-  previous = lines.get(at - 1) else return false
-  if headings.read(previous) is not none { return false }
-  before = words.split(previous)
   last = before.last() else return false
   if last.closing is not "" | "," | "'" | "’" { return false }
   if last.is_lower_case() and last.closing is "" | "," { return true }

@@ -50,6 +50,12 @@ fn find_label(line: [Word]) -> (Name, Int)? {
   none
 }
 
+// Says whether a line is a label with no title after it.
+pub fn is_bare_label(line: Str) -> Bool {
+  parts = words.split(line)
+  find_label(parts) is some((_, size)) and size == parts.size
+}
+
 // Drops the marks that end "## Rain ##", but not the # of "C#".
 fn without_closing_marks(text: Str) -> Str {
   bare = text.trim_end_chars("#")
