@@ -40,3 +40,11 @@ test "a chapter that opens in lower case takes its notes" {
   whole = book.read("Chapter 1\n\nIt rained.\n\nChapter 2\n…and then it was dry.")
   expect lines_by_retake(make(whole, notes.read("2 | 0:01 | dry\n1 | 0:01 | then"))) == [[1]]
 }
+
+test "a note may name a chapter by a title that's a number" {
+  whole =
+    book.read("Chapter 2: Seven\n\nIt was dry.\n\nChapter 3: 1984\n\nSo.\n\nChapter 7\n\nDry.")
+  plan = make(whole, notes.read("Seven | 0:01 | dry\n1984 | 0:01 | so"))
+  expect plan.set_aside.map(item => item.reason) is [:several_places(_, [_, _])]
+  expect lines_by_retake(plan) == [[2]]
+}
