@@ -39,7 +39,7 @@
   sentences and paragraphs, but not across chapters.
 - Words outside a note's `[[ ]]` only find the place, and don't widen the retake.
 - If several chapters have the name that a note gives, all of them are searched, and the words must
-  fit one place among them.
+  fit one place among them. So `Seven` means both chapter 7 and a chapter with that title.
 - Text before the first heading is the chapter `0` or `Front matter`. If there are no headings, the
   whole manuscript is searched, whatever chapter a note gives.
 - A heading is read aloud, so a note may be about its words. A deeper `#` heading inside a numbered

@@ -45,15 +45,15 @@ pub fn Book.chapters_named(self, text: Str) -> List<Chapter> {
   claim every chapter in result { @chapters.has(chapter) }
   claim every chapter in @chapters {
     if chapter.heading is some(heading) {
-      result.has(chapter) == heading.names.has(headings.name_of(text))
+      result.has(chapter) == heading.answers_to(headings.names_of(text))
     }
   }
 
   if not @has_headings() { return @chapters }
-  name = headings.name_of(text)
-  is_front = name == :number(0) or name == headings.name_of(front_matter)
+  names = headings.names_of(text)
+  is_front = names.has(:number(0)) or names == headings.names_of(front_matter)
   @chapters.filter(chapter => if chapter.heading is some(heading) {
-    heading.names.has(name)
+    heading.answers_to(names)
   } else {
     is_front
   })

@@ -18,12 +18,16 @@ const part_names: List<Text> = [
   "foreword", "interlude", "introduction", "preface", "prologue",
 ]
 
-// Returns what a note means by its chapter. "3", "Ch. 3" and "Chapter Three" are the same name.
-pub fn name_of(text: Str) -> Name {
+// Returns what a note may mean by its chapter. "3", "Ch. 3" and "Chapter Three" are the same
+// number, but any text may also be a title, as "1984" may.
+pub fn names_of(text: Str) -> List<Name> {
   keys = words.keys(text)
   start = if keys.first() is some("chapter" | "chap" | "ch") { 1 } else { 0 }
-  if numerals.read(keys[start..]) is some(number) { :number(number) } else { :title(keys) }
+  number = numerals.read(keys[start..]) else return [:title(keys)]
+  [:title(keys), :number(number)]
 }
+
+pub fn Heading.answers_to(self, names: [Name]) -> Bool { names.any(name => @names.has(name)) }
 
 fn keys_of(line: [Word]) -> List<Text> { line.map(word => word.key) }
 

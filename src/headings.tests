@@ -1,5 +1,5 @@
 fn answers_to(line: Str, chapter: Str) -> Bool {
-  read(line) is some(heading) and heading.names.has(name_of(chapter))
+  read(line) is some(heading) and heading.answers_to(names_of(chapter))
 }
 
 test "a chapter answers to its number, however either is written" {
