@@ -164,3 +164,15 @@ test "a title stays with its name after a period with no space, and in italics o
     )
   )
 }
+
+test "a tag stays with its speech, whatever comes before its verb" {
+  tag = each(
+    "Anna, smiling, asked",
+    "Anna herself asked",
+    "Anna and her brother asked",
+    "Can asked the driver",
+    "So-yeon asked the driver",
+  )
+
+  expect_sentences("“Where to?” {tag}. / Tom rose.")
+}
