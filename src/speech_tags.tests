@@ -69,6 +69,25 @@ table Speaker | text: Str {
   numbered    | "Agent 7"
   italic      | "_Anna_"
   bold_title  | "**Dr.** Reyes"
+  namesake    | "Can"
+  surname     | "Oh Min"
+  compound    | "One-Eye"
+  epithet     | "Anna the cook"
+  with_kin    | "Anna and her brother"
+}
+
+// What may come between a speaker and the verb.
+table Aside | text: Str {
+  nothing   | ""
+  reflexive | " herself"
+  timing    | " at last"
+  again     | " again"
+  manner    | ", smiling,"
+  clause    | ", who was Dr. Reyes’ niece,"
+  series    | ", tired, cold and wet,"
+  suffix    | ", Jr.,"
+  bracketed | " (his sister)"
+  dashed    | " — half asleep —"
 }
 
 table Verb | text: Str {
@@ -96,6 +115,7 @@ data Tagged {
   speech: Speech,
   ending: Ending,
   speaker: Speaker,
+  aside: Aside,
   verb: Verb,
   tail: Tail,
   is_wrapped: Bool,
@@ -104,7 +124,7 @@ data Tagged {
 fn Tagged.text(self) -> Text {
   spoken = "{@quotes.open}{@speech.text}{@ending.text}{@quotes.close}"
   gap = if @is_wrapped { "\n" } else { " " }
-  "{@lead.text}{spoken}{gap}{@speaker.text}{gap}{@verb.text}{@tail.text}. / Tom rose."
+  "{@lead.text}{spoken}{gap}{@speaker.text}{@aside.text}{gap}{@verb.text}{@tail.text}. / Tom rose."
 }
 
 test "any speech keeps any tag, and the sentence ends with the tag" (drawn: Tagged) {
@@ -114,6 +134,16 @@ test "any speech keeps any tag, and the sentence ends with the tag" (drawn: Tagg
 test "every speaker, verb and tail make a tag" {
   tag = "{each(Speaker.all).text} {each(Verb.all).text}{each(Tail.all).text}"
   expect_sentences("“Why?” {tag}. / Tom rose.")
+}
+
+test "every speaker and aside make a tag" {
+  expect_sentences("“Why?” {each(Speaker.all).text}{each(Aside.all).text} asked him. / Tom rose.")
+}
+
+test "a word that opens sentences can also begin a hyphenated name" {
+  for first in ["A", "An", "Do", "He", "No", "One", "So", "Soon", "You"] {
+    expect_sentences("“Why?” {first}-Jin asked the driver. / Tom rose.")
+  }
 }
 
 test "every listed verb and phrase makes a tag" {
@@ -127,6 +157,19 @@ test "a speech doesn't take an action for its tag" (drawn: Tagged) {
   for action in [
     "shrugged", "opened the door", "said nothing", "said no more", "left. / Tom asked",
   ] {
-    expect_sentences("{drawn.lead.text}{spoken} / {drawn.speaker.text} {action}.")
+    expect_sentences("{drawn.lead.text}{spoken} / {drawn.speaker.text}{drawn.aside.text} {action}.")
   }
+}
+
+test "a sentence that only opens like a name or an aside isn't a tag" {
+  next = each(
+    "Can Tom hear?",
+    "An old man asked the way.",
+    "So it went.",
+    "Later, he turned, groaned, and sat.",
+    "Anna, smiling, left. / Tom, frowning, asked.",
+    "Anna, then: “Well, said who?”",
+  )
+
+  expect_sentences("“Why?” / {next}")
 }
