@@ -76,10 +76,10 @@ accents. So are recognizing headings, and working out which chapters a name stan
   follows a lone letter, a number or a word that's read as an abbreviation.
 
 The rest goes by rules of thumb, so an unlisted abbreviation or an unusual tag, such as
-`Anna, smiling, asked`, can end a sentence early. Only tested: looking words up in the lists, titles
+`Anna wheedled the guard`, can end a sentence early. Only tested: looking words up in the lists, titles
 in italics, abbreviations that aren't always titles, such as `St.` and `No.`, and that a paragraph is
 divided the same way whatever finished text comes before it. Other speeches and tags are tested on
-drawn mixes of quotes, endings, speakers and verbs.
+drawn mixes of quotes, endings, speakers, asides and verbs.
 
 **The printed passage.** Proved:
 - Splitting a paragraph that has a letter or a digit loses, adds and moves nothing, but for making

@@ -74,9 +74,9 @@ fn utterance_ends_sentence(prose: [Word], at: Int) -> Bool {
   next = prose[at + 1]
   if opens_quote(next) { return true }
   if speech_tags.is_bare_tag(prose, at + 1) { return false }
-  if is_sure_start(next) { return true }
-  if closes_inset(prose, at) { return false }
-  not (closes_quote(prose[at]) and speech_tags.is_tag(prose, at + 1))
+  has_tag = closes_quote(prose[at]) and speech_tags.is_tag(prose, at + 1)
+  if is_sure_start(next) { return not (has_tag and speech_tags.may_be_name(next)) }
+  not (has_tag or closes_inset(prose, at))
 }
 
 fn ends_within_paragraph(prose: [Word], at: Int) -> Bool {

@@ -1,7 +1,7 @@
 // Recognizes a speech tag that begins with a capital, such as "Anna asked" or "I said". One in
 // lower case, such as "she asked", needs no recognizing, since no sentence starts that way.
 import ./abbreviations { word_set }
-import ./words { Word }
+import ./words { Word, closes_quote, opens_quote, stop_after }
 
 const verbs = word_set("""
   added adds admitted agreed announced answered answers argued asked asks barked begged began
@@ -37,7 +37,16 @@ const actions = word_set("""
   """)
 
 // Words in lower case that can come between the start of a speaker's name and the verb.
-const links = word_set("al almost and bin da de del der di du had la le of the then van von would")
+const links = word_set("""
+  again al almost and at bin da de del der di du had herself himself just la last le myself now of
+  once still the then van von would
+  """)
+
+// Words that a noun follows, as in "Anna and her brother".
+const determiners = word_set("her his my our the their")
+
+// Names that are also common first words of a sentence.
+const namesakes = word_set("an can do oh so soon")
 
 // Verbs of speech that tell of silence when one of these follows, as in "Tom said nothing."
 const silences = word_set("no nothing")
@@ -58,6 +67,8 @@ fn without_emphasis(marks: Str) -> Text {
 fn is_bare_possessive(word: Word) -> Bool {
   word.key.ends_with("s") and word.closing is "' " | "’ "
 }
+
+fn is_possessive(word: Word) -> Bool { word.key.ends_with("'s") or is_bare_possessive(word) }
 
 // Says whether the next word is in the same phrase as `prose[at]`.
 fn runs_on(prose: [Word], at: Int) -> Bool {
@@ -86,21 +97,51 @@ fn may_be_speech(prose: [Word], at: Int) -> Bool {
     and (not runs_on(prose, at) or is_adverb(prose[at + 1]))
 }
 
+// Says whether an aside may begin or end after `prose[at]`, at a comma, a dash or a bracket.
+fn borders_aside(prose: [Word], at: Int) -> Bool {
+  word = prose[at]
+  next = prose.get(at + 1) else return false
+  if word.break_after is not :inline or closes_quote(word) or opens_quote(next) { return false }
+  match stop_after(word) {
+    :comma | :dash => true
+    :unmarked => word.closing.has(')') or next.opening.has('(')
+    :period | :question_or_exclamation | :ellipsis => false
+  }
+}
+
+// Returns the position of a listed verb that follows the aside which begins at `aside`, as in
+// "Anna, smiling, asked". The speaker begins at `start`.
+fn find_verb_after_aside(prose: [Word], start: Int, aside: Int) -> Int? {
+  var is_due = false
+  for at in aside..prose.size {
+    if is_due and is_listed_verb(prose, start, at) { return at }
+    is_border = borders_aside(prose, at)
+    if not (is_border or runs_on(prose, at)) { return none }
+    is_due = is_border or (is_due and is_adverb(prose[at]))
+  }
+
+  none
+}
+
 // Returns the position of the verb, if the words from `start` are a speaker and then such a verb.
-fn find_verb(prose: [Word], start: Int, is_verb: fn(Int) -> Bool) -> Int? {
+fn find_verb(prose: [Word], start: Int, allows_aside: Bool, is_verb: fn(Int) -> Bool) -> Int? {
   var nouns_allowed = 0  // Two may follow a possessive, as in "Anna's little brother".
   for at in start..prose.size {
     word = prose[at]
     if at > start and is_verb(at) { return at }
-    is_in_name = word.is_capitalized() or links.has(word.key) or (at > start and word.is_number())
-    if word.key.ends_with("'s") or is_bare_possessive(word) {
+    is_in_name = word.is_capitalized()
+      or links.has(word.key)
+      or (at > start and (word.is_number() or prose[at - 1].closing == "-"))
+    if is_possessive(word) or (at > start and determiners.has(word.key)) {
       nouns_allowed = 2
     } else if not (is_in_name or is_adverb(word)) {
       if nouns_allowed == 0 { return none }
       nouns_allowed -= 1
     }
 
-    if not runs_on(prose, at) { return none }
+    if runs_on(prose, at) { continue }
+    if not (allows_aside and borders_aside(prose, at)) { return none }
+    return find_verb_after_aside(prose, start, at + 1)
   }
 
   none
@@ -111,10 +152,15 @@ fn tells_of_silence(prose: [Word], at: Int) -> Bool {
   silences.has(prose[at].key) and not (runs_on(prose, at) and prose[at + 1].key == "one")
 }
 
+// Says whether a common first word of a sentence may be a name here, as in "Can" or "So-yeon".
+pub fn may_be_name(word: Word) -> Bool { namesakes.has(word.key) or word.closing == "-" }
+
 // Says whether a tag begins at `start`, however it goes on, as in "Anna asked the driver".
 pub fn is_tag(prose: [Word], start: Int) -> Bool {
-  verb = find_verb(prose, start, at => is_listed_verb(prose, start, at) or may_be_speech(prose, at))
-    else return false
+  verb = find_verb(prose, start, allows_aside: true, is_verb: at => {
+    is_listed_verb(prose, start, at) or may_be_speech(prose, at)
+  }) else return false
+
   not (runs_on(prose, verb) and tells_of_silence(prose, verb + 1))
 }
 
@@ -136,7 +182,12 @@ pub spec fn is_name_and_verb(prose: [Word], start: Int) -> Bool {
 pub fn is_bare_tag(prose: [Word], start: Int) -> Bool {
   claim if is_name_and_verb(prose, start) { result }
 
-  verb = find_verb(prose, start, at => is_listed_verb(prose, start, at)) else return false
+  verb = find_verb(
+    prose,
+    start,
+    allows_aside: false,
+    is_verb: at => is_listed_verb(prose, start, at),
+  ) else return false
   if runs_on(prose, verb) {
     return is_adverb(prose[verb + 1]) or tails.has(prose[verb + 1].key)
   }

@@ -72,6 +72,7 @@ table Speaker | text: Str {
   namesake    | "Can"
   surname     | "Oh Min"
   compound    | "One-Eye"
+  lower_half  | "Ji-woo"
   epithet     | "Anna the cook"
   with_kin    | "Anna and her brother"
 }
