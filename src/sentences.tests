@@ -176,3 +176,8 @@ test "a tag stays with its speech, whatever comes before its verb" {
 
   expect_sentences("“Where to?” {tag}. / Tom rose.")
 }
+
+test "a tag in the present tense stays with its speech" {
+  tag = each("Anna growls", "I blurt out", "Anna is asking", "Anna shoots back")
+  expect_sentences("“Why?” {tag}. / Tom rises.")
+}
