@@ -174,3 +174,36 @@ test "a sentence that only opens like a name or an aside isn't a tag" {
 
   expect_sentences("“Why?” / {next}")
 }
+
+// A verb for each way that English spells its forms.
+table Forms | plain: Str   | present: Str  | past: Str   | ongoing: Str {
+  regular   | "growl"      | "growls"      | "growled"   | "growling"
+  silent_e  | "grumble"    | "grumbles"    | "grumbled"  | "grumbling"
+  double_e  | "agree"      | "agrees"      | "agreed"    | "agreeing"
+  hissing   | "screech"    | "screeches"   | "screeched" | "screeching"
+  final_o   | "echo"       | "echoes"      | "echoed"    | "echoing"
+  final_y   | "query"      | "queries"     | "queried"   | "querying"
+  doubled   | "quip"       | "quips"       | "quipped"   | "quipping"
+  irregular | "tell"       | "tells"       | "told"      | "telling"
+  phrase    | "cut in"     | "cuts in"     | "cut in"    | "cutting in"
+  retort    | "shoot back" | "shoots back" | "shot back" | "shooting back"
+}
+
+test "a verb of speech makes a tag in any tense" {
+  verb = each(Forms.all)
+  for tag in [
+    "I {verb.plain}",
+    "Anna {verb.present}",
+    "Anna {verb.past}",
+    "Anna was {verb.ongoing}",
+    "Anna keeps {verb.ongoing}",
+    "I heard myself {verb.plain}",
+  ] {
+    expect_sentences("“Why?” {tag} at once. / Tom rose.")
+  }
+}
+
+test "a verb of speech isn't a tag where it's a noun or is done to someone" {
+  next = each("Tom’s questions hung there.", "Anna was asked to leave.", "The screams stopped.")
+  expect_sentences("“Why?” / {next}")
+}
