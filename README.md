@@ -41,7 +41,7 @@ such as `Chapter 2`, `CHAPTER II. The Keeper` or `Prologue`. Put `# ` before any
 
 Sentences end where a reader would end them, so not after `Dr.` or an initial, and not between
 `"Why?"` and `she asked` or `Anna asked`. Where it's unclear, the retake runs on. The abbreviations are
-listed in src/abbreviations.stet, and the verbs of speech in src/speech_tags.stet.
+listed in src/abbreviations.stet, and the verbs of speech in src/speech_verbs.stet.
 
 ## What's proved and what's tested
 The proofs hold for every book and every list of notes, in any run that finishes. That the program

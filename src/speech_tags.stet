@@ -1,32 +1,11 @@
 // Recognizes a speech tag that begins with a capital, such as "Anna asked" or "I said". One in
 // lower case, such as "she asked", needs no recognizing, since no sentence starts that way.
 import ./abbreviations { word_set }
+import ./speech_verbs { first_person_verbs, ongoing_verbs, phrases, verbs }
 import ./words { Word, closes_quote, opens_quote, stop_after }
 
-const verbs = word_set("""
-  added adds admitted agreed announced answered answers argued asked asks barked begged began
-  bellowed blurted boomed breathed called calls challenged chimed chorused coaxed commanded
-  complained continued continues countered cried cries croaked declared demanded demands drawled
-  echoed enquired exclaimed exclaims explained gasped groaned growled grumbled grunted guessed
-  hissed hollered howled inquired inquires insisted insists interjected interrupted joked managed
-  moaned mouthed mumbled murmured murmurs mused muttered mutters objected offered ordered panted
-  persisted pleaded pleads pressed prodded prompted protested queried questioned quipped rasped
-  remarked repeated repeats replied replies responded retorted roared said says scoffed screamed
-  screams screeched shouted shouts shrieked snapped snaps snarled sneered sobbed spat spluttered
-  sputtered squeaked squealed stammered stuttered suggested teased think thinks thought thundered
-  told urged ventured wailed warned whimpered whined whispered whispers wondered wonders yelled
-  yells yelped
-  """)
-
-// Only "I" takes these. After a name they'd more likely be nouns.
-const first_person_verbs = word_set("""
-  add answer ask beg call cry demand exclaim gasp hiss insist mumble murmur mutter plead repeat
-  reply say scream shout snap tell whisper wonder yell
-  """)
-
-const phrases: List<Text> = [
-  "broke in", "burst out", "cut in", "put in", "wanted to know", "went on",
-]
+// Words that lead to a verb such as "asking".
+const auxiliaries = word_set("am are is keep keeps kept was were")
 
 // Verbs that can stand alone after a name, and plainly aren't a way of speaking.
 const actions = word_set("""
@@ -85,12 +64,20 @@ fn is_listed_verb(prose: [Word], start: Int, at: Int) -> Bool {
   verbs.has(key) or (prose[start].key == "i" and first_person_verbs.has(key))
 }
 
+fn begins_phrase(prose: [Word], at: Int) -> Bool {
+  following = prose[at..].first_items(3).map(next => "{next.key} ").join("")
+  phrases.any(phrase => following.strip_prefix(phrase) is some(rest) and rest.starts_with(" "))
+}
+
 // No list has every verb, so one that stands alone, as in "Anna wheedled.", gets the benefit of the
 // doubt.
 fn may_be_speech(prose: [Word], at: Int) -> Bool {
   word = prose[at]
-  following = prose[at..].first_items(3).map(next => next.key).join(" ")
-  if phrases.any(phrase => "{following} ".starts_with("{phrase} ")) { return true }
+  if begins_phrase(prose, at) { return true }
+  if auxiliaries.has(word.key) and runs_on(prose, at) {
+    return ongoing_verbs.has(prose[at + 1].key) or begins_phrase(prose, at + 1)
+  }
+
   word.is_lower_case()
     and word.key.ends_with("ed")
     and not actions.has(word.key)
@@ -158,7 +145,8 @@ pub fn may_be_name(word: Word) -> Bool { namesakes.has(word.key) or word.closing
 // Says whether a tag begins at `start`, however it goes on, as in "Anna asked the driver".
 pub fn is_tag(prose: [Word], start: Int) -> Bool {
   verb = find_verb(prose, start, allows_aside: true, is_verb: at => {
-    is_listed_verb(prose, start, at) or may_be_speech(prose, at)
+    is_noun = is_possessive(prose[at - 1]) and prose[at].key.ends_with("s")  // "Tom's orders"
+    not is_noun and (is_listed_verb(prose, start, at) or may_be_speech(prose, at))
   }) else return false
 
   not (runs_on(prose, verb) and tells_of_silence(prose, verb + 1))
