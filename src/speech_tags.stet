@@ -1,7 +1,7 @@
 // Recognizes a speech tag that begins with a capital, such as "Anna asked" or "I said". One in
 // lower case, such as "she asked", needs no recognizing, since no sentence starts that way.
 import ./abbreviations { word_set }
-import ./speech_verbs { first_person_verbs, ongoing_verbs, phrases, verbs }
+import ./speech_verbs { ongoing_verbs, phrases, plain_verbs, verbs }
 import ./words { Word, closes_quote, opens_quote, stop_after }
 
 // Words that lead to a verb such as "asking".
@@ -61,7 +61,9 @@ fn runs_on(prose: [Word], at: Int) -> Bool {
 
 fn is_listed_verb(prose: [Word], start: Int, at: Int) -> Bool {
   key = prose[at].key
-  verbs.has(key) or (prose[start].key == "i" and first_person_verbs.has(key))
+  if verbs.has(key) { return true }
+  plain_verbs.has(key)
+    and (prose[start].key == "i" or prose[start..at].any(word => word.key == "and"))
 }
 
 fn begins_phrase(prose: [Word], at: Int) -> Bool {

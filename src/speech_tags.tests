@@ -149,7 +149,7 @@ test "a word that opens sentences can also begin a hyphenated name" {
 
 test "every listed verb and phrase makes a tag" {
   for verb in verbs.keys() + phrases { expect_sentences("“Why?” Anna {verb} at once. / Tom rose.") }
-  for verb in first_person_verbs { expect_sentences("“Why?” I {verb} at once. / Tom rose.") }
+  for verb in plain_verbs { expect_sentences("“Why?” I {verb} at once. / Tom rose.") }
 }
 
 test "a speech doesn't take an action for its tag" (drawn: Tagged) {
@@ -193,6 +193,7 @@ test "a verb of speech makes a tag in any tense" {
   verb = each(Forms.all)
   for tag in [
     "I {verb.plain}",
+    "Tom and Anna {verb.plain}",
     "Anna {verb.present}",
     "Anna {verb.past}",
     "Anna was {verb.ongoing}",

@@ -49,8 +49,8 @@ const all_forms = listed.keys().map(entry => forms_of(entry))
 // The forms that follow a name.
 pub const verbs = Set.of(all_forms.map(forms => forms.present) + all_forms.map(forms => forms.past))
 
-// Only "I" takes these. After a name they'd more likely be nouns.
-pub const first_person_verbs = Set.of(all_forms.map(forms => forms.plain))
+// Only "I" and several speakers take these. After one name they'd more likely be nouns.
+pub const plain_verbs = Set.of(all_forms.map(forms => forms.plain))
 
 // The forms that follow a word such as "was".
 pub const ongoing_verbs = Set.of(all_forms.map(forms => forms.ongoing))
