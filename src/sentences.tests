@@ -181,3 +181,14 @@ test "a tag in the present tense stays with its speech" {
   tag = each("Anna growls", "I blurt out", "Anna is asking", "Anna shoots back")
   expect_sentences("“Why?” {tag}. / Tom rises.")
 }
+
+test "a blank line or a period doesn't strand the rest of a sentence" {
+  expect_sentences(
+    each(
+      "“Why?”\n\nAnna asked. / Tom rose.",
+      "“Go.”\n\nshe said. / Tom rose.",
+      "“Go.” Anna said softly. / Tom rose.",
+      "We left at 5 p.m.\n\nand drove. / Tom rose.",
+    )
+  )
+}
