@@ -115,13 +115,17 @@ pub spec fn follows_title(prose: [Word], at: Int) -> Bool {
     }
 }
 
-// Says whether `prose[at]` begins the tag of a question or a cry, as "she" does in
-// `“Why?” she asked` and "Anna" does in `“Why?” Anna asked.`
+// Says whether `prose[at]` begins the tag of a speech, as "she" does in `“Why?” she asked` and "Anna"
+// does in `“Why?” Anna asked.` After a period or a blank line, "Anna agreed." may be a sentence, and
+// after both, the speech is finished.
 pub spec fn begins_tag(prose: [Word], at: Int) -> Bool {
-  0 < at < prose.size
-    and words.ends_speech(prose[at - 1])
-    and (prose[at].is_lower_case()
-      or (prose[at - 1].break_after is :inline and speech_tags.is_name_and_verb(prose, at)))
+  if not 0 < at < prose.size { return false }
+  is_question = words.ends_speech(prose[at - 1])
+  if not is_question and not words.ends_statement(prose[at - 1]) { return false }
+  if prose[at].is_lower_case() { return true }
+  if not speech_tags.is_name_and_verb(prose, at) { return false }
+  is_inline = prose[at - 1].break_after is :inline
+  if prose[at + 1].key is "asked" | "said" { is_question or is_inline } else { is_question and is_inline }
 }
 
 // Says whether there's only a space before `prose[at]`, where no reader would stop.

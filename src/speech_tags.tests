@@ -208,3 +208,18 @@ test "a verb of speech isn't a tag where it's a noun or is done to someone" {
   next = each("Tom’s questions hung there.", "Anna was asked to leave.", "The screams stopped.")
   expect_sentences("“Why?” / {next}")
 }
+
+test "a tag that can't be a sentence stays with its speech, over a blank line or a period" (
+  drawn: Tagged,
+) {
+  (ending, gap) = each((drawn.ending.text, "\n\n"), (".", " "))
+  spoken = "{drawn.lead.text}{drawn.quotes.open}{drawn.speech.text}{ending}{drawn.quotes.close}"
+  for verb in ["asked", "says", "demanded sharply"] {
+    expect_sentences("{spoken}{gap}{drawn.speaker.text} {verb}. / Tom rose.")
+  }
+}
+
+test "a paragraph that can stand by itself isn't a tag" {
+  next = each("Anna agreed.", "Anna asked again.", "Anna said nothing.", "Anna said, “Because.”")
+  expect_sentences("“Go{each("?", ".")}”\n\n/ {next}")
+}

@@ -163,6 +163,15 @@ pub spec fn ends_speech(word: Word) -> Bool {
   }
 }
 
+// Says whether a word ends a statement in double quotes, as in `“Go.”`.
+pub spec fn ends_statement(word: Word) -> Bool {
+  match word.break_after {
+    :inline => word.closing is ".” " | ".\" "
+    :paragraph => word.closing is ".”" | ".\""
+    :section => false
+  }
+}
+
 pub fn stop_after(word: Word) -> Stop {
   claim if word.closing is "." | ". " { result is :period }
   claim if word.closing == " " { result is :unmarked }
