@@ -48,11 +48,13 @@
   `#` chapter has begun, so is one such as `Dedication. That was what he lacked.`
 - A heading or a scene break, such as `* * *`, always ends a sentence. A blank line does unless the
   sentence plainly goes on. A single line break never does by itself.
+- A tag that could be nothing else, such as "Anna asked." or "Anna said softly.", stays with its speech
+  after a period or a blank line, but not after both. One in lower case always stays.
 - A title such as "Dr." never ends a sentence, even where it means "Drive", unless a quote closes
   after it. After "etc.", "p.m.", an initial or an ellipsis, the sentence only ends before a word
   such as "The" or "She", or an opening quote.
 - "St.", "Sr.", "Sra." and "Srta." are read like "etc.", and not as titles. So a blank line after
-  one ends the sentence, as it must after "Baker St."
+  one ends the sentence, as it must after "Baker St.", unless a word in lower case follows.
 - Italics and bold don't change how a speech tag is read. "Tom said nothing" isn't a tag, but
   "Anna asked no one" is.
 - A heading loses the `#` marks at its end only if a space comes before them, so "C#" keeps its own.

@@ -69,9 +69,11 @@ accents. So are recognizing headings, and working out which chapters a name stan
 **Sentences.** Proved:
 - No boundary comes after a listed title such as `Dr.` whose period is followed by just a space or a
   blank line, or between two words that have just a space between them.
-- No boundary parts a question or a cry in double quotes from a tag in lower case, as in
-  `“Why?” she asked`, even over a blank line. Within a paragraph, the same goes for a tag that's one
-  name, a listed verb and a period, as in `“Why?” Anna asked.`
+- No boundary parts a speech that ends in `?”`, `!”` or `.”` from a tag in lower case, as in
+  `“Why?” she asked`, even over a blank line.
+- Nor does one part a question or a cry in double quotes from a tag that's one name, a listed verb and a
+  period, as in `“Why?” Anna asked.` With `asked` or `said`, that's so over a blank line too, or after
+  `.”` in the same paragraph.
 - There is a boundary between a plain period and a word that isn't in lower case, unless the period
   follows a lone letter, a number or a word that's read as an abbreviation.
 

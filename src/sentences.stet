@@ -35,6 +35,7 @@ fn is_item_number(prose: [Word], at: Int) -> Bool {
 fn period_ends_sentence(prose: [Word], at: Int) -> Bool {
   word = prose[at]
   next = prose[at + 1]
+  if closes_quote(word) and speech_tags.is_stranded_tag(prose, at + 1) { return false }
   if not word.closing.trim_chars(emphasis).starts_with(".") { return true }
   if closes_quote(word) {
     return abbreviations.kind(prose, at) != :leads_on or is_sure_start(next)
@@ -93,13 +94,18 @@ fn ends_within_paragraph(prose: [Word], at: Int) -> Bool {
 
 // A blank line ends a sentence, unless it plainly interrupts one, as a page break can.
 fn ends_at_blank_line(prose: [Word], at: Int) -> Bool {
-  match stop_after(prose[at]) {
+  word = prose[at]
+  next = prose[at + 1]
+  match stop_after(word) {
     :period => {
-      is_bare_period = prose[at].closing.trim_chars(emphasis) == "."
-      not (is_bare_period and abbreviations.kind(prose, at) == :leads_on)
+      kind = abbreviations.kind(prose, at)
+      if next.is_lower_case() and (closes_quote(word) or kind is not none) { return false }
+      not (word.closing.trim_chars(emphasis) == "." and kind == :leads_on)
     }
     :comma => false
-    :question_or_exclamation | :ellipsis | :dash | :unmarked => not prose[at + 1].is_lower_case()
+    :question_or_exclamation | :ellipsis | :dash => not (next.is_lower_case()
+      or (closes_quote(word) and speech_tags.is_stranded_tag(prose, at + 1)))
+    :unmarked => not next.is_lower_case()
   }
 }
 
@@ -115,9 +121,9 @@ pub spec fn follows_title(prose: [Word], at: Int) -> Bool {
     }
 }
 
-// Says whether `prose[at]` begins the tag of a speech, as "she" does in `“Why?” she asked` and "Anna"
-// does in `“Why?” Anna asked.` After a period or a blank line, "Anna agreed." may be a sentence, and
-// after both, the speech is finished.
+// Says whether `prose[at]` begins the tag of a speech, as "she" does in `“Why?” she asked` and
+// "Anna" does in `“Why?” Anna asked.` After a period or a blank line, "Anna agreed." may be a
+// sentence, and after both, the speech is finished.
 pub spec fn begins_tag(prose: [Word], at: Int) -> Bool {
   if not 0 < at < prose.size { return false }
   is_question = words.ends_speech(prose[at - 1])
@@ -125,7 +131,11 @@ pub spec fn begins_tag(prose: [Word], at: Int) -> Bool {
   if prose[at].is_lower_case() { return true }
   if not speech_tags.is_name_and_verb(prose, at) { return false }
   is_inline = prose[at - 1].break_after is :inline
-  if prose[at + 1].key is "asked" | "said" { is_question or is_inline } else { is_question and is_inline }
+  if prose[at + 1].key is "asked" | "said" {
+    is_question or is_inline
+  } else {
+    is_question and is_inline
+  }
 }
 
 // Says whether there's only a space before `prose[at]`, where no reader would stop.

@@ -33,6 +33,11 @@ const silences = word_set("no nothing")
 // Words that follow the verb in a tag more often than in a sentence of its own.
 const tails = word_set("again aloud as at back her him me them us")
 
+// Says whether a verb makes no sentence without a speech, unlike "agreed" or "gasped".
+fn needs_speech(word: Word) -> Bool {
+  word.key is "asked" | "asks" | "demanded" | "demands" | "inquired" | "inquires" | "said" | "says"
+}
+
 fn is_adverb(word: Word) -> Bool { word.key.ends_with("ly") }
 
 // Italics and bold change nothing about who is speaking.
@@ -187,4 +192,16 @@ pub fn is_bare_tag(prose: [Word], start: Int) -> Bool {
   }
 
   true
+}
+
+// Says whether the words from `start` are a whole tag that could be nothing else, as in "Anna
+// asked." or "Anna said softly."
+pub fn is_stranded_tag(prose: [Word], start: Int) -> Bool {
+  claim if is_name_and_verb(prose, start) and prose[start + 1].key is "asked" | "said" { result }
+
+  if opens_quote(prose[start]) { return false }
+  verb = find_verb(prose, start, allows_aside: false, is_verb: at => needs_speech(prose[at]))
+    else return false
+  last = if runs_on(prose, verb) and is_adverb(prose[verb + 1]) { verb + 1 } else { verb }
+  prose[last].closing.contains(".")
 }
