@@ -192,3 +192,9 @@ test "a blank line or a period doesn't strand the rest of a sentence" {
     )
   )
 }
+
+test "a quoted name after an initial doesn't begin a sentence" {
+  expect_sentences(
+    each("John F. “Jack” Kennedy spoke. / He rose.", "The U.S. “War on Drugs” failed. / He rose.")
+  )
+}
