@@ -198,3 +198,14 @@ test "a quoted name after an initial doesn't begin a sentence" {
     each("John F. “Jack” Kennedy spoke. / He rose.", "The U.S. “War on Drugs” failed. / He rose.")
   )
 }
+
+test "after an abbreviation, a speech begins a sentence and a quoted phrase doesn't" {
+  (open, close) = each(("\"", "\""), ("“", "”"), ("'", "'"), ("‘", "’"), ("“_", "_”"))
+  quoted = each("Jack", "The Boss", "War on Drugs", "Dr. No")
+  for abbreviation in ["John F.", "the U.S.", "Acme Inc.", "Baker St.", "the 5 p.m."] {
+    expect_sentences("We saw {abbreviation} {open}{quoted}{close} then. / Tom didn't.")
+    for ending in [",", "?", "!"] {
+      expect_sentences("We saw {abbreviation} / {open}{quoted}{ending}{close} she said.")
+    }
+  }
+}
