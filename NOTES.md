@@ -52,7 +52,8 @@
   after a period or a blank line, but not after both. One in lower case always stays.
 - A title such as "Dr." never ends a sentence, even where it means "Drive", unless a quote closes
   after it. After "etc.", "p.m.", an initial or an ellipsis, the sentence only ends before a word
-  such as "The" or "She", or an opening quote.
+  such as "The" or "She", or an opening quote. A quoted phrase, as in `John F. “Jack” Kennedy`,
+  doesn't end an abbreviation's sentence.
 - "St.", "Sr.", "Sra." and "Srta." are read like "etc.", and not as titles. So a blank line after
   one ends the sentence, as it must after "Baker St.", unless a word in lower case follows.
 - Italics and bold don't change how a speech tag is read. "Tom said nothing" isn't a tag, but

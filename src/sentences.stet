@@ -26,6 +26,21 @@ fn is_sure_start(word: Word) -> Bool {
   starters.has(word.key) and not is_initial(word)
 }
 
+// Says whether `prose[start]` opens a quotation that closes with no punctuation, as a nickname does
+// and a speech doesn't.
+fn opens_quoted_phrase(prose: [Word], start: Int) -> Bool {
+  if not opens_quote(prose[start]) { return false }
+  for at in start..prose.size {
+    word = prose[at]
+    if word.break_after is not :inline { return false }
+    if closes_quote(word) { return stop_after(word) is :unmarked }
+    is_abbreviated = stop_after(word) is :period and abbreviations.kind(prose, at) == :leads_on
+    if stop_after(word) is not :unmarked and not is_abbreviated { return false }
+  }
+
+  false
+}
+
 // Says whether `prose[at]` numbers an item of a list, as in "2. Add salt."
 fn is_item_number(prose: [Word], at: Int) -> Bool {
   starts_paragraph = at == 0 or prose[at - 1].break_after is not :inline
@@ -47,7 +62,7 @@ fn period_ends_sentence(prose: [Word], at: Int) -> Bool {
   match kind {
     :leads_on => false
     :before_number => not next.is_number()
-    :may_end => is_sure_start(next)
+    :may_end => is_sure_start(next) and not opens_quoted_phrase(prose, at + 1)
   }
 }
 
