@@ -31,3 +31,11 @@ test "a fault widens to the sentences that it touches" {
   expect widen(whole, Span { start: 0, end: 1 }) == Span { start: 0, end: 1 }
   expect widen(whole, Span { start: 10, end: 11 }) == Span { start: 9, end: 12 }
 }
+
+test "words are found without their strokes, ligatures or italics" {
+  whole = book.read("Søren left Łódź on the _Titanic_’s deck with an encyclopædia.")
+  for text in ["Soren", "Lodz", "Titanic's", "encyclopaedia"] {
+    quote = Note { line: 1, text: "1 | 0:00 | {text}" }.mistake().quote
+    expect search(whole, whole.chapters, quote) is :once(_)
+  }
+}
