@@ -53,3 +53,17 @@ test "the words join to give the prose back" (parts: List<Piece>) {
 }
 
 expect lines("\u{feff}a\r\nb\rc\n\nd") == ["a", "b", "c", "", "d"]
+
+test "every letter of Latin-1 and Latin Extended-A can be typed in plain letters" {
+  for code in u32(0xc0)..0x180 {
+    c = Char.of(code) else panic("it's below the surrogates")
+    if unicode.is_letter(c) { expect (c, key_of("{c}").is_ascii()) == (c, true) }
+  }
+}
+
+test "italics and bold around a word don't change its keys" {
+  word = each("Titanic", "R2", "Café", "well-read")
+  ending = each("", "'s", "’s deck", "’ll", "’ deck", ".")
+  mark = each("_", "*", "**", "_**")
+  expect keys("the {mark}{word}{mark}{ending}") == keys("the {word}{ending}")
+}
