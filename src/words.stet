@@ -28,6 +28,17 @@ fn can_close_quote(c: Char) -> Bool { is_straight_quote(c) or c is '”' | '’'
 fn is_apostrophe(c: Char) -> Bool { c is '\'' | '’' | '‘' | 'ʼ' }
 fn is_alphanumeric(c: Char) -> Bool { unicode.is_letter(c) or unicode.category(c).label[0] == 'N' }
 
+const max_emphasis = 3  // As in "***", which is bold and italic.
+
+fn is_emphasis(c: Char) -> Bool { c is '_' | '*' }
+
+// Says whether italics or bold end at `at` before an ending such as the 's of "_Titanic_'s".
+fn leads_to_ending(chars: [Char], at: Int) -> Bool {
+  rest = chars[at..].first_items(max_emphasis + 2)
+  end = rest.find_where(c => not is_emphasis(c)) else return false
+  is_apostrophe(rest[end]) and rest.get(end + 1) is some(c) and is_alphanumeric(c)
+}
+
 // Says whether the character at `at` belongs to the word that's just before it, as the apostrophe
 // does in "don't" and the point in "3.50". A hyphen doesn't, so "well known" matches "well-known".
 fn continues_word(chars: [Char], at: Int) -> Bool {
@@ -36,18 +47,41 @@ fn continues_word(chars: [Char], at: Int) -> Bool {
   c = chars[at]
   if c.is_space() { return false }
   if is_alphanumeric(c) or unicode.category(c).label[0] == 'M' { return true }
+  if is_emphasis(c) { return leads_to_ending(chars, at) }
   next = chars.get(at + 1) else return false
   if c is '.' | ',' { return chars[at - 1].is_digit() and next.is_digit() }
   (is_apostrophe(c) or c is '\u{ad}' | '\u{200c}' | '\u{200d}') and is_alphanumeric(next)
 }
 
-// Drops what a proofer wouldn't type: case, accents, ligatures, soft hyphens and curly apostrophes.
+// How a proofer would type the lower-case letters that Unicode doesn't take apart.
+table plain_spelling(c: Char) -> Str? {
+  'æ'        => "ae"
+  'đ' or 'ð' => "d"
+  'ħ'        => "h"
+  'ı'        => "i"
+  'ĸ'        => "k"
+  'ł'        => "l"
+  'ŋ'        => "ng"
+  'ø'        => "o"
+  'œ'        => "oe"
+  'ŧ'        => "t"
+  'þ'        => "th"
+  '·'        => ""  // It's what is left of the dot in "ŀ".
+  else       => none
+}
+
+// Drops what a proofer wouldn't type: case, accents, ligatures, italics, soft hyphens and curly
+// apostrophes.
 fn key_of(text: Str) -> Text {
-  if text.is_ascii() { return text.lower_ascii() }
+  if text.is_ascii() and not text.chars.any(is_emphasis) { return text.lower_ascii() }
   var key = ""
   for c in unicode.fold_full(unicode.nfkd(text)).chars {
-    if c is '\u{300}'..='\u{36f}' or unicode.is_default_ignorable(c) { continue }
-    key.push_char(if is_apostrophe(c) { '\'' } else { c })
+    if c is '\u{300}'..='\u{36f}' or is_emphasis(c) or unicode.is_default_ignorable(c) { continue }
+    if plain_spelling(c) is some(letters) {
+      key.add(letters)
+    } else {
+      key.push_char(if is_apostrophe(c) { '\'' } else { c })
+    }
   }
 
   key
