@@ -109,3 +109,14 @@ test "each note is listed once, whatever its line and the manuscript hold" (
   expect page.count("[note ") == lines.size
   for number in 1..lines.size + 1 { expect page.count("\n  * [note {number}] ") == 1 }
 }
+
+// Returns the quotes that the sheet suggests for its last note.
+fn suggestions(page: Str) -> List<Text> {
+  page.split_text("\n    - ").list()[1..].map(item => on_one_line(item.cut_text(": ").1 else ""))
+}
+
+test "a suggested quote chooses its place, though the manuscript has a bar" {
+  manuscript = "It said Stop | Go. He left. She ran and left."
+  quote = suggestions(sheet_on(manuscript, ["left"]))[0]
+  expect sheet_on(manuscript, [quote]).contains("\n    He [[left]].\n")
+}
