@@ -120,3 +120,23 @@ test "a suggested quote chooses its place, though the manuscript has a bar" {
   quote = suggestions(sheet_on(manuscript, ["left"]))[0]
   expect sheet_on(manuscript, [quote]).contains("\n    He [[left]].\n")
 }
+
+table Filler | text: Str {
+  space      | " "
+  bar        | " | "
+  tight_bar  | "|"
+  tab        | "\t"
+  period     | ". "
+  paragraph  | ".\n\n"
+  quotes     | "?” “"
+  brackets   | "] ["
+}
+
+test "any suggested quote can be pasted back, and marks the same word" (fillers: List<Filler>) {
+  var manuscript = "Start "
+  for at, filler in fillers.first_items(8) { manuscript.add("w{at}{filler.text}") }
+  manuscript.add("left now. Nobody else had ever left.")
+  quotes = suggestions(sheet_on(manuscript, ["left"]))
+  expect quotes.size == 2
+  expect on_one_line(sheet_on(manuscript, [quotes[0]])).contains("[[left]] now. * [note 1]")
+}
