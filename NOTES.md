@@ -61,5 +61,6 @@
 - A heading loses the `#` marks at its end only if a space comes before them, so "C#" keeps its own.
 - A retake may begin or end inside a long speech, so its quotation marks may not pair up.
 - The sheet is 76 columns wide. It leaves out scene breaks and paragraphs with no words, shows
-  control characters as U+FFFD, and lists at most five of a note's places.
+  control characters as U+FFFD, and lists at most five of a note's places. In a suggested quote, a
+  paragraph's end or a bar is shown as `/`.
 - A manuscript with no words is refused. A notes file with no notes gives an empty sheet.

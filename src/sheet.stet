@@ -92,7 +92,8 @@ fn add_places(edit page: Text, book: Book, mistake: Mistake, found: [Size]) {
     chapter = book.chapter_at(place)
     context =
       context_around(book, chapter, Span { start: place, end: place + mistake.quote.keys.size })
-    quote = marks.marked_text(book, context, [places.fault_at(mistake.quote, place)], " / ")
+    marked = marks.marked_text(book, context, [places.fault_at(mistake.quote, place)], " / ")
+    quote = marked.replace("|", "/")  // In a note, a bar would end the quote.
     add_wrapped(edit page, "    - ", "{chapter.title()}, line {book.words[place].line}: {quote}")
   }
 
