@@ -10,11 +10,12 @@ pub type Kind =
 const leads_on = word_set("""
   Mr Mrs Ms Mx Messrs Mme Mlle Dr Drs Prof Rev Fr Msgr Hon Pres Gov Sen Rep Amb Atty
   Gen Col Maj Capt Cmdr Cdr Adm Brig Lt Lieut Sgt Cpl Pvt Pfc Det Insp Supt Mt
+  Mmes Mons Mgr Revd Rt Asst Cpt Cdre Pte Spc Ssgt Ofc
   e.g i.e cf viz vs
   """)
 
 const before_number = word_set("""
-  no nos art fig figs Jan Feb Mar Apr Jun Jul Aug Sep Sept Oct Nov Dec
+  no nos art est fig figs rm rte sect tel Jan Feb Mar Apr Jun Jul Aug Sep Sept Oct Nov Dec
   """)
 
 const may_end = word_set("""

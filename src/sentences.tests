@@ -209,3 +209,9 @@ test "after an abbreviation, a speech begins a sentence and a quoted phrase does
     }
   }
 }
+
+test "the less common titles and the abbreviations before a number are known" {
+  title = each("Cpt.", "Pte.", "SSgt.", "Revd.", "Rt. Hon.", "Mons.", "Asst. Prof.")
+  numbered = each("Rm. 4", "Rte. 66", "Sect. 2", "the shop, est. 1850")
+  expect_sentences("We met {title} Voss at {numbered}. / It was 5 EST. / Tom didn't.")
+}
