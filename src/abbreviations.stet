@@ -10,7 +10,7 @@ pub type Kind =
 const leads_on = word_set("""
   Mr Mrs Ms Mx Messrs Mme Mlle Dr Drs Prof Rev Fr Msgr Hon Pres Gov Sen Rep Amb Atty
   Gen Col Maj Capt Cmdr Cdr Adm Brig Lt Lieut Sgt Cpl Pvt Pfc Det Insp Supt Mt
-  Mmes Mons Mgr Revd Rt Asst Cpt Cdre Pte Spc Ssgt Ofc
+  Mmes Mgr Revd Rt Asst Cpt Cdre Pte Spc Ssgt Ofc
   e.g i.e cf viz vs
   """)
 
@@ -19,7 +19,7 @@ const before_number = word_set("""
   """)
 
 const may_end = word_set("""
-  Jr Sr Sra Srta Esq Ph.D St Ste Ave Blvd Rd Ln Sq Hwy Ft Inc Ltd Co Corp Bros Dept Univ Assn
+  Jr Mons Sr Sra Srta Esq Ph.D St Ste Ave Blvd Rd Ln Sq Hwy Ft Inc Ltd Co Corp Bros Dept Univ Assn
   Mon Tue Tues Wed Thu Thur Thurs Fri Sat Sun Wm Geo Chas Thos
   etc al approx ca vol vols ch chap pp ed apt ext ft lb lbs oz yd mi hr hrs min sec mph
   """)

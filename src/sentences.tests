@@ -214,4 +214,5 @@ test "the less common titles and the abbreviations before a number are known" {
   title = each("Cpt.", "Pte.", "SSgt.", "Revd.", "Rt. Hon.", "Mons.", "Asst. Prof.")
   numbered = each("Rm. 4", "Rte. 66", "Sect. 2", "the shop, est. 1850")
   expect_sentences("We met {title} Voss at {numbered}. / It was 5 EST. / Tom didn't.")
+  expect_sentences("He fell at Mons. / The war went on.")
 }
