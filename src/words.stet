@@ -210,20 +210,24 @@ pub fn stop_after(word: Word) -> Stop {
   claim if word.closing is "." | ". " { result is :period }
   claim if word.closing == " " { result is :unmarked }
   claim if ends_speech(word) { result is :question_or_exclamation }
+  claim if ends_statement(word) { result is :period }
 
   spec marks = word.closing.char_list()
-  prove if ends_speech(word) {
-    marks.size >= 2 and marks[0] is '?' | '!' and every c in marks[1..] { is_silent(c) }
+  spec is_quoted = ends_speech(word) or ends_statement(word)
+  prove if is_quoted {
+    marks.size >= 2 and every c in marks[1..] { is_silent(c) }
   }
 
-  prove if ends_speech(word) {
+  prove if ends_speech(word) { marks[0] is '?' | '!' }
+  prove if ends_statement(word) { marks[0] == '.' }
+  prove if is_quoted {
     marks == [marks[0]] + marks[1..] and marks[1..].filter(c => not is_silent(c)).size == 0
   }
 
-  prove if ends_speech(word) { marks.filter(c => not is_silent(c)) == [marks[0]] }
+  prove if is_quoted { marks.filter(c => not is_silent(c)) == [marks[0]] }
   heard = word.closing.chars.filter(c => not is_silent(c))
   prove heard == marks.filter(c => not is_silent(c))
-  prove if ends_speech(word) { heard.size == 1 and heard[0] is '?' | '!' }
+  prove if is_quoted { heard.size == 1 and heard[0] == marks[0] }
   match heard {
     [.., ',' | ';'] => :comma
     [.., '?' | '!' | '‽'] => :question_or_exclamation
@@ -239,4 +243,8 @@ pub fn opens_quote(word: Word) -> Bool {
   word.opening.chars.any(can_open_quote) and not (word.opening == "'" and word.is_lower_case())
 }
 
-pub fn closes_quote(word: Word) -> Bool { word.closing.chars.any(can_close_quote) }
+pub fn closes_quote(word: Word) -> Bool {
+  claim if ends_speech(word) or ends_statement(word) { result }
+
+  word.closing.chars.any(can_close_quote)
+}
