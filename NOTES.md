@@ -3,6 +3,16 @@
 ## Open questions about the spec
 - Should the sheet use other marks for a manuscript that has `[[ ]]` of its own? Today those are
   printed as they stand, so they look like faulty words. The notes under the retake give the real ones.
+  A suggested quote that has them is refused if it's pasted into a note.
+- Should a heading that reads like prose need a `# `? Today a paragraph such as `Chapter 11. That was
+  what the lawyers called it.`, or the lone word `Dedication.`, begins a chapter, since real headings
+  look the same. Notes on the text after it are then set aside, or go to the same words before it if
+  they're there too. The other way, a heading such as `Chapter 1. Tom goes to sea.` would need its `# `.
+- Should every question in quotes run on into the next sentence? That would make many retakes longer.
+  Today these doubtful ones are cut at the quote: `“Why?” Anna wheedled the guard.`, `“Why?” He asked
+  the driver.`, `When he asked, “Why?” I froze.`, and `“Why?”` before a blank line and `Anna gasped.`
+- Do manuscripts have page breaks or footnote marks? Today a blank line in `J. R. Hale` or `No. 5` ends
+  the sentence, and a mark such as `[1]` or `¹` after a period joins two sentences into one retake.
 
 ## Rules that must always hold
 1. Every note is on the sheet exactly once, in a retake or set aside.
@@ -44,6 +54,8 @@
   whole manuscript is searched, whatever chapter a note gives.
 - A heading is read aloud, so a note may be about its words. A deeper `#` heading inside a numbered
   chapter stays in that chapter, unless it begins with "Chapter".
+- A heading is one line. A label that's alone on a paragraph's first line, as `Chapter 2` is, is always
+  a heading.
 - A line such as `Chapter 2.` is prose if it's in the middle of a wrapped sentence. Once a numbered or
   `#` chapter has begun, so is one such as `Dedication. That was what he lacked.`
 - A heading or a scene break, such as `* * *`, always ends a sentence. A blank line does unless the
@@ -58,6 +70,7 @@
   one ends the sentence, as it must after "Baker St.", unless a word in lower case follows.
 - Italics and bold don't change how a speech tag is read. "Tom said nothing" isn't a tag, but
   "Anna asked no one" is.
+- A tag may be in any tense, and may have an aside, as in "Anna, smiling, asked".
 - A heading loses the `#` marks at its end only if a space comes before them, so "C#" keeps its own.
 - A retake may begin or end inside a long speech, so its quotation marks may not pair up.
 - The sheet is 76 columns wide. It leaves out scene breaks and paragraphs with no words, shows

@@ -31,13 +31,14 @@ with `//` are skipped.
 - **Time:** `4:07`, `1:04:07` or `4:07.25`. It's passed on as written.
 - **Words:** as the manuscript has them, and not as they were misread. Case, accents, punctuation and
   line breaks don't matter. If they occur more than once in the chapter, quote more and put `[[ ]]`
-  around the faulty ones. The sheet suggests such quotes.
+  around the faulty ones. The sheet suggests such quotes, with four words on each side. A refrain may
+  need more.
 - **Comment:** optional.
 
 ## The manuscript
 A UTF-8 text file of English prose, with blank lines between paragraphs. A chapter begins at a line
 such as `Chapter 2`, `CHAPTER II. The Keeper` or `Prologue`. Put `# ` before any other heading, as in
-`# 2` or `# The Keeper`.
+`# 2` or `# The Keeper`, and before one that's in bold.
 
 Sentences end where a reader would end them, so not after `Dr.` or an initial, and not between
 `"Why?"` and `she asked` or `Anna asked`. Where it's unclear, the retake runs on. The abbreviations are
@@ -57,7 +58,8 @@ doesn't crash is only tested.
 
 Only tested: dividing the file into lines, skipping blank lines and remarks, choosing between bars
 and tabs, which times and which uses of `[[ ]]` are accepted, the comment, and ignoring case and
-accents. So are recognizing headings, and working out which chapters a name stands for.
+accents. So are recognizing headings, and working out which chapters a name stands for. "One place in
+that chapter" relies on both: if prose is taken for a heading, the text after it isn't searched.
 
 **Retakes.** Proved:
 - A retake begins and ends at sentence boundaries, holds all of its notes' faulty words, and has no
