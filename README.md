@@ -71,9 +71,9 @@ that chapter" relies on both: if prose is taken for a heading, the text after it
 **Sentences.** Proved:
 - No boundary comes after a listed title such as `Dr.` whose period is followed by just a space or a
   blank line, or between two words that have just a space between them.
-- No boundary parts a speech that ends in `?”`, `!”` or `.”` from a tag in lower case, as in
+- No boundary parts a speech that ends in just `?”`, `!”` or `.”` from a tag in lower case, as in
   `“Why?” she asked`, even over a blank line.
-- Nor does one part a question or a cry in double quotes from a tag that's one name, a listed verb and a
+- Nor does one part such a question or cry from a tag that's one name, a listed verb and a
   period, as in `“Why?” Anna asked.` With `asked` or `said`, that's so over a blank line too, or after
   `.”` in the same paragraph.
 - There is a boundary between a plain period and a word that isn't in lower case, unless the period
