@@ -75,11 +75,11 @@ test "a sheet that can't be written gives 3" with scenarios {
   })
 }
 
-fn expect_sheet(manuscript: Str, note_file: Str, expected: Str) {
+fn expect_sheet(manuscript: Str, note_file: Str, expected: Str, exit_code: u8 = 0) {
   scenarios.run(main, autostart: false, () => {
     write_file("book", manuscript)
     write_file("notes", note_file)
-    expect run_command("book notes") == CommandResult { exit_code: 0, stdout: expected }
+    expect run_command("book notes") == CommandResult { exit_code, stdout: expected }
   })
 }
 
@@ -231,5 +231,202 @@ test "the word No that opens a paragraph is still a sentence" with scenarios {
         * [note 1] 0:05 "would not": read as wouldn't
 
       """,
+  )
+}
+
+test "a paragraph that begins with a label doesn't hide a note's second place" with scenarios {
+  expect_sheet(
+    """
+      Chapter 1
+
+      The firm was broke.
+
+      Chapter 11. That was what the lawyers called it.
+
+      By noon the firm was gone.
+
+      """,
+    "1 | 0:20 | the firm was | click\n1 | 0:15 | lawyers | slurred\n",
+    """
+      PICKUP SHEET
+      2 notes: 1 in 1 retake, 1 set aside.
+      Read each passage whole. Faulty words are [[marked]].
+
+
+      Chapter 1
+      =========
+
+      Retake 1 (manuscript line 5)
+
+          That was what the [[lawyers]] called it.
+
+        * [note 2] 0:15 "lawyers": slurred
+
+
+      SET ASIDE: for a person to resolve
+      ==================================
+
+        * [note 1] 1 | 0:20 | the firm was | click
+          These words fit 2 places. Quote more, to choose one:
+          - Chapter 1, line 3: Chapter 1 / [[The firm was]] broke. / Chapter 11.
+            That
+          - Chapter 1, line 7: called it. / By noon [[the firm was]] gone.
+
+      """,
+    exit_code: 1,
+  )
+}
+
+test "an introduction keeps its text after it mentions a chapter" with scenarios {
+  expect_sheet(
+    """
+      Introduction
+
+      This book is about sleep.
+
+      Chapter 1, “Dreams,” follows the work of
+      Sigmund Freud. It is short.
+
+      Chapter 1: Dreams
+
+      We all dream.
+
+      """,
+    "1 | 0:02 | all dream | click\nIntroduction | 0:09 | Freud | rhymes with void\n",
+    """
+      PICKUP SHEET
+      2 notes: 2 in 2 retakes, 0 set aside.
+      Read each passage whole. Faulty words are [[marked]].
+
+
+      Introduction
+      ============
+
+      Retake 1 (manuscript line 5)
+
+          Chapter 1, “Dreams,” follows the work of Sigmund [[Freud]].
+
+        * [note 2] 0:09 "Freud": rhymes with void
+
+
+      Chapter 1: Dreams
+      =================
+
+      Retake 2 (manuscript line 10)
+
+          We [[all dream]].
+
+        * [note 1] 0:02 "all dream": click
+
+      """,
+  )
+}
+
+test "a heading with a mark, in capitals or with no full stop begins a chapter" with scenarios {
+  expect_sheet(
+    """
+      Chapter 1: The long road
+      It rained.
+
+      CHAPTER II. Tom goes to sea.
+
+      It rained.
+
+      # Chapter 3. Tom comes home.
+
+      It rained.
+
+      Chapter 4. In which Mr. Hale sings
+
+      It rained.
+
+      """,
+    """
+      1 | 0:01 | rained | click
+      2 | 0:02 | rained | click
+      3 | 0:03 | rained | click
+      4 | 0:04 | rained | click
+
+      """,
+    """
+      PICKUP SHEET
+      4 notes: 4 in 4 retakes, 0 set aside.
+      Read each passage whole. Faulty words are [[marked]].
+
+
+      Chapter 1: The long road
+      ========================
+
+      Retake 1 (manuscript line 2)
+
+          It [[rained]].
+
+        * [note 1] 0:01 "rained": click
+
+
+      CHAPTER II. Tom goes to sea.
+      ============================
+
+      Retake 2 (manuscript line 6)
+
+          It [[rained]].
+
+        * [note 2] 0:02 "rained": click
+
+
+      Chapter 3. Tom comes home.
+      ==========================
+
+      Retake 3 (manuscript line 10)
+
+          It [[rained]].
+
+        * [note 3] 0:03 "rained": click
+
+
+      Chapter 4. In which Mr. Hale sings
+      ==================================
+
+      Retake 4 (manuscript line 14)
+
+          It [[rained]].
+
+        * [note 4] 0:04 "rained": click
+
+      """,
+  )
+}
+
+test "a heading that reads like prose needs its mark" with scenarios {
+  expect_sheet(
+    "Chapter 1\n\nIt rained.\n\nChapter 2. Tom goes to sea.\n\nThe ship was small.\n",
+    "1 | 0:02 | rained | click\n2 | 0:05 | small | plosive\n",
+    """
+      PICKUP SHEET
+      2 notes: 1 in 1 retake, 1 set aside.
+      Read each passage whole. Faulty words are [[marked]].
+
+
+      Chapter 1
+      =========
+
+      Retake 1 (manuscript line 3)
+
+          It [[rained]].
+
+        * [note 1] 0:02 "rained": click
+
+
+      SET ASIDE: for a person to resolve
+      ==================================
+
+        * [note 2] 2 | 0:05 | small | plosive
+          The manuscript has no such chapter. Its chapters are listed below.
+
+      The manuscript's chapters:
+          Chapter 1
+
+      """,
+    exit_code: 1,
   )
 }
