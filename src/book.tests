@@ -256,3 +256,83 @@ test "a chapter answers to its title, whatever the words are" (
     expect book.chapters_named(title).has(book.chapters[1])
   }
 }
+
+table Label  | text: Str                     | is_in_capitals: Bool {
+  digits     | "Chapter 11"                  | false
+  roman      | "Chapter I"                   | false
+  hyphenated | "Chapter Twenty-One"          | false
+  lower_half | "Chapter Twenty-one"          | false
+  long       | "Chapter One Hundred and Two" | false
+  part       | "Epilogue"                    | false
+  capitals   | "CHAPTER Two"                 | true
+  loud_part  | "PROLOGUE"                    | true
+}
+
+// What may follow a label on its line.
+table Clause   | text: Str                    | has_prose_word: Bool | has_full_stop: Bool {
+  title        | "The Lord of the Isles"      | false                | false
+  little_words | "Once upon a Trip into Town" | false                | false
+  hyphenated   | "A Well-known Man"           | false                | false
+  stopped      | "The Storm."                 | false                | true
+  number       | "One."                       | false                | true
+  plain        | "The long road"              | true                 | false
+  listing      | "One, two and three"         | true                 | false
+  titled       | "In which Mr. Hale sings"    | true                 | false
+  abbreviated  | "J. Hale at No. 5, St. Ives" | false                | false
+  question     | "Who goes there?"            | true                 | false
+  trailing     | "Tom waits... For Anna"      | true                 | false
+  sentence     | "Tom goes to sea."           | true                 | true
+  quoted       | "Tom called it “the end.”"   | true                 | true
+  italic       | "Tom called it _the end_."   | true                 | true
+}
+
+// Expects a line to begin a chapter or not, and no note on the chapter before it to lose any text.
+fn expect_read_as(line: Str, is_heading: Bool) {
+  for gap in ["\n\n", "\n"] {
+    book = read("Chapter 5{gap}It rained.{gap}{line}{gap}It cleared.")
+    expect (line, book.chapters.size) == (line, if is_heading { 2 } else { 1 })
+    expect is_heading or book.chapters_named("5").map(found => found.span.end) == [book.words.size]
+  }
+}
+
+fn expect_heading_unless_prose(label: Label, joint: Str, clauses: [Clause]) {
+  if joint == ", " and label is :part | :loud_part { return }  // A comma never sets these off.
+  line = "{label.text}{joint}{clauses.map(clause => clause.text).join(" ")}"
+  is_prose = not label.is_in_capitals
+    and clauses.any(clause => clause.has_prose_word)
+    and (joint == ", " or clauses.any(clause => clause.has_full_stop))
+  expect_read_as(line, is_heading: not is_prose)
+  expect_read_as("# {line}", is_heading: true)
+}
+
+const joints: List<Text> = [". ", ": ", " — ", ", "]
+
+test "a line with a label is a heading, unless it reads like prose" (
+  label: Label,
+  first: Clause,
+  rest: List<Clause>,
+) {
+  for joint in joints { expect_heading_unless_prose(label, joint, [first] + rest) }
+}
+
+test "every label and clause are a heading, unless they read like prose" {
+  for label in Label.all {
+    for clause in Clause.all {
+      for joint in joints { expect_heading_unless_prose(label, joint, [clause]) }
+    }
+  }
+}
+
+test "a comma after the whole of a label makes it prose" {
+  label = each(Label.all.filter(label => not label.is_in_capitals))
+  expect_read_as("{label.text}, which Tom wrote for", is_heading: false)
+}
+
+test "a period at the end of a line makes it prose, unless it's a label's or a title's" {
+  expect_read_as("Chapter 11. Tom left at {each("5 p.m.", "No. 5.", "Baker St.")}", false)
+  expect_read_as(each("Chapter eleven.", "Dedication.", "Chapter 4. In which we meet Mr."), true)
+}
+
+test "prose that begins with a label can be wrapped before another" {
+  expect titles_in("Preface\n\nChapter 1, “Dreams,” leads to\nChapter 2.\n\nSo.") == ["Preface"]
+}

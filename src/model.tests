@@ -19,6 +19,7 @@ table Shape | text: Str {
   speech    | "\"1 2?\" she asked."
   named_tag | "“1?” Mrs. 2 asked."
   untagged  | "“1, 2!”"
+  labeled   | "Chapter Nine, 1 met 2."
 }
 
 // `answers_to` has those of the notes' chapters that are names for it.
