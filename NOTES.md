@@ -4,10 +4,6 @@
 - Should the sheet use other marks for a manuscript that has `[[ ]]` of its own? Today those are
   printed as they stand, so they look like faulty words. The notes under the retake give the real ones.
   A suggested quote that has them is refused if it's pasted into a note.
-- Should a heading that reads like prose need a `# `? Today a paragraph such as `Chapter 11. That was
-  what the lawyers called it.`, or the lone word `Dedication.`, begins a chapter, since real headings
-  look the same. Notes on the text after it are then set aside, or go to the same words before it if
-  they're there too. The other way, a heading such as `Chapter 1. Tom goes to sea.` would need its `# `.
 - Should every question in quotes run on into the next sentence? That would make many retakes longer.
   Today these doubtful ones are cut at the quote: `“Why?” Anna wheedled the guard.`, `“Why?” He asked
   the driver.`, `When he asked, “Why?” I froze.`, and `“Why?”` before a blank line and `Anna gasped.`
@@ -28,6 +24,8 @@
 9. A retake never begins or ends between a speech and its tag, as in `“Why?” she asked.`
 10. A retake stays in one chapter.
 11. A note in the right form is never set aside as unreadable.
+12. A line that README.md's rule on headings calls prose never hides the rest of its chapter from a
+    note.
 
 ## Other rules
 - Passages that only touch stay apart. Mistakes in neighboring sentences are two retakes, unless some
@@ -57,7 +55,11 @@
 - A heading is one line. A label that's alone on a paragraph's first line, as `Chapter 2` is, is always
   a heading.
 - A line such as `Chapter 2.` is prose if it's in the middle of a wrapped sentence. Once a numbered or
-  `#` chapter has begun, so is one such as `Dedication. That was what he lacked.`
+  `#` chapter has begun, so is one such as `Dedication. That was what he lacked`, even with no period.
+- In README.md's rule on headings, the little words are a, an, and, as, at, but, by, de, for, from, in,
+  into, nor, of, on, onto, or, the, to, upon, via, von, vs and with. The end of a hyphenated word, as
+  in `Twenty-one`, isn't a word in lower case. An ellipsis isn't a period, but the last period of
+  "p.m." or "St." at the end of the line ends a sentence.
 - A heading or a scene break, such as `* * *`, always ends a sentence. A blank line does unless the
   sentence plainly goes on. A single line break never does by itself.
 - A tag that could be nothing else, such as "Anna asked." or "Anna said softly.", stays with its speech

@@ -40,6 +40,20 @@ A UTF-8 text file of English prose, with blank lines between paragraphs. A chapt
 such as `Chapter 2`, `CHAPTER II. The Keeper` or `Prologue`. Put `# ` before any other heading, as in
 `# 2` or `# The Keeper`, and before one that's in bold.
 
+A heading that reads like prose needs its `# ` too. Without it, a line that begins with a label, such
+as `Chapter 11` or `Prologue`, is prose when all of these are true:
+- The label's first word isn't all in capitals.
+- The line has a word in lower case, other than the little ones that titles leave so, such as "the"
+  and "of".
+- A comma comes straight after the label, or a later word on that line ends a sentence with a period.
+  The label's own period doesn't count, and nor does that of "Mr."
+
+So `Chapter 2. Tom goes to sea.` is prose, while `CHAPTER II. Tom goes to sea.`, `Chapter 1: The long
+road` and `Dedication.` are headings. The rule has a limit: prose that doesn't fit it can still begin a
+chapter, as `Chapter 11. Was that its name?` does, or a line that's wrapped before its period and just
+before a name. The text after it is then hidden from the real chapter's notes, and one that fits there
+too gets its retake at the earlier place, with no warning. Join such a line to the one before it.
+
 Sentences end where a reader would end them, so not after `Dr.` or an initial, and not between
 `"Why?"` and `she asked` or `Anna asked`. Where it's unclear, the retake runs on. The abbreviations are
 listed in src/abbreviations.stet, and the verbs of speech in src/speech_verbs.stet.
@@ -58,8 +72,9 @@ doesn't crash is only tested.
 
 Only tested: dividing the file into lines, skipping blank lines and remarks, choosing between bars
 and tabs, which times and which uses of `[[ ]]` are accepted, the comment, and ignoring case and
-accents. So are recognizing headings, and working out which chapters a name stands for. "One place in
-that chapter" relies on both: if prose is taken for a heading, the text after it isn't searched.
+accents. So are recognizing headings, which includes the rule for those that read like prose, and
+working out which chapters a name stands for. "One place in that chapter" relies on both: if prose is
+taken for a heading, the text after it isn't searched.
 
 **Retakes.** Proved:
 - A retake begins and ends at sentence boundaries, holds all of its notes' faulty words, and has no

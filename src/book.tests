@@ -216,12 +216,19 @@ test "a paragraph stays whole in its chapter, however it's wrapped" {
 
 test "a heading is still one after a title or a signature, or with a sentence for its title" {
   before = each("A Tale of Two Cities\n", "He left.\n\n", "Yours truly, Anna\n\n")
-  heading = each("CHAPTER I.", "Chapter 1. Tom goes to sea.", "Dedication. To my mother.")
-  expect titles_in("{before}{heading}\n\nIt rained.") == ["Front matter", heading]
+  heading = each(
+    "CHAPTER I.",
+    "CHAPTER 1. Tom goes to sea.",
+    "# Chapter 1. Tom goes to sea.",
+    "DEDICATION. To my mother.",
+    "# Dedication. To my mother.",
+  )
+
+  expect titles_in("{before}{heading}\n\nIt rained.") == ["Front matter", heading.trim_prefix("# ")]
 }
 
 test "a heading is still one straight after a chapter's unpunctuated last line" {
-  heading = each("Chapter 2", "CHAPTER II.", "Chapter 2: The long way", "Epilogue: Years later.")
+  heading = each("Chapter 2", "CHAPTER II.", "Chapter 2: The long way", "Epilogue: Years Later.")
   expect titles_in("Chapter 1\nYours truly, Anna\n{heading}\nIt rained.") == ["Chapter 1", heading]
 }
 

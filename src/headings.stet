@@ -1,6 +1,8 @@
 // Recognizes a chapter's heading, and works out the names that a note may call the chapter by.
+import ./abbreviations
 import ./numerals
-import ./words { Word }
+import ./sentences
+import ./words { Word, stop_after }
 
 pub type Name = number(Int) | title(List<Text>)
 
@@ -84,6 +86,7 @@ pub fn read(line: Str) -> Heading? {
     return none
   }
 
+  if not is_marked and reads_like_prose(parts) { return none }
   Heading { text, depth, names }
 }
 
@@ -103,6 +106,45 @@ const minor_words: List<Text> = [
 // Says whether a line has a word that a title would have given a capital.
 pub fn has_prose_word(line: [Word]) -> Bool {
   line.any(word => word.is_lower_case() and not minor_words.has(word.key))
+}
+
+// Titles leave these in lower case too, as in "Once upon a Time". So they may hint that a line is
+// prose, but don't show it.
+const rarer_minor_words: List<Text> = ["de", "into", "nor", "onto", "upon", "via", "von", "vs"]
+
+// Says whether `line[at]` is a word that no title leaves in lower case. The end of a word such as
+// "Twenty-one" isn't one.
+fn is_sure_prose_word(line: [Word], at: Int) -> Bool {
+  has_prose_word(line[at..at + 1])
+    and not rarer_minor_words.has(line[at].key)
+    and line.get(at - 1)?.closing is not some("-")
+}
+
+// Returns the position of the last word of the label that a line begins with, whatever follows it.
+fn label_end(line: [Word]) -> Int {
+  if line[0].key != "chapter" { return 0 }
+  var end = 1
+  for at in 2..min(numerals.max_words + 1, line.size) {
+    if is_set_off(line, at) or line[at - 1].closing.has(',') { break }
+    if numerals.read(keys_of(line[1..at + 1])) is not none { end = at }
+  }
+
+  end
+}
+
+fn has_full_stop(line: [Word], at: Int) -> Bool {
+  if stop_after(line[at]) is not :period { return false }
+  if at + 1 == line.size { return abbreviations.kind(line, at) != :leads_on }
+  sentences.starts_at(line, at + 1)
+}
+
+// Says whether a line that begins with a label is prose all the same, as `Chapter 11. That was it.`
+// and `Chapter 1, “Dreams,” follows` are.
+fn reads_like_prose(line: [Word]) -> Bool {
+  end = label_end(line)
+  line[0].text != line[0].text.upper_ascii()
+    and any at in 0..line.size { is_sure_prose_word(line, at) }
+    and (line[end].closing.has(',') or any at in end + 1..line.size { has_full_stop(line, at) })
 }
 
 // Says whether a line that begins with a label could be the rest of a sentence, as "Chapter 2. It
