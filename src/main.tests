@@ -430,3 +430,88 @@ test "a heading that reads like prose needs its mark" with scenarios {
     exit_code: 1,
   )
 }
+
+test "a retake keeps a tag in a tense of several words" with scenarios {
+  expect_sheet(
+    """
+      Chapter 1
+
+      “Why?” Tom would ask. It rained.
+
+      “When?” I’d ask. It rained.
+
+      “Stop!” Anna used to shout. It rained.
+
+      “Who?” Tom has asked. It rained.
+
+      “How?” Mother would always say. It rained.
+
+      “Where?” Tom would say nothing. It rained.
+
+      “Go!” Tom would not go. It rained.
+
+      """,
+    """
+      1 | 0:10 | Why | flat
+      1 | 0:11 | When | flat
+      1 | 0:12 | Stop | flat
+      1 | 0:13 | Who | flat
+      1 | 0:14 | Mother | flat
+      1 | 0:15 | Where | flat
+      1 | 0:16 | not | flat
+
+      """,
+    """
+      PICKUP SHEET
+      7 notes: 7 in 7 retakes, 0 set aside.
+      Read each passage whole. Faulty words are [[marked]].
+
+
+      Chapter 1
+      =========
+
+      Retake 1 (manuscript line 3)
+
+          “[[Why]]?” Tom would ask.
+
+        * [note 1] 0:10 "Why": flat
+
+      Retake 2 (manuscript line 5)
+
+          “[[When]]?” I’d ask.
+
+        * [note 2] 0:11 "When": flat
+
+      Retake 3 (manuscript line 7)
+
+          “[[Stop]]!” Anna used to shout.
+
+        * [note 3] 0:12 "Stop": flat
+
+      Retake 4 (manuscript line 9)
+
+          “[[Who]]?” Tom has asked.
+
+        * [note 4] 0:13 "Who": flat
+
+      Retake 5 (manuscript line 11)
+
+          “How?” [[Mother]] would always say.
+
+        * [note 5] 0:14 "Mother": flat
+
+      Retake 6 (manuscript line 13)
+
+          “[[Where]]?”
+
+        * [note 6] 0:15 "Where": flat
+
+      Retake 7 (manuscript line 15)
+
+          Tom would [[not]] go.
+
+        * [note 7] 0:16 "not": flat
+
+      """,
+  )
+}
