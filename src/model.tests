@@ -18,6 +18,7 @@ table Shape | text: Str {
   titled    | "Dr. 1 2!"
   speech    | "\"1 2?\" she asked."
   named_tag | "“1?” Mrs. 2 asked."
+  habitual  | "“1?” 2 would always ask."
   untagged  | "“1, 2!”"
   labeled   | "Chapter Nine, 1 met 2."
 }

@@ -176,17 +176,20 @@ test "a sentence that only opens like a name or an aside isn't a tag" {
 }
 
 // A verb for each way that English spells its forms.
-table Forms | plain: Str   | present: Str  | past: Str   | ongoing: Str {
-  regular   | "growl"      | "growls"      | "growled"   | "growling"
-  silent_e  | "grumble"    | "grumbles"    | "grumbled"  | "grumbling"
-  double_e  | "agree"      | "agrees"      | "agreed"    | "agreeing"
-  hissing   | "screech"    | "screeches"   | "screeched" | "screeching"
-  final_o   | "echo"       | "echoes"      | "echoed"    | "echoing"
-  final_y   | "query"      | "queries"     | "queried"   | "querying"
-  doubled   | "quip"       | "quips"       | "quipped"   | "quipping"
-  irregular | "tell"       | "tells"       | "told"      | "telling"
-  phrase    | "cut in"     | "cuts in"     | "cut in"    | "cutting in"
-  retort    | "shoot back" | "shoots back" | "shot back" | "shooting back"
+table Forms  | plain: Str   | present: Str  | past: Str   | ongoing: Str {
+  regular    | "growl"      | "growls"      | "growled"   | "growling"
+  silent_e   | "grumble"    | "grumbles"    | "grumbled"  | "grumbling"
+  double_e   | "agree"      | "agrees"      | "agreed"    | "agreeing"
+  hissing    | "screech"    | "screeches"   | "screeched" | "screeching"
+  final_o    | "echo"       | "echoes"      | "echoed"    | "echoing"
+  final_y    | "query"      | "queries"     | "queried"   | "querying"
+  doubled    | "quip"       | "quips"       | "quipped"   | "quipping"
+  irregular  | "tell"       | "tells"       | "told"      | "telling"
+  saying     | "say"        | "says"        | "said"      | "saying"
+  ablaut     | "begin"      | "begins"      | "began"     | "beginning"
+  suppletive | "go on"      | "goes on"     | "went on"   | "going on"
+  phrase     | "cut in"     | "cuts in"     | "cut in"    | "cutting in"
+  retort     | "shoot back" | "shoots back" | "shot back" | "shooting back"
 }
 
 test "a verb of speech makes a tag in any tense" {
@@ -202,6 +205,141 @@ test "a verb of speech makes a tag in any tense" {
   ] {
     expect_sentences("“Why?” {tag} at once. / Tom rose.")
   }
+}
+
+type Form = plain | participle | ongoing
+
+// The words before a verb in each tense that has some. An adverb may go in place of the @.
+table Tense       | helpers: Str    | form: Form {
+  habit           | " would@"       | :plain
+  old_habit       | "@ used to"     | :plain
+  split_habit     | " used to@"     | :plain
+  future          | " will@"        | :plain
+  formal_future   | " shall@"       | :plain
+  near_future     | " is@ going to" | :plain
+  short_habit     | "’d@"           | :plain
+  short_future    | "'ll@"          | :plain
+  perfect         | " has@"         | :participle
+  plural_perfect  | " have@"        | :participle
+  past_perfect    | "@ had"         | :participle
+  future_perfect  | " will@ have"   | :participle
+  conditional     | " would’ve@"    | :participle
+  short_perfect   | "’ve@"          | :participle
+  short_past      | "'d@"           | :participle
+  short_singular  | "’s@"           | :participle
+  ongoing         | " was@"         | :ongoing
+  short_ongoing   | "’m@"           | :ongoing
+  short_is        | "’s@"           | :ongoing
+  perfect_ongoing | " has@ been"    | :ongoing
+  short_been      | "’d been@"      | :ongoing
+  future_ongoing  | " will@ be"     | :ongoing
+  repeated        | " would@ keep"  | :ongoing
+}
+
+table Adverb | text: Str {
+  nothing    | ""
+  always     | " always"
+  sometimes  | " sometimes"
+  regular    | " usually"
+  two        | " very often"
+  timing     | " at last"
+  italic     | " _still_"
+}
+
+fn Forms.participle(self) -> Str {
+  match self {
+    :ablaut => "begun"
+    :suppletive => "gone on"
+    else => @past
+  }
+}
+
+fn Tense.of(self, verb: Forms, adverb: Str) -> Text {
+  main = match @form {
+    :plain => verb.plain
+    :participle => verb.participle()
+    :ongoing => verb.ongoing
+  }
+
+  "{@helpers.replace("@", adverb)} {main}"
+}
+
+test "any speech keeps any tag, in any tense" (
+  drawn: Tagged,
+  tense: Tense,
+  verb: Forms,
+  adverb: Adverb,
+) {
+  // A contraction needs a name just before it.
+  aside = if tense.helpers[0] is ' ' | '@' { drawn.aside.text } else { "" }
+  spoken = "{drawn.quotes.open}{drawn.speech.text}{drawn.ending.text}{drawn.quotes.close}"
+  tag = "{drawn.speaker.text}{aside}{tense.of(verb, adverb.text)}{drawn.tail.text}"
+  expect_sentences("{drawn.lead.text}{spoken} {tag}. / Tom rose.")
+}
+
+test "every tense, verb and adverb make a tag, unless it's denied or tells of silence" {
+  for tense in Tense.all {
+    for verb in Forms.all {
+      for adverb in Adverb.all {
+        expect_sentences("“Why?” Tom{tense.of(verb, adverb.text)}. / Anna rose.")
+      }
+    }
+
+    expect_sentences("“Why?” / Tom{tense.of(:regular, " not")} at once.")
+    expect_sentences("“Why?” / Tom{tense.of(:regular, " never")} at once.")
+    expect_sentences("“Why?” / Tom{tense.of(:saying, "")} nothing.")
+  }
+}
+
+// Each has a verb in place of the @, and "/ " before each sentence but the first.
+const settings: List<Text> = [
+  "“Why?”\n\nAnna@. / Tom rose.",
+  "“Go.” Anna@ softly. / Tom rose.",
+  "“Go.”\n\n/ Anna@. / Tom rose.",
+  "“Why?” She@ again. / Tom rose.",
+  "“Why?” / He@ the word.",
+  "Where was he? Anna@. / Tom rose.",
+  "“Go!” / _Why?_ I@. / Tom rose.",
+]
+
+test "a tag in any tense is read as it is in the past" {
+  for setting in settings {
+    expect_sentences(setting.replace("@", " said"))
+    for tense in Tense.all {
+      expect_sentences(setting.replace("@", tense.of(:saying, "")))
+    }
+  }
+}
+
+test "a tag may have an adverb in a tense of one word, and an aside before its verb" {
+  tag = each("Tom always asked", "I often ask", "Tom would, of course, ask", "Tom has (alas) asked")
+  expect_sentences("“Why?” {tag}. / Anna rose.")
+  expect_sentences("“Go.” I {each("say", "often ask")}. / Anna rose.")
+}
+
+test "a question doesn't run on into a sentence that only begins as such a tag does" {
+  next = each(
+    "Tom would not go.",
+    "Tom will leave.",
+    "Tom has lied.",
+    "Tom always lied.",
+    "Tom has questions.",
+    "Tom has to ask.",
+    "Tom has been asked to leave.",
+    "Tom used to sail.",
+    "Tom would. / Ask Anna.",
+    "Tom’s shouting stopped.",
+    "Would Tom ask?",
+    "Who would ask?",
+    "Nobody would answer.",
+    "It had begun.",
+  )
+
+  expect_sentences("“Why?” / {next}")
+}
+
+test "what a speaker says that they'll do isn't a tag" {
+  expect_sentences(each("“Is he in? / I’ll ask.”", "“Stop! / I’d ask him. / Wait here.”"))
 }
 
 test "a verb of speech isn't a tag where it's a noun or is done to someone" {
