@@ -4,9 +4,6 @@
 - Should the sheet use other marks for a manuscript that has `[[ ]]` of its own? Today those are
   printed as they stand, so they look like faulty words. The notes under the retake give the real ones.
   A suggested quote that has them is refused if it's pasted into a note.
-- Should every question in quotes run on into the next sentence? That would make many retakes longer.
-  Today these doubtful ones are cut at the quote: `“Why?” Anna wheedled the guard.`, `“Why?” He asked
-  the driver.`, `When he asked, “Why?” I froze.`, and `“Why?”` before a blank line and `Anna gasped.`
 - Do manuscripts have page breaks or footnote marks? Today a blank line in `J. R. Hale` or `No. 5` ends
   the sentence, and a mark such as `[1]` or `¹` after a period joins two sentences into one retake.
 
@@ -21,7 +18,8 @@
 7. A retake never begins or ends between a title such as "Dr." and the name that follows it.
 8. A paragraph is divided into the same sentences, whichever finished paragraph, heading or scene
    break comes before it.
-9. A retake never begins or ends between a speech and its tag, as in `“Why?” she asked.`
+9. A retake never begins or ends between a speech and its tag, as in `“Why?” she asked.`, whatever
+   the tense of the tag's listed verb.
 10. A retake stays in one chapter.
 11. A note in the right form is never set aside as unreadable.
 12. A line that README.md's rule on headings calls prose never hides the rest of its chapter from a
@@ -72,7 +70,10 @@
   one ends the sentence, as it must after "Baker St.", unless a word in lower case follows.
 - Italics and bold don't change how a speech tag is read. "Tom said nothing" isn't a tag, but
   "Anna asked no one" is.
-- A tag may be in any tense, and may have an aside, as in "Anna, smiling, asked".
+- A tag may have an adverb or an aside, as in "Tom always asked" and "Anna, smiling, asked".
+- A tag in a tense of several words, such as "Tom has been asking" or "Tom is going to ask", is read
+  as "Tom asked" is. But it isn't a tag inside a speech, as in `“Is he in? I’ll ask.”`, or if it
+  begins with a word such as "Who", "Nobody" or "It". "Could", "might" and "did" make no tense.
 - A heading loses the `#` marks at its end only if a space comes before them, so "C#" keeps its own.
 - A retake may begin or end inside a long speech, so its quotation marks may not pair up.
 - The sheet is 76 columns wide. It leaves out scene breaks and paragraphs with no words, shows

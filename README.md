@@ -56,7 +56,14 @@ too gets its retake at the earlier place, with no warning. Join such a line to t
 
 Sentences end where a reader would end them, so not after `Dr.` or an initial, and not between
 `"Why?"` and `she asked` or `Anna asked`. Where it's unclear, the retake runs on. The abbreviations are
-listed in src/abbreviations.stet, and the verbs of speech in src/speech_verbs.stet.
+listed in src/abbreviations.stet, and the verbs of speech in src/speech_verbs.stet. A listed verb makes
+a tag in any tense, and with an adverb, as in `Tom would always ask`, `Tom has asked` or `I’d ask`.
+`Tom would say nothing.` and `Tom would not go.` are sentences of their own.
+
+A question doesn't run on into every sentence after it, so these doubtful ones are cut at the closing
+quote: `“Why?” Anna wheedled the guard.`, `“Why?” He asked the driver.`, `When he asked, “Why?” I
+froze.`, and `“Why?”` before a blank line and `Anna gasped.` To get both halves in one retake, quote
+words from each in the note.
 
 ## What's proved and what's tested
 The proofs hold for every book and every list of notes, in any run that finishes. That the program
@@ -88,17 +95,17 @@ taken for a heading, the text after it isn't searched.
   blank line, or between two words that have just a space between them.
 - No boundary parts a speech that ends in just `?”`, `!”` or `.”` from a tag in lower case, as in
   `“Why?” she asked`, even over a blank line.
-- Nor does one part such a question or cry from a tag that's one name, a listed verb and a
-  period, as in `“Why?” Anna asked.` With `asked` or `said`, that's so over a blank line too, or after
-  `.”` in the same paragraph.
+- Nor does one part such a question or cry from a tag that's one name, a listed verb in a form
+  such as `asks` or `asked`, and a period, as in `“Why?” Anna asked.` With `asked` or `said`, that's so
+  over a blank line too, or after `.”` in the same paragraph.
 - There is a boundary between a plain period and a word that isn't in lower case, unless the period
   follows a lone letter, a number or a word that's read as an abbreviation.
 
 The rest goes by rules of thumb, so an unlisted abbreviation or an unusual tag, such as
 `Anna wheedled the guard`, can end a sentence early. Only tested: looking words up in the lists, titles
 in italics, abbreviations that aren't always titles, such as `St.` and `No.`, and that a paragraph is
-divided the same way whatever finished text comes before it. Other speeches and tags are tested on
-drawn mixes of quotes, endings, speakers, asides and verbs.
+divided the same way whatever finished text comes before it. Other speeches and tags, such as
+`Tom would ask`, are tested on drawn mixes of quotes, endings, speakers, asides, verbs and tenses.
 
 **The printed passage.** Proved:
 - Splitting a paragraph that has a letter or a digit loses, adds and moves nothing, but for making

@@ -1,11 +1,22 @@
 // Recognizes a speech tag that begins with a capital, such as "Anna asked" or "I said". One in
 // lower case, such as "she asked", needs no recognizing, since no sentence starts that way.
 import ./abbreviations { word_set }
-import ./speech_verbs { ongoing_verbs, phrases, plain_verbs, verbs }
+import ./speech_verbs { ongoing_verbs, participles, phrases, plain_verbs, verbs }
 import ./words { Word, closes_quote, opens_quote, stop_after }
 
-// Words that lead to a verb such as "asking".
-const auxiliaries = word_set("am are is keep keeps kept was were")
+// The helpers that lead to each form of a verb, as in "would ask", "has asked" and "was asking".
+const before_plain = word_set("'d 'll shall to will would")
+const before_participle = word_set("'d 's 've had has have would've")
+const before_ongoing = word_set("'m 're 's am are be been is keep keeps kept was were")
+
+// Words that don't end in -ly, and can stand before a verb, as in "Tom would always ask".
+const modifiers = word_set("""
+  again all almost already also always at both each even first forever herself himself just last
+  later myself now often once quite sometimes soon still then very
+  """)
+
+// First words that aren't a speaker, as in "Who would ask?" and "It had begun."
+const non_speakers = word_set("it neither nobody none nothing that this what who")
 
 // Verbs that can stand alone after a name, and plainly aren't a way of speaking.
 const actions = word_set("""
@@ -35,7 +46,9 @@ const tails = word_set("again aloud as at back her him me them us")
 
 // Says whether a verb makes no sentence without a speech, unlike "agreed" or "gasped".
 fn needs_speech(word: Word) -> Bool {
-  word.key is "asked" | "asks" | "demanded" | "demands" | "inquired" | "inquires" | "said" | "says"
+  word.key is "ask" | "asked" | "asking" | "asks" | "say" | "said" | "saying" | "says"
+    or word.key is "demand" | "demanded" | "demanding" | "demands"
+    or word.key is "inquire" | "inquired" | "inquiring" | "inquires"
 }
 
 fn is_adverb(word: Word) -> Bool { word.key.ends_with("ly") }
@@ -81,10 +94,6 @@ fn begins_phrase(prose: [Word], at: Int) -> Bool {
 fn may_be_speech(prose: [Word], at: Int) -> Bool {
   word = prose[at]
   if begins_phrase(prose, at) { return true }
-  if auxiliaries.has(word.key) and runs_on(prose, at) {
-    return ongoing_verbs.has(prose[at + 1].key) or begins_phrase(prose, at + 1)
-  }
-
   word.is_lower_case()
     and word.key.ends_with("ed")
     and not actions.has(word.key)
@@ -103,12 +112,89 @@ fn borders_aside(prose: [Word], at: Int) -> Bool {
   }
 }
 
+fn is_helper(key: Str) -> Bool {
+  before_plain.has(key) or before_participle.has(key) or before_ongoing.has(key)
+}
+
+// Returns the helper that a word ends in, such as the 'd of "I'd".
+fn contracted_helper(word: Word) -> Str? {
+  ending = word.key[try word.key.find_last('\'')..]
+  if is_helper(ending) { ending } else { none }
+}
+
+fn looks_like_verb(word: Word) -> Bool {
+  word.is_lower_case() and word.key != "to" and (word.key.ends_with("ed") or is_helper(word.key))
+}
+
+// Says whether `prose[at]` is a listed verb, in a form that can follow `helper`. It's a noun in
+// "Tom's shouting stopped."
+fn is_helped_verb(prose: [Word], helper: Str, at: Int) -> Bool {
+  key = prose[at].key
+  is_noun = helper == "'s" and runs_on(prose, at) and looks_like_verb(prose[at + 1])
+  (before_plain.has(helper) and plain_verbs.has(key))
+    or (before_participle.has(helper) and participles.has(key))
+    or (before_ongoing.has(helper) and ongoing_verbs.has(key) and not is_noun)
+    or begins_phrase(prose, at)
+}
+
+// Says whether a word is the next helper of a verb, after `previous`. "Used to ask" is a tense, and
+// "has to ask" isn't.
+fn is_next_helper(previous: Str?, key: Str) -> Bool {
+  if key == "to" { return previous is some("going" | "used") }
+  is_helper(key) or key is "going" | "used"
+}
+
+// Says whether the words from `start` may tell who spoke. Inside a speech they're the speaker's
+// own, as in `“Is he in? I’ll ask.”`
+fn may_name_speaker(prose: [Word], start: Int) -> Bool {
+  if non_speakers.has(prose[start].key.cut('\'').0) { return false }
+  for word in reverse prose[..start] {
+    if word.break_after is not :inline or closes_quote(word) { return true }
+    if opens_quote(word) { return false }
+  }
+
+  true
+}
+
+// Returns the position of a tag's listed verb, if just helpers and adverbs lead to it from `from`,
+// as in "would always ask". The speaker begins at `start`.
+fn find_led_verb(prose: [Word], start: Int, from: Int, allows_aside: Bool) -> Int? {
+  var helper = contracted_helper(prose[from - 1]), is_in_aside = false
+  for at in from..prose.size {
+    word = prose[at]
+    if not is_in_aside {
+      is_verb = if helper is some(key) {
+        is_helped_verb(prose, key, at)
+      } else {
+        at > from and is_listed_verb(prose, start, at)
+      }
+
+      if is_verb {
+        return if may_name_speaker(prose, start) { at } else { none }
+      }
+
+      if is_next_helper(helper, word.key) {
+        helper = word.key[..]
+      } else if not (modifiers.has(word.key) or is_adverb(word)) {
+        return none
+      }
+    }
+
+    if runs_on(prose, at) { continue }
+    if not (allows_aside and borders_aside(prose, at)) { return none }
+    is_in_aside = not is_in_aside
+  }
+
+  none
+}
+
 // Returns the position of a listed verb that follows the aside which begins at `aside`, as in
 // "Anna, smiling, asked". The speaker begins at `start`.
 fn find_verb_after_aside(prose: [Word], start: Int, aside: Int) -> Int? {
   var is_due = false
   for at in aside..prose.size {
     if is_due and is_listed_verb(prose, start, at) { return at }
+    if is_due and find_led_verb(prose, start, at, allows_aside: true) is some(verb) { return verb }
     is_border = borders_aside(prose, at)
     if not (is_border or runs_on(prose, at)) { return none }
     is_due = is_border or (is_due and is_adverb(prose[at]))
@@ -117,12 +203,14 @@ fn find_verb_after_aside(prose: [Word], start: Int, aside: Int) -> Int? {
   none
 }
 
-// Returns the position of the verb, if the words from `start` are a speaker and then such a verb.
+// Returns the position of the verb, if the words from `start` are a speaker and then such a verb,
+// or any listed verb with helpers or adverbs before it.
 fn find_verb(prose: [Word], start: Int, allows_aside: Bool, is_verb: fn(Int) -> Bool) -> Int? {
   var nouns_allowed = 0  // Two may follow a possessive, as in "Anna's little brother".
   for at in start..prose.size {
     word = prose[at]
     if at > start and is_verb(at) { return at }
+    if at > start and find_led_verb(prose, start, at, allows_aside) is some(verb) { return verb }
     is_in_name = word.is_capitalized()
       or links.has(word.key)
       or (at > start and (word.is_number() or prose[at - 1].closing == "-"))
@@ -200,8 +288,11 @@ pub fn is_stranded_tag(prose: [Word], start: Int) -> Bool {
   claim if is_name_and_verb(prose, start) and prose[start + 1].key is "asked" | "said" { result }
 
   if opens_quote(prose[start]) { return false }
-  verb = find_verb(prose, start, allows_aside: false, is_verb: at => needs_speech(prose[at]))
-    else return false
+  verb = find_verb(prose, start, allows_aside: false, is_verb: at => {
+    needs_speech(prose[at]) and is_listed_verb(prose, start, at)
+  }) else return false
+
+  if not needs_speech(prose[verb]) { return false }
   last = if runs_on(prose, verb) and is_adverb(prose[verb + 1]) { verb + 1 } else { verb }
   prose[last].closing.contains(".")
 }

@@ -285,9 +285,13 @@ test "every tense, verb and adverb make a tag, unless it's denied or tells of si
       }
     }
 
-    expect_sentences("“Why?” / Tom{tense.of(:regular, " not")} at once.")
-    expect_sentences("“Why?” / Tom{tense.of(:regular, " never")} at once.")
     expect_sentences("“Why?” / Tom{tense.of(:saying, "")} nothing.")
+
+    // "Tom's not growled" is doubtful, since it has the shape of "Tom's dog growled".
+    lead = if tense is :short_singular { "" } else { "/ " }
+    for denial in [" not", " never"] {
+      expect_sentences("“Why?” {lead}Tom{tense.of(:regular, denial)} at once.")
+    }
   }
 }
 
@@ -297,7 +301,6 @@ const settings: List<Text> = [
   "“Go.” Anna@ softly. / Tom rose.",
   "“Go.”\n\n/ Anna@. / Tom rose.",
   "“Why?” She@ again. / Tom rose.",
-  "“Why?” / He@ the word.",
   "Where was he? Anna@. / Tom rose.",
   "“Go!” / _Why?_ I@. / Tom rose.",
 ]
@@ -311,10 +314,21 @@ test "a tag in any tense is read as it is in the past" {
   }
 }
 
+test "a pronoun with a capital begins a sentence, in any tense, if its verb has an object" {
+  for tense in Tense.all {
+    if tense is :short_perfect | :short_ongoing { continue }  // "He've" and "He'm" aren't English.
+    expect_sentences("“Why?” / He{tense.of(:saying, "")} the word.")
+  }
+}
+
 test "a tag may have an adverb in a tense of one word, and an aside before its verb" {
   tag = each("Tom always asked", "I often ask", "Tom would, of course, ask", "Tom has (alas) asked")
   expect_sentences("“Why?” {tag}. / Anna rose.")
   expect_sentences("“Go.” I {each("say", "often ask")}. / Anna rose.")
+}
+
+test "a verb after 's isn't taken for a noun because of the name that follows it" {
+  expect_sentences("“Why?” Tom’s asking {each("Ted", "Will")}. / Anna rose.")
 }
 
 test "a question doesn't run on into a sentence that only begins as such a tag does" {
