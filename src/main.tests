@@ -515,3 +515,76 @@ test "a retake keeps a tag in a tense of several words" with scenarios {
       """,
   )
 }
+
+test "a retake shows the manuscript's double brackets as round ones" with scenarios {
+  expect_sheet(
+    """
+      Chapter 1
+
+      The screen said [[Level Up]] in gold. Then [[[Quest Done]]] flashed. A small [note] stayed.
+
+      """,
+    "1 | 0:03 | gold | click\n1 | 0:05 | Quest Done | too fast\n1 | 0:08 | stayed | plosive\n",
+    """
+      PICKUP SHEET
+      3 notes: 3 in 3 retakes, 0 set aside.
+      Read each passage whole. Faulty words are [[marked]].
+
+
+      Chapter 1
+      =========
+
+      Retake 1 (manuscript line 3)
+
+          The screen said ((Level Up)) in [[gold]].
+
+        * [note 1] 0:03 "gold": click
+
+      Retake 2 (manuscript line 3)
+
+          Then ((([[Quest Done]]))) flashed.
+
+        * [note 2] 0:05 "Quest Done": too fast
+
+      Retake 3 (manuscript line 3)
+
+          A small [note] [[stayed]].
+
+        * [note 3] 0:08 "stayed": plosive
+
+      """,
+  )
+}
+
+test "a suggested quote shows them so too, and can be pasted back" with scenarios {
+  expect_sheet(
+    "Chapter 1\n\nIt said [[Level Up]] in gold. Then it said [[Quest Done]] in gold.\n",
+    "1 | 0:03 | gold | click\n1 | 0:07 | said ((Quest Done)) in [[gold]]. | plosive\n",
+    """
+      PICKUP SHEET
+      2 notes: 1 in 1 retake, 1 set aside.
+      Read each passage whole. Faulty words are [[marked]].
+
+
+      Chapter 1
+      =========
+
+      Retake 1 (manuscript line 3)
+
+          Then it said ((Quest Done)) in [[gold]].
+
+        * [note 2] 0:07 "said ((Quest Done)) in [[gold]].": plosive
+
+
+      SET ASIDE: for a person to resolve
+      ==================================
+
+        * [note 1] 1 | 0:03 | gold | click
+          These words fit 2 places. Quote more, to choose one:
+          - Chapter 1, line 3: said ((Level Up)) in [[gold]]. Then it said ((Quest
+          - Chapter 1, line 3: said ((Quest Done)) in [[gold]].
+
+      """,
+    exit_code: 1,
+  )
+}
