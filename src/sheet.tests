@@ -130,6 +130,9 @@ table Filler | text: Str {
   paragraph  | ".\n\n"
   quotes     | "?” “"
   brackets   | "] ["
+  opens      | " [["
+  closes     | "]] "
+  tight_runs | "]]][[["
 }
 
 test "any suggested quote can be pasted back, and marks the same word" (fillers: List<Filler>) {
@@ -139,4 +142,70 @@ test "any suggested quote can be pasted back, and marks the same word" (fillers:
   quotes = suggestions(sheet_on(manuscript, ["left"]))
   expect quotes.size == 2
   expect on_one_line(sheet_on(manuscript, [quotes[0]])).contains("[[left]] now. * [note 1]")
+}
+
+// Punctuation as the manuscript has it, and as the sheet has to show it.
+table Brackets | written: Str | shown: Str {
+  nothing      | ""           | ""
+  open         | "["          | "["
+  close        | "]"          | "]"
+  two_open     | "[["         | "(("
+  two_close    | "]]"         | "))"
+  three_open   | "[[["        | "((("
+  three_close  | "]]]"        | ")))"
+  empty        | "[]"         | "[]"
+  facing       | "]["         | "]["
+  nested       | "[[]]"       | "(())"
+  uneven       | "[[]"        | "((]"
+  in_round     | "(["         | "(["
+  parted       | "[_["        | "[_["
+}
+
+// A word with brackets on each side. If `is_tight`, a dash follows it in place of a space.
+data Bracketed { before: Brackets, after: Brackets, is_tight: Bool }
+
+fn with_brackets(items: [Bracketed], faulty: Int?) -> Text {
+  var text = ""
+  for at, item in items {
+    word = if at == faulty { "[[w{at}]]" } else { "w{at}" }
+    text.add(
+      if faulty is none {
+        "{item.before.written}{word}{item.after.written}"
+      } else {
+        "{item.before.shown}{word}{item.after.shown}"
+      }
+    )
+
+    text.add(if item.is_tight { "—" } else { " " })
+  }
+
+  text
+}
+
+// Expects each word to be marked alone in its retake, by a quote that the sheet suggested.
+fn expect_just_faults_marked(items: [Bracketed]) {
+  manuscript = "So {with_brackets(items, none)}ended. Or else it was not w0 w1 w2."
+  for faulty in 0..items.size {
+    script = "So {with_brackets(items, faulty)}ended."
+    quote = suggestions(sheet_on(manuscript, ["w{faulty}"]))[0]
+    expect quote.starts_with(script)
+    expect on_one_line(sheet_on(manuscript, [quote])).contains("line 1) {script} * [note 1]")
+  }
+}
+
+test "just the faulty word is marked, and its quote is accepted, among any brackets" (
+  items: (Bracketed, Bracketed, Bracketed),
+) {
+  expect_just_faults_marked([items.0, items.1, items.2])
+}
+
+test "every bracket can stand on each side of a faulty word" {
+  item = Bracketed { before: each(Brackets.all), after: each(Brackets.all), is_tight: false }
+  expect_just_faults_marked([item])
+}
+
+test "a chapter's title and a note's own text keep their brackets" {
+  page = sheet_for("# 1. [[Up]] now\nSo.", "1 | 0:01 | [[now]] | not [[up]]")
+  expect page.contains("\n1. [[Up]] now\n=")
+  expect page.ends_with("    1. ((Up)) [[now]]\n\n  * [note 1] 0:01 \"[[now]]\": not [[up]]\n")
 }
