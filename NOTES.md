@@ -1,9 +1,6 @@
 # Notes
 
 ## Open questions about the spec
-- Should the sheet use other marks for a manuscript that has `[[ ]]` of its own? Today those are
-  printed as they stand, so they look like faulty words. The notes under the retake give the real ones.
-  A suggested quote that has them is refused if it's pasted into a note.
 - Do manuscripts have page breaks or footnote marks? Today a blank line in `J. R. Hale` or `No. 5` ends
   the sentence, and a mark such as `[1]` or `¹` after a period joins two sentences into one retake.
 
@@ -14,7 +11,8 @@
 3. A retake is whole sentences, as a reader would say them, and holds all of its notes' faulty words.
 4. I record nothing twice, and no sentence that has no mistake in it.
 5. Retakes come in book order, whatever order the notes are in.
-6. A retake has the manuscript's own words and punctuation, with just the faulty words marked.
+6. A retake has the manuscript's own words and punctuation, with just the faulty words marked. The one
+   exception is that two or more `[` in a row, or two or more `]`, are shown as round brackets.
 7. A retake never begins or ends between a title such as "Dr." and the name that follows it.
 8. A paragraph is divided into the same sentences, whichever finished paragraph, heading or scene
    break comes before it.
@@ -24,6 +22,7 @@
 11. A note in the right form is never set aside as unreadable.
 12. A line that README.md's rule on headings calls prose never hides the rest of its chapter from a
     note.
+13. A suggested quote is never refused when I paste it back, whatever brackets the manuscript has.
 
 ## Other rules
 - Passages that only touch stay apart. Mistakes in neighboring sentences are two retakes, unless some

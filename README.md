@@ -16,6 +16,10 @@ That prints [example/sheet.txt](example/sheet.txt), where each retake looks like
 
       * [note 4] 0:14 "she asked": read "she said"
 
+Where the manuscript has two or more `[` in a row, or two or more `]`, retakes and suggested quotes show
+each as a round bracket, as in `It said ((Level Up)) in [[gold]].` A single square bracket, chapter
+titles and the notes' own text are printed as they stand.
+
 A note's number is its line in the notes file. The exit code is 0 if every note has a retake, 1 if
 some are set aside, 2 if the command line or a file can't be used, and 3 if the sheet can't be written.
 
@@ -111,11 +115,13 @@ divided the same way whatever finished text comes before it. Other speeches and 
 - Splitting a paragraph that has a letter or a digit loses, adds and moves nothing, but for making
   each run of white space one space, and dropping it at the ends.
 - Before it's wrapped, a retake's text is its words and their punctuation, in order, with a blank line
-  between paragraphs and marks around just the faulty words.
+  between paragraphs and marks around just the faulty words. The punctuation on each side of a word is
+  shown with its doubled square brackets made round and nothing else changed, so it has no `[[` or `]]`.
 - Unless the command reports a failure, it prints the whole sheet, and exits with 0 just when no note
   is set aside.
 
-Only tested: gathering the manuscript's lines into paragraphs, wrapping, and laying out the sheet,
-which includes putting every retake and note on it. The tests compare whole sheets, byte for byte, with
-a simple model's that has paragraphs, titled headings, `[[ ]]` and each reason for setting a note aside.
+Only tested: gathering the manuscript's lines into paragraphs, that a row of brackets isn't divided
+between two words, that a suggested quote can be pasted back, wrapping, and laying out the sheet, which
+includes putting every retake and note on it. The tests compare whole sheets, byte for byte, with a
+simple model's that has paragraphs, titled headings, `[[ ]]` and each reason for setting a note aside.
 They also run a book of 550,000 words with 6,000 notes, which takes a few seconds.

@@ -15,6 +15,34 @@ spec fn closes_after(faults: [Span], at: Int) -> Bool {
   (any fault in faults { fault.end == at + 1 }) and not is_bridged(faults, at + 1)
 }
 
+// Returns the manuscript's punctuation as it's shown. Two or more [ in a row, or two or more ],
+// become round brackets, so that they can't be taken for marks.
+fn shown(punctuation: Str) -> Text {
+  spec written = punctuation.bytes
+  claim not result.contains("[[") and not result.contains("]]")
+
+  // Each such bracket changes, and nothing else does.
+  claim result.size == written.size and every at in 0..written.size {
+    if written[at] is '[' | ']' and is_doubled(written, at) {
+      (written[at], result[at]) is ('[', '(') | (']', ')')
+    } else {
+      result[at] == written[at]
+    }
+  }
+
+  var bytes = copy punctuation.bytes
+  for at, byte in punctuation.bytes {
+    if byte == '[' and is_doubled(punctuation, at) { bytes[at] = '(' }
+    if byte == ']' and is_doubled(punctuation, at) { bytes[at] = ')' }
+  }
+
+  bytes.into_text() else panic("only ASCII was changed, and to ASCII")
+}
+
+fn is_doubled(bytes: [u8], at: Int) -> Bool {
+  bytes.get(at - 1) == bytes[at] or bytes.get(at + 1) == bytes[at]
+}
+
 // Returns the passage's words before `end`, as they're printed.
 pub spec fn printed(
   book: Book,
@@ -29,11 +57,11 @@ pub spec fn printed(
   at = end - 1
   word = book.words[at]
   printed(book, passage, faults, paragraph_break, at)
-    + word.opening.bytes
+    + shown(word.opening).bytes
     + (if opens_before(faults, at) { "[[".bytes } else { [] })
     + word.text.bytes
     + (if closes_after(faults, at) { "]]".bytes } else { [] })
-    + word.closing.bytes
+    + shown(word.closing).bytes
     + (if word.break_after is not :inline and end < passage.end { paragraph_break } else { [] })
 }
 
@@ -65,7 +93,7 @@ pub fn marked_text(book: Book, passage: Span, faults: [Span], paragraph_break: S
     }
 
     word = book.words[at]
-    text.add(word.opening)
+    text.add(shown(word.opening))
     spec first = next_fault
     spec before = text
     while faults.get(next_fault) is some(fault) and fault.start == at {
@@ -100,7 +128,7 @@ pub fn marked_text(book: Book, passage: Span, faults: [Span], paragraph_break: S
     prove if is_ordered { (marked_end == at + 1) == closes_after(faults, at) }
     text.add(word.text)
     if marked_end == at + 1 { text.add("]]") }
-    text.add(word.closing)
+    text.add(shown(word.closing))
     if word.break_after is not :inline and at + 1 < passage.end { text.add(paragraph_break) }
   }
 

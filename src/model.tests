@@ -19,6 +19,7 @@ table Shape | text: Str {
   speech    | "\"1 2?\" she asked."
   named_tag | "“1?” Mrs. 2 asked."
   habitual  | "“1?” 2 would always ask."
+  bracketed | "[[1]], [2]."
   untagged  | "“1, 2!”"
   labeled   | "Chapter Nine, 1 met 2."
 }
@@ -56,7 +57,7 @@ data Word {
 data Chapter { title: Text, names: List<Text> }
 data Model { manuscript: Text = "", words: List<Word> = [], chapters: List<Chapter> = [] }
 
-const punctuation = ascii_set(".,:?!\"")
+const punctuation = ascii_set(".,:?!\"[]")
 
 fn Model.add_sentence(edit self, text: Str, is_new_paragraph: Bool, is_wrapped: Bool) {
   for at, token in text.words().list() {
@@ -67,9 +68,9 @@ fn Model.add_sentence(edit self, text: Str, is_new_paragraph: Bool, is_wrapped: 
     bare = token.trim_prefix("“").trim_suffix("”").trim_chars(punctuation)
     (before, after) = token.cut_text(bare)
     @words.push(Word {
-      before,
+      before: before.replace("[[", "(("),
       text: bare,
-      after: after else "",
+      after: (after else "").replace("]]", "))"),
       line: @manuscript.count("\n") + 1,
       chapter: @chapters.size - 1,
       starts_sentence: at == 0,

@@ -112,7 +112,9 @@ test "each note is listed once, whatever its line and the manuscript hold" (
 
 // Returns the quotes that the sheet suggests for its last note.
 fn suggestions(page: Str) -> List<Text> {
-  page.split_text("\n    - ").list()[1..].map(item => on_one_line(item.cut_text(": ").1 else ""))
+  page.split_text("\n    - ")
+    .list()[1..]
+    .map(item => Text(on_one_line(item).cut_text(": ").1 else ""))
 }
 
 test "a suggested quote chooses its place, though the manuscript has a bar" {
