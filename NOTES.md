@@ -1,9 +1,5 @@
 # Notes
 
-## Open questions about the spec
-- Do manuscripts have page breaks or footnote marks? Today a blank line in `J. R. Hale` or `No. 5` ends
-  the sentence, and a mark such as `[1]` or `¹` after a period joins two sentences into one retake.
-
 ## Rules that must always hold
 1. Every note is on the sheet exactly once, in a retake or set aside.
 2. I'm never sent to a guessed place. A note gets a retake exactly when its words fit one place in

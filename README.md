@@ -44,6 +44,9 @@ A UTF-8 text file of English prose, with blank lines between paragraphs. A chapt
 such as `Chapter 2`, `CHAPTER II. The Keeper` or `Prologue`. Put `# ` before any other heading, as in
 `# 2` or `# The Keeper`, and before one that's in bold.
 
+Take page breaks and footnote marks out of the manuscript first. A blank line in `J. R. Hale` or `No. 5`
+ends the sentence, and a mark such as `[1]` or `¹` after a period joins two sentences into one retake.
+
 A heading that reads like prose needs its `# ` too. Without it, a line that begins with a label, such
 as `Chapter 11` or `Prologue`, is prose when all of these are true:
 - The label's first word isn't all in capitals.
