@@ -1,9 +1,10 @@
 # Notes
 
 ## Rules that must always hold
-1. Every note is on the sheet exactly once, in a retake or set aside.
-2. I'm never sent to a guessed place. A note gets a retake exactly when its words fit one place in
-   its chapter.
+1. Every note is given exactly once: in a retake, under `Throughout:`, or set aside. A `see note` line
+   only points to it.
+2. I'm never sent to a guessed place. A timed note gets a retake exactly when its words fit one place
+   in its chapter, and an `except` note finds its place in the same way.
 3. A retake is whole sentences, as a reader would say them, and holds all of its notes' faulty words.
 4. I record nothing twice, and no sentence that has no mistake in it.
 5. Retakes come in book order, whatever order the notes are in.
@@ -19,30 +20,42 @@
 12. A line that README.md's rule on headings calls prose never hides the rest of its chapter from a
     note.
 13. A suggested quote is never refused when I paste it back, whatever brackets the manuscript has.
+14. Every place that an `all` note fits is marked in exactly one retake, unless an exception spares it,
+    and the note marks nothing else.
+15. An exception never takes away a timed note's retake or marks.
 
 ## Other rules
 - Passages that only touch stay apart. Mistakes in neighboring sentences are two retakes, unless some
   note's words run across both sentences.
 - A doubtful sentence end runs on, as after "p.m." and before a name. A retake that's too long costs
   seconds, and one that's too short can't be spliced in.
-- The audio time never chooses among places. A note that fits several is set aside, even if they're
-  all in one sentence.
+- The audio time never chooses among places. A timed note that fits several is set aside, even if
+  they're all in one sentence.
 - A note whose words are only in another chapter is set aside, and the sheet says where they are.
 - An abbreviation is read the same way wherever its sentence stands. One with a capital needs no
   space before it, as in "Lt.Col."
 - "I." is an initial at the start of a sentence or after an abbreviation, and otherwise the pronoun.
 - A line of notes that can't be understood, even just for its time, is set aside with the reason.
-- A line of notes is divided at its tabs if a time follows the first one, before any bar, or if it has
-  fewer than two bars. Its comment may have either.
-- Identical notes are each kept. Within a retake, notes are in the order of their faulty words, and
-  those set aside are in the order of the notes file.
-- Words match whole: "Anna" doesn't match "Anna's". A hyphen divides words. A quote may run across
-  sentences and paragraphs, but not across chapters.
+- A line of notes is divided at its tabs if a time, `all` or `except` follows the first one, before any
+  bar, or if it has fewer than two bars. Its comment may have either.
+- Identical notes are each kept. Within a retake, notes are in the order of their faulty words, and a
+  `see note` line goes by the first place that it marks there. Ties go by the notes file, as do the
+  notes under `Throughout:` and those set aside.
+- Words match whole: "Anna" doesn't match "Anna's", except as the last word of an `all` note. A hyphen
+  divides words. A quote may run across sentences and paragraphs, but not across chapters, even in a
+  range.
+- An `all` note's places may overlap, and each is counted: "no no" has two in "no, no, no".
+- An `all` note's chapter with `..` in it is a range, unless it's the title of a chapter that has such
+  dots or an ellipsis itself, as in `Wait... What`. A range is divided at the first `..` that has a
+  chapter's name on each side. Both ends may be the same chapter, but neither may be left out.
+- An exception spares a whole place, even if they share just one word. Several may spare the same
+  place, and none of them is set aside for that.
 - Words outside a note's `[[ ]]` only find the place, and don't widen the retake.
-- If several chapters have the name that a note gives, all of them are searched, and the words must
-  fit one place among them. So `Seven` means both chapter 7 and a chapter with that title.
+- If several chapters have the name that a note gives, all of them are searched, and a timed or
+  `except` note must fit one place among them. So `Seven` means both chapter 7 and a chapter with that
+  title.
 - Text before the first heading is the chapter `0` or `Front matter`. If there are no headings, the
-  whole manuscript is searched, whatever chapter a note gives.
+  whole manuscript is searched, whatever chapter or range a note gives.
 - A heading is read aloud, so a note may be about its words. A deeper `#` heading inside a numbered
   chapter stays in that chapter, unless it begins with "Chapter".
 - A heading is one line. A label that's alone on a paragraph's first line, as `Chapter 2` is, is always
