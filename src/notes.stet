@@ -9,7 +9,11 @@ pub data Note { line: Int, text: Text }
 // The words that a note quotes, and which of them are faulty. The rest only help to find the place.
 pub data Quote { keys: List<Text>, faulty: Span } where faulty.end <= keys.size
 
-pub data Mistake { chapter: Text, time: Text, words: Text, quote: Quote, comment: Text }
+// A timed note is about one place. One with `all` in place of its time is about every place it
+// fits.
+pub type Kind = timed | throughout
+
+pub data Mistake { kind: Kind, chapter: Text, time: Text, words: Text, quote: Quote, comment: Text }
 
 pub table Flaw | message: Str {
   few_fields   | "This isn't in the form: chapter | time | words | comment."
@@ -59,6 +63,12 @@ fn is_time(text: Str) -> Bool {
   }
 }
 
+// Returns the kind of note that has `time` as its second field.
+fn kind_of(time: Str) -> Kind? {
+  if time.lower_ascii() == "all" { return :throughout }
+  if is_time(time) { :timed } else { none }
+}
+
 // Reads words such as `she [[walked]] home`. Without marks, they're all faulty.
 fn read_quote(text: Str) -> Quote {
   claim if fails flaw { flaw is :no_words | :bad_marks }
@@ -104,7 +114,7 @@ fn is_tabbed(line: Str) -> Bool {
   claim if line.has('\t') and line.count("|") == 0 { result }
 
   second = line.cut('|').0.split('\t').get(1)
-  if second is some(field) and is_time(unicode.trim(field)) { return true }
+  if second is some(field) and kind_of(unicode.trim(field)) is not none { return true }
   line.count("|") < 2 and line.has('\t')
 }
 
@@ -116,7 +126,7 @@ pub fn Note.mistake(self) -> Mistake {
     match flaw {
       :few_fields => written.size < 3
       :no_chapter => unicode.trim(written[0]).is_empty()
-      :bad_time => not is_time(unicode.trim(written[1]))
+      :bad_time => kind_of(unicode.trim(written[1])) is none
       :no_words | :bad_marks => read_quote(unicode.trim(written[2])) fails _
     }
   }
@@ -125,6 +135,7 @@ pub fn Note.mistake(self) -> Mistake {
   claim if succeeds {
     result.chapter == unicode.trim(written[0])
       and result.time == unicode.trim(written[1])
+      and result.kind == kind_of(unicode.trim(written[1]))
       and result.words == unicode.trim(written[2])
       and result.quote == read_quote(unicode.trim(written[2]))
   }
@@ -133,9 +144,10 @@ pub fn Note.mistake(self) -> Mistake {
   fields = @text.split_text(separator).list()
   [chapter, time, quoted, ..] = fields.map(unicode.trim) else fail Flaw.few_fields
   if chapter.is_empty() { fail Flaw.no_chapter }
-  if not is_time(time) { fail Flaw.bad_time }
+  kind = kind_of(time) else fail Flaw.bad_time
   comment = fields[3..].join(separator)
   Mistake {
+    kind,
     chapter,
     time,
     words: quoted,

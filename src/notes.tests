@@ -14,6 +14,7 @@ test "fields are divided by bars or by tabs" {
     )
   )
     == Mistake {
+      kind: :timed,
       chapter: "3",
       time: "4:07",
       words: "Dr. Reyes",
@@ -35,6 +36,11 @@ test "marks pick the faulty words out of a longer quote" {
 test "a time is kept as it was written" {
   time = each("0:00", "75:59", "1:04:07", "00:04:07.250")
   expect parse("3 | {time} | a").time == time
+}
+
+test "all takes the place of a time, in any case" {
+  expect parse("3 | {each("all", "ALL", "aLl")} | a").kind == :throughout
+  expect parse("3 | {each("al", "all.", "all 4:07", "always")} | a") fails :bad_time
 }
 
 test "a note that can't be understood says why" {
@@ -104,10 +110,12 @@ test "a note in the right form is understood as it was written" (
 
   comment = scraps.map(scrap => scrap.text).join("")
   start = keys_of(before).size
+  (time, kind) = each(("1:04:07", Kind.timed), ("All", Kind.throughout))
   for divider in Divider.all {
-    expect parse(["Chapter 3", "1:04:07", quoted, comment].join(divider.text)) == Mistake {
+    expect parse(["Chapter 3", time, quoted, comment].join(divider.text)) == Mistake {
+      kind,
       chapter: "Chapter 3",
-      time: "1:04:07",
+      time,
       words: quoted.trim(),
       quote: Quote {
         keys: keys_of(before + faulty + after),

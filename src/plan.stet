@@ -1,10 +1,12 @@
-// Decides what becomes of each note: it joins a retake, or it's set aside for a person.
+// Decides what becomes of each note: it joins a retake, it's listed as applying throughout, or it's
+// set aside for a person.
 part plan_proofs
 
 import ./book { Book, Chapter }
 import ./notes { Flaw, Mistake, Note }
 import ./places
 import ./retakes { Pickup, Retake, all_pickups }
+import ./span { Span }
 
 // A place is the position where the note's quote begins.
 pub type Reason =
@@ -14,7 +16,9 @@ pub type Reason =
   | several_places(Mistake, places: List<Size>)
 
 pub data SetAside { note: Note, reason: Reason }
-pub data Plan { retakes: List<Retake>, set_aside: List<SetAside> }
+
+// An `all` note is given under `throughout`, and has a pickup for each place that it marks.
+pub data Plan { retakes: List<Retake>, throughout: List<Note>, set_aside: List<SetAside> }
 
 spec fn fits(book: Book, mistake: Mistake, at: Int) -> Bool {
   places.fits(book, book.chapters_named(mistake.chapter), mistake.quote, at)
@@ -25,17 +29,27 @@ spec fn says(note: Note, mistake: Mistake) -> Bool {
   note.mistake() returns understood and understood == mistake
 }
 
-// Says whether a pickup is at the only place where its note's words fit, and is widened from there.
-spec fn is_well_placed(book: Book, pickup: Pickup) -> Bool {
-  faulty = pickup.mistake.quote.faulty
-  place = pickup.fault.start - faulty.start
-  says(pickup.note, pickup.mistake)
-    and pickup.fault.end == place + faulty.end
-    and fits(book, pickup.mistake, place)
-    and (every at: Size {
-      if fits(book, pickup.mistake, at) { at == place }
+// Says whether `fault` is the faulty words of a place where the note fits. Unless it's an `all`
+// note, that has to be the only such place.
+spec fn is_fault_of(book: Book, mistake: Mistake, fault: Span) -> Bool {
+  place = fault.start - mistake.quote.faulty.start
+  fault.end == place + mistake.quote.faulty.end
+    and fits(book, mistake, place)
+    and (mistake.kind is :throughout or every at: Size {
+      if fits(book, mistake, at) { at == place }
     })
+}
+
+// Says whether a pickup is at one of its note's faults, and is widened from there.
+spec fn is_well_placed(book: Book, pickup: Pickup) -> Bool {
+  says(pickup.note, pickup.mistake)
+    and is_fault_of(book, pickup.mistake, pickup.fault)
     and places.is_widened(book, pickup.fault, pickup.passage)
+}
+
+// Returns the notes that are given in these pickups' retakes. The others are only pointed to there.
+spec fn timed_notes(pickups: [Pickup]) -> [Note] {
+  pickups.filter(pickup => pickup.mistake.kind is :timed).map(pickup => pickup.note)
 }
 
 spec fn is_in_its_chapter(book: Book, retake: Retake) -> Bool {
@@ -69,16 +83,19 @@ spec fn is_justified(book: Book, note: Note, reason: Reason) -> Bool {
         elsewhere.has(at) == places.fits(book, book.chapters, mistake.quote, at)
       }
     :several_places(mistake, found) => says(note, mistake)
+      and mistake.kind is not :throughout
       and (any at in found { at != found[0] })
       and every at: Size { found.has(at) == fits(book, mistake, at) }
   }
 }
 
-type Verdict = placed(Pickup) | set_aside(Reason)
+type Verdict = found(Mistake, faults: List<Span>) | set_aside(Reason)
 
 fn judge(book: Book, note: Note) -> Verdict {
   claim match result {
-    :placed(pickup) => pickup.note == note and is_well_placed(book, pickup)
+    :found(mistake, faults) => says(note, mistake)
+      and (faults.size == 1 or (faults.size > 1 and mistake.kind is :throughout))
+      and every fault: Span { faults.has(fault) == is_fault_of(book, mistake, fault) }
     :set_aside(reason) => is_justified(book, note, reason)
   }
 
@@ -87,18 +104,18 @@ fn judge(book: Book, note: Note) -> Verdict {
   if chapters.is_empty() { return :set_aside(:no_such_chapter(mistake)) }
   match places.search(book, chapters, mistake.quote) {
     :nowhere => :set_aside(:not_found(mistake, places.find_all(book, book.chapters, mistake.quote)))
+    :once(place) => :found(mistake, [places.fault_at(mistake.quote, place)])
+    :several(found) if mistake.kind is :throughout =>
+      :found(mistake, found.map(place => places.fault_at(mistake.quote, place)))
     :several(found) => :set_aside(:several_places(mistake, found))
-    :once(place) => {
-      fault = places.fault_at(mistake.quote, place)
-      :placed(Pickup { note, mistake, fault, passage: places.widen(book, fault) })
-    }
   }
 }
 
 pub fn make(book: Book, notes: [Note]) -> Plan {
   // No note is lost, repeated or made up.
   claim is_permutation(
-    all_pickups(result.retakes).map(pickup => pickup.note)
+    timed_notes(all_pickups(result.retakes))
+      + result.throughout
       + result.set_aside.map(item => item.note),
     notes,
   )
@@ -134,20 +151,28 @@ pub fn make(book: Book, notes: [Note]) -> Plan {
     faults_are_in_order(book, retake)
   }
 
-  var pickups = List<Pickup>(), set_aside = List<SetAside>()
+  var pickups = List<Pickup>(), throughout = List<Note>(), set_aside = List<SetAside>()
   for at, note in notes {
     invariant is_permutation(
-      pickups.map(pickup => pickup.note) + set_aside.map(item => item.note),
+      timed_notes(pickups) + throughout + set_aside.map(item => item.note),
       notes[..at],
     )
 
     invariant every pickup in pickups { is_well_placed(book, pickup) }
 
     match judge(book, note) {
-      :placed(pickup) => pickups.push(pickup)
+      :found(mistake, faults) => {
+        if mistake.kind is :throughout { throughout.push(note) }
+        pickups.append(faults.map(fault => Pickup {
+          note,
+          mistake,
+          fault,
+          passage: places.widen(book, fault),
+        }))
+      }
       :set_aside(reason) => set_aside.push(SetAside { note, reason })
     }
   }
 
-  Plan { retakes: retakes.merge(pickups), set_aside }
+  Plan { retakes: retakes.merge(pickups), throughout, set_aside }
 }

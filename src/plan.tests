@@ -48,3 +48,10 @@ test "a note may name a chapter by a title that's a number" {
   expect plan.set_aside.map(item => item.reason) is [:several_places(_, [_, _])]
   expect lines_by_retake(plan) == [[2]]
 }
+
+test "an all note has a pickup at each place in its chapter, and is given once" {
+  plan = plan_for("1 | all | it\n1 | 0:01 | poured\n2 | all | sun\n2 | all | it")
+  expect lines_by_retake(plan) == [[1], [1, 2], [3]]
+  expect plan.throughout.map(note => note.line) == [1, 3]
+  expect plan.set_aside.map(item => item.reason) is [:not_found(_, [1, 3])]
+}

@@ -2,7 +2,7 @@
 import ./notes { Mistake, Note }
 import ./span { Span }
 
-// A note that has found its place. `passage` is the sentences around the `fault`.
+// A note at one of its places. `passage` is the sentences around the `fault`.
 pub data Pickup { note: Note, mistake: Mistake, fault: Span, passage: Span }
 
 pub data Retake { passage: Span, pickups: List<Pickup> }

@@ -4,7 +4,7 @@ import unicode
 import unicode/wrapping
 import ./book { Book, Chapter }
 import ./marks
-import ./notes { Mistake }
+import ./notes { Mistake, Note }
 import ./places
 import ./plan { Plan, SetAside, has_faults_in_order }
 import ./retakes { Pickup, Retake }
@@ -45,6 +45,7 @@ fn add_title(edit page: Text, title: Str) {
 
 fn describe(pickup: Pickup) -> Text {
   mistake = pickup.mistake
+  if mistake.kind is :throughout { return "[see note {pickup.note.line}] \"{mistake.words}\"" }
   comment = if mistake.comment.is_empty() { "" } else { ": {mistake.comment}" }
   "[note {pickup.note.line}] {mistake.time} \"{mistake.words}\"{comment}"
 }
@@ -70,7 +71,42 @@ fn add_retake(edit page: Text, book: Book, retake: Retake, number: Int) {
   page.add("\nRetake {number} (manuscript line {book.words[retake.passage.start].line})\n\n")
   add_wrapped(edit page, "    ", script_of(book, retake))
   page.add("\n")
-  for pickup in retake.pickups { add_wrapped(edit page, "  * ", describe(pickup)) }
+  var described = Set<Int>()  // An `all` note may have several places here.
+  for pickup in retake.pickups {
+    if described.add(pickup.note.line) { add_wrapped(edit page, "  * ", describe(pickup)) }
+  }
+}
+
+fn add_whole_line(edit page: Text, note: Note) {
+  page.add("\n")
+  add_wrapped(edit page, "  * ", "[note {note.line}] {note.text}")
+}
+
+// Maps each note's line to a retake's number for each place that the note marks, in book order.
+fn retakes_by_note(plan: Plan) -> Map<Int, List<Int>> {
+  var numbers = Map<Int, List<Int>>()
+  for index, retake in plan.retakes {
+    for pickup in retake.pickups { numbers.get_or_insert(pickup.note.line, []).push(index + 1) }
+  }
+
+  numbers
+}
+
+fn describe_places(take numbers: List<Int>) -> Text {
+  place_count = numbers.size.with_noun("place", "places")
+  numbers.dedup()
+  noun = if numbers.size == 1 { "retake" } else { "retakes" }
+  "{place_count}, in {noun} {numbers.map(number => "{number}").join(", ")}."
+}
+
+fn add_throughout(edit page: Text, plan: Plan) {
+  page.add("\nThroughout:\n")
+  by_note = retakes_by_note(plan)
+  for note in plan.throughout {
+    add_whole_line(edit page, note)
+    numbers = by_note.get(note.line) else panic("a listed `all` note marks some place")
+    add_wrapped(edit page, "    ", describe_places(numbers))
+  }
 }
 
 fn is_joined_to_next(word: Word) -> Bool {
@@ -103,8 +139,7 @@ fn add_places(edit page: Text, book: Book, mistake: Mistake, found: [Size]) {
 }
 
 fn add_set_aside(edit page: Text, book: Book, item: SetAside) {
-  page.add("\n")
-  add_wrapped(edit page, "  * ", "[note {item.note.line}] {item.note.text}")
+  add_whole_line(edit page, item.note)
   match item.reason {
     :unreadable(flaw) => add_wrapped(edit page, "    ", flaw.message)
     :no_such_chapter(_) =>
@@ -122,7 +157,8 @@ fn add_set_aside(edit page: Text, book: Book, item: SetAside) {
 }
 
 fn summary(plan: Plan) -> Text {
-  placed = plan.retakes.sum(retake => retake.pickups.size)
+  timed = plan.retakes.sum(retake => retake.pickups.count(pickup => pickup.mistake.kind is :timed))
+  placed = timed + plan.throughout.size
   total = (placed + plan.set_aside.size).with_noun("note", "notes")
   retake_count = plan.retakes.size.with_noun("retake", "retakes")
   "{total}: {placed.with_commas()} in {retake_count}, {plan.set_aside.size.with_commas()} set aside."
@@ -136,6 +172,7 @@ pub fn render(book: Book, plan: Plan) -> Text {
     page.add("Read each passage whole. Faulty words are [[marked]].\n")
   }
 
+  if not plan.throughout.is_empty() { add_throughout(edit page, plan) }
   for index, retake in plan.retakes {
     if retake.passage.start >= chapter_end and book.has_headings() {
       chapter = book.chapter_at(retake.passage.start)

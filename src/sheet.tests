@@ -211,3 +211,33 @@ test "a chapter's title and a note's own text keep their brackets" {
   expect page.contains("\n1. [[Up]] now\n=")
   expect page.ends_with("    1. ((Up)) [[now]]\n\n  * [note 1] 0:01 \"[[now]]\": not [[up]]\n")
 }
+
+test "a retake points to an all note once, at its first place, and ties go by the notes file" {
+  page = sheet_for("So no, no, no more.", "1 | 0:01 | more\n1 | all | no no\n1 | 0:02 | so [[no]]")
+  expect page == """
+    PICKUP SHEET
+    3 notes: 3 in 1 retake, 0 set aside.
+    Read each passage whole. Faulty words are [[marked]].
+
+    Throughout:
+
+      * [note 2] 1 | all | no no
+        2 places, in retake 1.
+
+    Retake 1 (manuscript line 1)
+
+        So [[no, no, no]] [[more]].
+
+      * [see note 2] "no no"
+      * [note 3] 0:02 "so [[no]]"
+      * [note 1] 0:01 "more"
+
+    """
+}
+
+test "a long list of retakes is given whole, and wrapped to the page" {
+  page = sheet_for("Go, go. ".repeat(40), "1 | all | go")
+  numbers = List.filled_by(40, index => "{index + 1}").join(", ")
+  expect on_one_line(page).contains("| go 80 places, in retakes {numbers}. Retake 1 ")
+  expect page.lines().all(row => row.size <= 76)
+}
