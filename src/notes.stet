@@ -7,7 +7,12 @@ import ./words
 pub data Note { line: Int, text: Text }
 
 // The words that a note quotes, and which of them are faulty. The rest only help to find the place.
-pub data Quote { keys: List<Text>, faulty: Span } where faulty.end <= keys.size
+pub data Quote {
+  keys: List<Text>,
+  faulty: Span,
+  allows_ending: Bool = false,  // The last word also fits with 's, 'd or 'll added.
+  needs_capital: Bool = false,  // The manuscript's faulty words must have a capital somewhere.
+} where faulty.end <= keys.size
 
 // A timed note is about one place. One with `all` in place of its time is about every place it
 // fits.
@@ -107,6 +112,20 @@ fn read_quote(text: Str) -> Quote {
   Quote { keys, faulty: Span { start: leading.size, end: leading.size + faulty.size } }
 }
 
+// Says whether there's a capital in the words between the [[ and ]], or in any if there are no
+// marks.
+fn has_faulty_capital(text: Str) -> Bool {
+  rest = text.cut_text("[[").1 else text
+  words.split(rest.cut_text("]]").0).any(word => word.has_capital())
+}
+
+// Returns the quote that a note of this kind is searched for by.
+fn quote_for(kind: Kind, text: Str) -> Quote {
+  quote = read_quote(text)
+  if kind is not :throughout { return quote }
+  Quote { ..quote, allows_ending: true, needs_capital: has_faulty_capital(text) }
+}
+
 // Rows that are pasted from a spreadsheet have tabs in place of bars, but may have bars in their
 // comments.
 fn is_tabbed(line: Str) -> Bool {
@@ -137,7 +156,7 @@ pub fn Note.mistake(self) -> Mistake {
       and result.time == unicode.trim(written[1])
       and result.kind == kind_of(unicode.trim(written[1]))
       and result.words == unicode.trim(written[2])
-      and result.quote == read_quote(unicode.trim(written[2]))
+      and result.quote == quote_for(result.kind, unicode.trim(written[2]))
   }
 
   separator = if is_tabbed(@text) { "\t" } else { "|" }
@@ -151,7 +170,7 @@ pub fn Note.mistake(self) -> Mistake {
     chapter,
     time,
     words: quoted,
-    quote: read_quote(quoted),
+    quote: quote_for(kind, quoted),
     comment: unicode.trim(comment),
   }
 }

@@ -120,6 +120,9 @@ test "a note in the right form is understood as it was written" (
       quote: Quote {
         keys: keys_of(before + faulty + after),
         faulty: Span { start, end: start + keys_of(faulty).size },
+        allows_ending: kind is :throughout,
+        needs_capital: kind is :throughout
+          and faulty.any(term => term is :title | :speech | :hyphenated | :accented),
       },
       comment: comment.trim(),
     }

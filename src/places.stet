@@ -6,10 +6,20 @@ import ./span { Span }
 // Each place is the position where the quote begins.
 pub type Search = nowhere | once(Size) | several(List<Size>)
 
+spec fn reads_word(quote: Quote, i: Int, key: Str) -> Bool {
+  key == quote.keys[i]
+    or (quote.allows_ending
+      and i == quote.keys.size - 1
+      and any ending in ["'s", "'d", "'ll"] { key.bytes == quote.keys[i].bytes + ending.bytes })
+}
+
 spec fn reads(book: Book, quote: Quote, at: Int) -> Bool {
   0 <= at
     and at + quote.keys.size <= book.words.size
-    and every i in 0..quote.keys.size { book.words[at + i].key == quote.keys[i] }
+    and (every i in 0..quote.keys.size { reads_word(quote, i, book.words[at + i].key) })
+    and if quote.needs_capital {
+      any i in quote.faulty.start..quote.faulty.end { book.words[at + i].has_capital() }
+    }
 }
 
 spec fn fits_in(book: Book, chapter: Chapter, quote: Quote, at: Int) -> Bool {
@@ -20,15 +30,22 @@ pub spec fn fits(book: Book, chapters: [Chapter], quote: Quote, at: Int) -> Bool
   any chapter in chapters { fits_in(book, chapter, quote, at) }
 }
 
+fn adds_ending(key: Str, stem: Str) -> Bool { key.strip_prefix(stem) is some("'s" | "'d" | "'ll") }
+
 fn is_at(book: Book, quote: Quote, at: Size) -> Bool {
   require at + quote.keys.size <= book.words.size
   claim result == reads(book, quote, at)
 
   for i, key in quote.keys {
-    if book.words[at + i].key != key { return false }
+    written = book.words[at + i].key
+    if written == key { continue }
+    if not (quote.allows_ending and i == quote.keys.size - 1 and adds_ending(written, key)) {
+      return false
+    }
   }
 
-  true
+  not quote.needs_capital
+    or book.words[at + quote.faulty.start..at + quote.faulty.end].any(word => word.has_capital())
 }
 
 // Places may overlap, so "no no" fits twice in "no, no, no".

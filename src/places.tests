@@ -39,3 +39,39 @@ test "words are found without their strokes, ligatures or italics" {
     expect search(whole, whole.chapters, quote) is :once(_)
   }
 }
+
+// Returns the faulty words at each place that a note fits.
+fn fitted(prose: Str, text: Str, time: Str = "all") -> List<Text> {
+  whole = book.read(prose)
+  quote = Note { line: 1, text: "1 | {time} | {text}" }.mistake().quote
+  find_all(whole, whole.chapters, quote).map(place => {
+    fault = fault_at(quote, place)
+    whole.words[fault.start..fault.end].map(word => word.text).join(" ")
+  })
+}
+
+test "an all note's word also fits with three endings, and no others" {
+  prose = "Ben, Ben’s, BEN'D, Ben’ll, _Ben_’s, Bens, Benny’s, Ben’ve, Ben’d’ve, Ben’sy, Be’s."
+  expect fitted(prose, "Ben") == ["Ben", "Ben’s", "BEN'D", "Ben’ll", "Ben_’s"]
+  expect fitted(prose, "Ben's") == ["Ben’s", "Ben_’s"]
+  expect fitted(prose, "Ben", time: "0:01") == ["Ben"]
+}
+
+test "only the quote's last word takes an ending, whether or not it's faulty" {
+  prose = "Ben’s dog ran. Ben Nevis’s top hid."
+  expect fitted(prose, each("Ben dog", "[[Ben]] dog")).is_empty()
+  expect fitted(prose, "Ben Nevis") == ["Ben Nevis’s"] and fitted(prose, "[[Ben]] Nevis") == ["Ben"]
+}
+
+test "a capital anywhere in an all note's faulty words asks for one somewhere in the book's" {
+  prose = "Nice, nice, NICE, niCe, Ñice."
+  expect fitted(prose, each("Nice", "nicE", "Ñice")) == ["Nice", "NICE", "niCe", "Ñice"]
+  expect fitted(prose, "nice").size == 5 and fitted(prose, "Nice", time: "0:01").size == 5
+  expect fitted("van Gogh, Van gogh, van gogh.", each("Van gogh", "van Gogh"))
+    == ["van Gogh", "Van gogh"]
+}
+
+test "capitals outside the marks count for nothing, in the note or in the book" {
+  expect fitted("In nice weather, in Nice weather.", "In [[nice]] Weather") == ["nice", "Nice"]
+  expect fitted("In nice Weather, in Nice weather.", "in [[Nice]] weather") == ["Nice"]
+}

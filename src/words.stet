@@ -18,6 +18,7 @@ pub data Word {
 
 pub fn Word.is_capitalized(self) -> Bool { @text.chars.first() is some(c) and unicode.is_upper(c) }
 pub fn Word.is_lower_case(self) -> Bool { @text.chars.first() is some(c) and unicode.is_lower(c) }
+pub fn Word.has_capital(self) -> Bool { @text.chars.any(unicode.is_upper) }
 pub fn Word.is_letter(self) -> Bool { @key.char_count() == 1 and not @is_number() }
 pub fn Word.is_number(self) -> Bool { @text.chars.first() is some(c) and c.is_digit() }
 
