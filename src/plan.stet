@@ -6,12 +6,14 @@ import ./book { Book, Chapter }
 import ./notes { Flaw, Mistake, Note }
 import ./places
 import ./retakes { Pickup, Retake, all_pickups }
+import ./scopes
 import ./span { Span }
 
 // A place is the position where the note's quote begins.
 pub type Reason =
   | unreadable(Flaw)
   | no_such_chapter(Mistake)
+  | bad_range(Mistake)
   | not_found(Mistake, elsewhere: List<Size>)
   | several_places(Mistake, places: List<Size>)
 
@@ -20,8 +22,12 @@ pub data SetAside { note: Note, reason: Reason }
 // An `all` note is given under `throughout`, and has a pickup for each place that it marks.
 pub data Plan { retakes: List<Retake>, throughout: List<Note>, set_aside: List<SetAside> }
 
+spec fn searched(book: Book, mistake: Mistake) -> [Chapter] {
+  scopes.chapters_for(book, mistake) else []
+}
+
 spec fn fits(book: Book, mistake: Mistake, at: Int) -> Bool {
-  places.fits(book, book.chapters_named(mistake.chapter), mistake.quote, at)
+  places.fits(book, searched(book, mistake), mistake.quote, at)
 }
 
 // Says whether `mistake` is what the note's own line says.
@@ -54,9 +60,7 @@ spec fn timed_notes(pickups: [Pickup]) -> [Note] {
 
 spec fn is_in_its_chapter(book: Book, retake: Retake) -> Bool {
   every pickup in retake.pickups {
-    any chapter in book.chapters_named(pickup.mistake.chapter) {
-      chapter.span.holds(retake.passage)
-    }
+    any chapter in searched(book, pickup.mistake) { chapter.span.holds(retake.passage) }
   }
 }
 
@@ -75,9 +79,10 @@ spec fn is_justified(book: Book, note: Note, reason: Reason) -> Bool {
   match reason {
     :unreadable(flaw) => note.mistake() fails found and found == flaw
     :no_such_chapter(mistake) =>
-      says(note, mistake) and book.chapters_named(mistake.chapter).is_empty()
+      says(note, mistake) and scopes.chapters_for(book, mistake) is some([])
+    :bad_range(mistake) => says(note, mistake) and scopes.chapters_for(book, mistake) is none
     :not_found(mistake, elsewhere) => says(note, mistake)
-      and not book.chapters_named(mistake.chapter).is_empty()
+      and not searched(book, mistake).is_empty()
       and (every at: Size { not fits(book, mistake, at) })
       and every at: Size {
         elsewhere.has(at) == places.fits(book, book.chapters, mistake.quote, at)
@@ -100,7 +105,7 @@ fn judge(book: Book, note: Note) -> Verdict {
   }
 
   mistake = note.mistake() catch flaw { return :set_aside(:unreadable(flaw)) }
-  chapters = book.chapters_named(mistake.chapter)
+  chapters = scopes.chapters_for(book, mistake) else return :set_aside(:bad_range(mistake))
   if chapters.is_empty() { return :set_aside(:no_such_chapter(mistake)) }
   match places.search(book, chapters, mistake.quote) {
     :nowhere => :set_aside(:not_found(mistake, places.find_all(book, book.chapters, mistake.quote)))

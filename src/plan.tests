@@ -55,3 +55,8 @@ test "an all note has a pickup at each place in its chapter, and is given once" 
   expect plan.throughout.map(note => note.line) == [1, 3]
   expect plan.set_aside.map(item => item.reason) is [:not_found(_, [1, 3])]
 }
+
+test "an all note's words don't run from one chapter of its range into the next" {
+  plan = plan_for("{each("*", "1..2")} | all | ran 2")
+  expect plan.set_aside.map(item => item.reason) is [:not_found(_, [])]
+}

@@ -28,9 +28,7 @@ proof fn stays_in_chapter(book: Book, retake: Retake) {
   }
 
   prove every pickup in retake.pickups {
-    any chapter in book.chapters_named(pickup.mistake.chapter) {
-      chapter.span.holds(retake.passage)
-    }
+    any chapter in searched(book, pickup.mistake) { chapter.span.holds(retake.passage) }
   }
 }
 

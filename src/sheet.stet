@@ -144,6 +144,7 @@ fn add_set_aside(edit page: Text, book: Book, item: SetAside) {
     :unreadable(flaw) => add_wrapped(edit page, "    ", flaw.message)
     :no_such_chapter(_) =>
       page.add("    The manuscript has no such chapter. Its chapters are listed below.\n")
+    :bad_range(_) => page.add("    Each end has to name one chapter, in book order.\n")
     :not_found(_, []) => page.add("    These words aren't in the manuscript.\n")
     :not_found(mistake, elsewhere) => {
       page.add("    These words aren't in that chapter, but they are here:\n")
