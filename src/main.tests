@@ -825,3 +825,152 @@ test "all notes that overlap share marks, in a manuscript with no headings" with
       """,
   )
 }
+
+test "an exception spares a place, which isn't counted" with scenarios {
+  expect_sheet(
+    """
+      Chapter 1
+
+      We drove to Nice. It was a nice day.
+
+      Chapter 2
+
+      Nice weather never lasts. The sign said NICE, but Nice’s port was shut.
+
+      """,
+    "* | all | Nice | say NEESS\n2 | except | [[Nice]] weather\n",
+    """
+      PICKUP SHEET
+      2 notes: 1 in 2 retakes, 1 exception, 0 set aside.
+      Read each passage whole. Faulty words are [[marked]].
+
+      Throughout:
+
+        * [note 1] * | all | Nice | say NEESS
+          3 places, in retakes 1, 2.
+
+        * [note 2] 2 | except | [[Nice]] weather
+          Spared on manuscript line 7.
+
+
+      Chapter 1
+      =========
+
+      Retake 1 (manuscript line 3)
+
+          We drove to [[Nice]].
+
+        * [see note 1] "Nice"
+
+
+      Chapter 2
+      =========
+
+      Retake 2 (manuscript line 7)
+
+          The sign said [[NICE]], but [[Nice’s]] port was shut.
+
+        * [see note 1] "Nice"
+
+      """,
+  )
+}
+
+test "an exception that fits several places or spares nothing is set aside" with scenarios {
+  expect_sheet(
+    "Chapter 1\n\nAt last the ferry reached Leith. The wind had dropped. We slept in Leith.\n",
+    "1 | except | Leith\n1 | except | reached Leith. The [[wind]]\n1 | all | Leith | say LEETH\n",
+    """
+      PICKUP SHEET
+      3 notes: 1 in 2 retakes, 2 set aside.
+      Read each passage whole. Faulty words are [[marked]].
+
+      Throughout:
+
+        * [note 3] 1 | all | Leith | say LEETH
+          2 places, in retakes 1, 2.
+
+
+      Chapter 1
+      =========
+
+      Retake 1 (manuscript line 3)
+
+          At last the ferry reached [[Leith]].
+
+        * [see note 3] "Leith"
+
+      Retake 2 (manuscript line 3)
+
+          We slept in [[Leith]].
+
+        * [see note 3] "Leith"
+
+
+      SET ASIDE: for a person to resolve
+      ==================================
+
+        * [note 1] 1 | except | Leith
+          These words fit 2 places. Quote more, to choose one:
+          - Chapter 1, line 3: last the ferry reached [[Leith]]. The wind had
+            dropped.
+          - Chapter 1, line 3: dropped. We slept in [[Leith]].
+
+        * [note 2] 1 | except | reached Leith. The [[wind]]
+          This spares nothing.
+
+      """,
+    exit_code: 1,
+  )
+}
+
+test "an exception may spare a note's every place, but not a timed note's" with scenarios {
+  expect_sheet(
+    "Chapter 1\n\nWe met\nAnna Voss there. Then Mr. Voss came.\n",
+    """
+      1 | EXCEPT | met Anna [[Voss]] | right here
+      * | all | Anna Voss | too fast
+      * | all | Voss | say FOSS
+      1 | 0:03 | [[Voss]] there | click
+
+      """,
+    """
+      PICKUP SHEET
+      4 notes: 2 in 2 retakes, 1 exception, 1 set aside.
+      Read each passage whole. Faulty words are [[marked]].
+
+      Throughout:
+
+        * [note 1] 1 | EXCEPT | met Anna [[Voss]] | right here
+          Spared on manuscript line 4.
+
+        * [note 3] * | all | Voss | say FOSS
+          1 place, in retake 2.
+
+
+      Chapter 1
+      =========
+
+      Retake 1 (manuscript line 3)
+
+          We met Anna [[Voss]] there.
+
+        * [note 4] 0:03 "[[Voss]] there": click
+
+      Retake 2 (manuscript line 4)
+
+          Then Mr. [[Voss]] came.
+
+        * [see note 3] "Voss"
+
+
+      SET ASIDE: for a person to resolve
+      ==================================
+
+        * [note 2] * | all | Anna Voss | too fast
+          Every place is spared.
+
+      """,
+    exit_code: 1,
+  )
+}

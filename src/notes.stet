@@ -14,9 +14,10 @@ pub data Quote {
   needs_capital: Bool = false,  // The manuscript's faulty words must have a capital somewhere.
 } where faulty.end <= keys.size
 
-// A timed note is about one place. One with `all` in place of its time is about every place it
-// fits.
-pub type Kind = timed | throughout
+pub type Kind =
+  | timed       // It's about one place.
+  | throughout  // With `all` for its time, it's about every place that it fits.
+  | exception   // With `except`, it spares one place from the `all` notes.
 
 pub data Mistake { kind: Kind, chapter: Text, time: Text, words: Text, quote: Quote, comment: Text }
 
@@ -71,6 +72,7 @@ fn is_time(text: Str) -> Bool {
 // Returns the kind of note that has `time` as its second field.
 fn kind_of(time: Str) -> Kind? {
   if time.lower_ascii() == "all" { return :throughout }
+  if time.lower_ascii() == "except" { return :exception }
   if is_time(time) { :timed } else { none }
 }
 

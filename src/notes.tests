@@ -38,9 +38,10 @@ test "a time is kept as it was written" {
   expect parse("3 | {time} | a").time == time
 }
 
-test "all takes the place of a time, in any case" {
+test "all or except takes the place of a time, in any case" {
   expect parse("3 | {each("all", "ALL", "aLl")} | a").kind == :throughout
-  expect parse("3 | {each("al", "all.", "all 4:07", "always")} | a") fails :bad_time
+  expect parse("3 | {each("except", "EXCEPT", "eXcept")} | a").kind == :exception
+  expect parse("3 | {each("al", "all.", "all 4:07", "always", "all except")} | a") fails :bad_time
 }
 
 test "a note that can't be understood says why" {
@@ -110,7 +111,7 @@ test "a note in the right form is understood as it was written" (
 
   comment = scraps.map(scrap => scrap.text).join("")
   start = keys_of(before).size
-  (time, kind) = each(("1:04:07", Kind.timed), ("All", Kind.throughout))
+  (time, kind) = each(("1:04:07", Kind.timed), ("All", Kind.throughout), ("Except", Kind.exception))
   for divider in Divider.all {
     expect parse(["Chapter 3", time, quoted, comment].join(divider.text)) == Mistake {
       kind,

@@ -3,7 +3,7 @@
 part plan_proofs
 
 import ./book { Book, Chapter }
-import ./notes { Flaw, Mistake, Note }
+import ./notes { Flaw, Kind, Mistake, Note }
 import ./places
 import ./retakes { Pickup, Retake, all_pickups }
 import ./scopes
@@ -16,11 +16,16 @@ pub type Reason =
   | bad_range(Mistake)
   | not_found(Mistake, elsewhere: List<Size>)
   | several_places(Mistake, places: List<Size>)
+  | spares_nothing
+  | all_spared
 
 pub data SetAside { note: Note, reason: Reason }
 
-// An `all` note is given under `throughout`, and has a pickup for each place that it marks.
-pub data Plan { retakes: List<Retake>, throughout: List<Note>, set_aside: List<SetAside> }
+// An exception, with its faulty words, or else an `all` note, which has a pickup for each place
+// that it marks.
+pub data Listed { note: Note, excepted: Span? }
+
+pub data Plan { retakes: List<Retake>, throughout: List<Listed>, set_aside: List<SetAside> }
 
 spec fn searched(book: Book, mistake: Mistake) -> [Chapter] {
   scopes.chapters_for(book, mistake) else []
@@ -44,6 +49,19 @@ spec fn is_fault_of(book: Book, mistake: Mistake, fault: Span) -> Bool {
     and (mistake.kind is :throughout or every at: Size {
       if fits(book, mistake, at) { at == place }
     })
+}
+
+spec fn has_fault(book: Book, note: Note, kind: Kind, fault: Span) -> Bool {
+  note.mistake() returns mistake and mistake.kind == kind and is_fault_of(book, mistake, fault)
+}
+
+// Says whether `fault` shares a word with a fault of some note of this kind.
+spec fn meets(book: Book, notes: [Note], kind: Kind, fault: Span) -> Bool {
+  any note in notes {
+    any other: Span {
+      has_fault(book, note, kind, other) and other.start < fault.end and fault.start < other.end
+    }
+  }
 }
 
 // Says whether a pickup is at one of its note's faults, and is widened from there.
@@ -75,7 +93,7 @@ pub spec fn has_faults_in_order(retake: Retake) -> Bool {
 }
 
 // Says whether the reason is true of this note, and lists just the places where its words are.
-spec fn is_justified(book: Book, note: Note, reason: Reason) -> Bool {
+spec fn is_justified(book: Book, notes: [Note], note: Note, reason: Reason) -> Bool {
   match reason {
     :unreadable(flaw) => note.mistake() fails found and found == flaw
     :no_such_chapter(mistake) =>
@@ -91,6 +109,13 @@ spec fn is_justified(book: Book, note: Note, reason: Reason) -> Bool {
       and mistake.kind is not :throughout
       and (any at in found { at != found[0] })
       and every at: Size { found.has(at) == fits(book, mistake, at) }
+    :spares_nothing => any fault: Span {
+      has_fault(book, note, :exception, fault) and not meets(book, notes, :throughout, fault)
+    }
+    :all_spared => (any fault: Span { has_fault(book, note, :throughout, fault) })
+      and every fault: Span {
+        if has_fault(book, note, :throughout, fault) { meets(book, notes, :exception, fault) }
+      }
   }
 }
 
@@ -101,7 +126,7 @@ fn judge(book: Book, note: Note) -> Verdict {
     :found(mistake, faults) => says(note, mistake)
       and (faults.size == 1 or (faults.size > 1 and mistake.kind is :throughout))
       and every fault: Span { faults.has(fault) == is_fault_of(book, mistake, fault) }
-    :set_aside(reason) => is_justified(book, note, reason)
+    :set_aside(reason) => is_justified(book, [], note, reason)
   }
 
   mistake = note.mistake() catch flaw { return :set_aside(:unreadable(flaw)) }
@@ -116,17 +141,53 @@ fn judge(book: Book, note: Note) -> Verdict {
   }
 }
 
+// Returns the position of each faulty word that notes of this kind have found.
+fn faulty_words(verdicts: [Verdict], kind: Kind) -> Set<Int> {
+  var positions = Set<Int>()
+  for verdict in verdicts {
+    if verdict is :found(mistake, faults) and mistake.kind == kind {
+      for fault in faults {
+        for at in fault.start..fault.end { _ = positions.add(at) }
+      }
+    }
+  }
+
+  positions
+}
+
+fn shares_word(fault: Span, positions: Set<Int>) -> Bool {
+  any at in fault.start..fault.end { positions.has(at) }
+}
+
+// Takes the spared places from an `all` note, and sets aside a note that then has no effect. The
+// sets are the faulty words of the `all` notes and of the exceptions.
+fn spare(take verdict: Verdict, covered: Set<Int>, excepted: Set<Int>) -> Verdict {
+  :found(mistake, faults) = verdict else return verdict
+  match mistake.kind {
+    :timed => verdict
+    :exception => if shares_word(faults[0], covered) {
+      verdict
+    } else {
+      :set_aside(:spares_nothing)
+    }
+    :throughout => {
+      left = faults.filter(fault => not shares_word(fault, excepted))
+      if left.is_empty() { :set_aside(:all_spared) } else { :found(mistake, left) }
+    }
+  }
+}
+
 pub fn make(book: Book, notes: [Note]) -> Plan {
   // No note is lost, repeated or made up.
   claim is_permutation(
     timed_notes(all_pickups(result.retakes))
-      + result.throughout
+      + result.throughout.map(item => item.note)
       + result.set_aside.map(item => item.note),
     notes,
   )
 
   claim every pickup in all_pickups(result.retakes) { is_well_placed(book, pickup) }
-  claim every item in result.set_aside { is_justified(book, item.note, item.reason) }
+  claim every item in result.set_aside { is_justified(book, notes, item.note, item.reason) }
   claim retakes.are_in_order(result.retakes)
   claim every retake in result.retakes { retakes.is_tight(retake) }
 
@@ -156,18 +217,23 @@ pub fn make(book: Book, notes: [Note]) -> Plan {
     faults_are_in_order(book, retake)
   }
 
-  var pickups = List<Pickup>(), throughout = List<Note>(), set_aside = List<SetAside>()
+  verdicts = notes.map(note => judge(book, note))
+  covered = faulty_words(verdicts, :throughout)
+  excepted = faulty_words(verdicts, :exception)
+  var pickups = List<Pickup>(), throughout = List<Listed>(), set_aside = List<SetAside>()
   for at, note in notes {
     invariant is_permutation(
-      timed_notes(pickups) + throughout + set_aside.map(item => item.note),
+      timed_notes(pickups) + throughout.map(item => item.note) + set_aside.map(item => item.note),
       notes[..at],
     )
 
     invariant every pickup in pickups { is_well_placed(book, pickup) }
 
-    match judge(book, note) {
+    match spare(verdicts[at], covered, excepted) {
+      :found(mistake, faults) if mistake.kind is :exception =>
+        throughout.push(Listed { note, excepted: faults[0] })
       :found(mistake, faults) => {
-        if mistake.kind is :throughout { throughout.push(note) }
+        if mistake.kind is :throughout { throughout.push(Listed { note, excepted: none }) }
         pickups.append(faults.map(fault => Pickup {
           note,
           mistake,

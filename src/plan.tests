@@ -52,11 +52,45 @@ test "a note may name a chapter by a title that's a number" {
 test "an all note has a pickup at each place in its chapter, and is given once" {
   plan = plan_for("1 | all | it\n1 | 0:01 | poured\n2 | all | sun\n2 | all | it")
   expect lines_by_retake(plan) == [[1], [1, 2], [3]]
-  expect plan.throughout.map(note => note.line) == [1, 3]
+  expect plan.throughout.map(item => item.note.line) == [1, 3]
   expect plan.set_aside.map(item => item.reason) is [:not_found(_, [1, 3])]
 }
 
 test "an all note's words don't run from one chapter of its range into the next" {
   plan = plan_for("{each("*", "1..2")} | all | ran 2")
   expect plan.set_aside.map(item => item.reason) is [:not_found(_, [])]
+}
+
+test "an exception spares a place of each all note that it touches, wherever it's written" {
+  plan =
+    plan_for("* | all | it\n1 | except | It poured\n* | all | [[poured]] Tom\n1 | except | poured")
+  expect lines_by_retake(plan) == [[1]]
+  expect plan.throughout.map(item => item.note.line) == [1, 2, 4]
+  expect plan.set_aside.map(item => (item.note.line, item.reason)) == [(3, :all_spared)]
+}
+
+test "words that only give context neither spare nor are spared" {
+  plan = plan_for(
+    each("* | all | Tom\n1 | except | Tom [[ran]]", "* | all | [[Tom]] ran\n1 | except | ran")
+  )
+  expect lines_by_retake(plan) == [[1]]
+  expect plan.set_aside.map(item => item.reason) == [:spares_nothing]
+}
+
+test "an exception takes nothing from a timed note" {
+  plan = plan_for("1 | except | Tom\n1 | 0:01 | Tom")
+  expect lines_by_retake(plan) == [[2]]
+  expect plan.set_aside.map(item => item.reason) == [:spares_nothing]
+}
+
+test "an exception finds its place as a timed note does, with no ending and in any case" {
+  whole = book.read("Nice is nice. Ben’s here.")
+  plan = make(
+    whole,
+    notes.read(
+      "* | all | Nice\n* | all | Ben\n1 | except | Nice\n1 | except | Ben\n1 | except | BEN'S"
+    ),
+  )
+  expect plan.set_aside.map(item => item.reason)
+    is [:all_spared, :several_places(_, [0, 2]), :not_found(_, [])]
 }

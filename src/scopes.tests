@@ -44,8 +44,8 @@ test "a name may have dots of its own, alone or at an end" {
   expect scope("And Then.....So.. Be It") == [6, 7] and scope("CHAPTER II...3") == [3, 4, 5]
 }
 
-test "a timed note can't use a star or a range" {
-  expect scope(each("*", "2..3", "2..2"), time: "0:01") == []
+test "a timed note or an exception can't use a star or a range" {
+  expect scope(each("*", "2..3", "2..2"), time: each("0:01", "except")) == []
 }
 
 test "a manuscript with no headings is searched whole, whatever the range" {

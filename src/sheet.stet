@@ -99,13 +99,17 @@ fn describe_places(take numbers: List<Int>) -> Text {
   "{place_count}, in {noun} {numbers.map(number => "{number}").join(", ")}."
 }
 
-fn add_throughout(edit page: Text, plan: Plan) {
+fn add_throughout(edit page: Text, book: Book, plan: Plan) {
   page.add("\nThroughout:\n")
   by_note = retakes_by_note(plan)
-  for note in plan.throughout {
-    add_whole_line(edit page, note)
-    numbers = by_note.get(note.line) else panic("a listed `all` note marks some place")
-    add_wrapped(edit page, "    ", describe_places(numbers))
+  for item in plan.throughout {
+    add_whole_line(edit page, item.note)
+    if item.excepted is some(fault) {
+      page.add("    Spared on manuscript line {book.words[fault.start].line}.\n")
+    } else {
+      numbers = by_note.get(item.note.line) else panic("a listed `all` note marks some place")
+      add_wrapped(edit page, "    ", describe_places(numbers))
+    }
   }
 }
 
@@ -154,15 +158,22 @@ fn add_set_aside(edit page: Text, book: Book, item: SetAside) {
       page.add("    These words fit {found.size} places. Quote more, to choose one:\n")
       add_places(edit page, book, mistake, found)
     }
+    :spares_nothing => page.add("    This spares nothing.\n")
+    :all_spared => page.add("    Every place is spared.\n")
   }
 }
 
 fn summary(plan: Plan) -> Text {
   timed = plan.retakes.sum(retake => retake.pickups.count(pickup => pickup.mistake.kind is :timed))
-  placed = timed + plan.throughout.size
-  total = (placed + plan.set_aside.size).with_noun("note", "notes")
-  retake_count = plan.retakes.size.with_noun("retake", "retakes")
-  "{total}: {placed.with_commas()} in {retake_count}, {plan.set_aside.size.with_commas()} set aside."
+  exceptions = plan.throughout.count(item => item.excepted is not none)
+  placed = timed + plan.throughout.size - exceptions
+  total = (placed + exceptions + plan.set_aside.size).with_noun("note", "notes")
+  var text = "{total}: {placed.with_commas()} in {plan.retakes.size.with_noun("retake", "retakes")}"
+  if exceptions > 0 {
+    text.add(", {exceptions.with_noun("exception", "exceptions")}")
+  }
+
+  "{text}, {plan.set_aside.size.with_commas()} set aside."
 }
 
 pub fn render(book: Book, plan: Plan) -> Text {
@@ -173,7 +184,7 @@ pub fn render(book: Book, plan: Plan) -> Text {
     page.add("Read each passage whole. Faulty words are [[marked]].\n")
   }
 
-  if not plan.throughout.is_empty() { add_throughout(edit page, plan) }
+  if not plan.throughout.is_empty() { add_throughout(edit page, book, plan) }
   for index, retake in plan.retakes {
     if retake.passage.start >= chapter_end and book.has_headings() {
       chapter = book.chapter_at(retake.passage.start)

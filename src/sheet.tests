@@ -241,3 +241,22 @@ test "a long list of retakes is given whole, and wrapped to the page" {
   expect on_one_line(page).contains("| go 80 places, in retakes {numbers}. Retake 1 ")
   expect page.lines().all(row => row.size <= 76)
 }
+
+test "exceptions are listed and counted even if no retake is left" {
+  expect sheet_for("So\nlong.", "1 | except | so long\n* | all | long\n1 | except | long")
+    .starts_with("""
+      PICKUP SHEET
+      3 notes: 0 in 0 retakes, 2 exceptions, 1 set aside.
+
+      Throughout:
+
+        * [note 1] 1 | except | so long
+          Spared on manuscript line 1.
+
+        * [note 3] 1 | except | long
+          Spared on manuscript line 2.
+
+
+      SET ASIDE
+      """)
+}
