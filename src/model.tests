@@ -22,6 +22,7 @@ table Shape | text: Str {
   bracketed | "[[1]], [2]."
   untagged  | "“1, 2!”"
   labeled   | "Chapter Nine, 1 met 2."
+  endings   | "1’s cy, 2’d bo’ll met."
 }
 
 // `answers_to` has those of the notes' chapters that are names for it.
@@ -133,13 +134,18 @@ type Few = Int where 0 <= it <= 3
 data Remark { at: u8, before: Few, extra_faulty: Few, after: Few, name: u8, slip: Slip? }
 type Slip = strays | absent_word | bad_time | commented_out | blank_line_before
 
+// What a note has for its time, and how it writes its words and its chapter.
+type Role = timed | every_place(Reach, Spelling) | exception(Spelling)
+type Reach = chapter | star | up_to(name: u8)
+type Spelling = upper | lower | as_written | without_endings
+
 // A note's faulty words are `words[from..to]`.
 data Note { line: Int, chapter: Text, words: List<Text>, from: Int, to: Int, time: Text }
 
 fn Model.note_for(self, remark: Remark, line: Int) -> Note {
   start = Int(remark.at) % @words.size
   size = remark.before + 1 + remark.extra_faulty + remark.after
-  var words = @words[start..].first_items(size).map(word => word.text.upper_ascii())
+  var words = @words[start..].first_items(size).map(word => word.text)
   if remark.slip is some(:absent_word) { words[0] = "moon" }
   names = if remark.slip is some(:strays) {
     chapter_names
@@ -158,6 +164,32 @@ fn Model.note_for(self, remark: Remark, line: Int) -> Note {
   }
 }
 
+fn Note.in_role(self, role: Role) -> Note {
+  match role {
+    :timed => Note { ..self, words: respelled(@words, :upper) }
+    :exception(spelling) => Note { ..self, time: "except", words: respelled(@words, spelling) }
+    :every_place(reach, spelling) => Note {
+      ..self,
+      time: "all",
+      words: respelled(@words, spelling),
+      chapter: match reach {
+        :chapter => @chapter
+        :star => "*"
+        :up_to(name) => "{@chapter}..{chapter_names[Int(name) % chapter_names.size]}"
+      },
+    }
+  }
+}
+
+fn respelled(words: [Text], spelling: Spelling) -> List<Text> {
+  words.map(word => match spelling {
+    :upper => word.upper_ascii()
+    :lower => word.lower_ascii()
+    :as_written => word
+    :without_endings => Text(word.cut_text("’").0)
+  })
+}
+
 fn Note.quote(self) -> Text {
   if @to - @from == @words.size { return @words.join(" ") }
   faulty = "[[{@words[@from..@to].join(" ")}]]"
@@ -166,12 +198,21 @@ fn Note.quote(self) -> Text {
 
 fn Note.text(self) -> Text { "{@chapter} | {@time} | {@quote()} | again {@line}" }
 
+fn has_capital(words: [Text]) -> Bool { words.any(word => word != word.lower_ascii()) }
+
+fn Note.fits(self, run: [Text]) -> Bool {
+  (found, wanted) = (run.join(" ").upper_ascii(), @words.join(" ").upper_ascii())
+  if @time != "all" { return found == wanted }
+  ["", "’S", "’D", "’LL"].any(ending => found == "{wanted}{ending}")
+    and (has_capital(run[@from..@to]) or not has_capital(@words[@from..@to]))
+}
+
 // Returns each position in the book where a note's words begin, and are all in one chapter.
 fn Model.places(self, note: Note) -> List<Int> {
   var found = List<Int>()
   for at, first in @words {
     run = @words[at..].first_items(note.words.size).filter(word => word.chapter == first.chapter)
-    if run.map(word => word.text.upper_ascii()) == note.words { found.push(at) }
+    if note.fits(run.map(word => word.text)) { found.push(at) }
   }
 
   found
@@ -241,6 +282,15 @@ fn Model.retakes(self, hits: [Hit], has_headings: Bool) -> List<Text> {
 
       for hit in inside {
         note = hit.note
+        if note.time == "all" {
+          if inside.any(other => other.note.line == note.line and other.first < hit.first) {
+            continue
+          }
+
+          text.add(wrapped("  * ", "[see note {note.line}] \"{note.quote()}\""))
+          continue
+        }
+
         text.add(
           wrapped("  * ", "[note {note.line}] {note.time} \"{note.quote()}\": again {note.line}")
         )
@@ -271,36 +321,105 @@ fn Model.listed(self, note: Note, places: [Int]) -> Text {
 
 const no_such_chapter = "The manuscript has no such chapter. Its chapters are listed below.\n"
 
+fn Model.named(self, name: Str) -> List<Int> {
+  List.filled_by(@chapters.size, at => at).filter(at => @chapters[at].names.has(name))
+}
+
+// Returns the positions of the chapters where a note looks, or none if its range is refused.
+fn Model.scope(self, note: Note) -> List<Int>? {
+  all_chapters = List.filled_by(@chapters.size, at => at)
+  if note.chapter == "*" { return all_chapters }
+  (from, some(to)) = note.chapter.cut_text("..") else return @named(note.chapter)
+  match (@named(from), @named(to)) {
+    ([], _) | (_, []) => List<Int>()
+    ([first], [last]) if first <= last => all_chapters.filter(at => first <= at <= last)
+    else => none
+  }
+}
+
+type Outcome = hits(List<Hit>) | aside(Text)
+
+// Returns what a note finds by itself, before any place is spared.
+fn Model.outcome(self, note: Note) -> Outcome {
+  if note.time == "soon" {
+    return :aside("The time isn't in the form 4:07 or 1:04:07.\n")
+  }
+
+  scope = @scope(note) else return :aside("Each end has to name one chapter, in book order.\n")
+  anywhere = @places(note)
+  here = anywhere.filter(at => scope.has(@words[at].chapter))
+  if here.size == 1 or (here.size > 1 and note.time == "all") {
+    :hits(here.map(place => note.at(place)))
+  } else if here.size > 1 {
+    :aside("These words fit {here.size} places. Quote more, to choose one:\n{@listed(note, here)}")
+  } else if scope.is_empty() {
+    :aside(no_such_chapter)
+  } else if anywhere.is_empty() {
+    :aside("These words aren't in the manuscript.\n")
+  } else {
+    :aside("These words aren't in that chapter, but they are here:\n{@listed(note, anywhere)}")
+  }
+}
+
+fn Hit.meets(self, others: [Hit], time: Str) -> Bool {
+  others.any(other => other.note.time == time and other.first <= @last and @first <= other.last)
+}
+
+// Says how many places a note marks, and which of these retakes point to it.
+fn tally(note: Note, hits: [Hit], retakes: [Text]) -> Text {
+  numbers = List
+    .filled_by(retakes.size, at => at + 1)
+    .filter(number => retakes[number - 1].contains("[see note {note.line}]"))
+    .map(number => "{number}")
+  count = hits.count(hit => hit.note.line == note.line).with_noun("place", "places")
+  "{count}, in retake{if numbers.size > 1 { "s" } else { "" }} {numbers.join(", ")}."
+}
+
+fn Note.entry(self) -> Text { "\n{wrapped("  * ", "[note {@line}] {@text()}")}" }
+
 fn Model.sheet(self, all_notes: [Note], has_headings: Bool) -> Text {
-  var hits = List<Hit>(), set_aside = ""
-  for note in all_notes {
-    anywhere = @places(note)
-    here = anywhere.filter(at => @chapters[@words[at].chapter].names.has(note.chapter))
-    reason: Text = if note.time == "soon" {
-      "The time isn't in the form 4:07 or 1:04:07.\n"
-    } else if here is [place] {
-      hits.push(note.at(place))
-      continue
-    } else if here.size > 1 {
-      "These words fit {here.size} places. Quote more, to choose one:\n{@listed(note, here)}"
-    } else if not @chapters.any(chapter => chapter.names.has(note.chapter)) {
-      no_such_chapter
-    } else if anywhere.is_empty() {
-      "These words aren't in the manuscript.\n"
-    } else {
-      "These words aren't in that chapter, but they are here:\n{@listed(note, anywhere)}"
+  outcomes = all_notes.map(note => @outcome(note))
+  found = outcomes.flat_map(outcome => if outcome is :hits(own) { own } else { List<Hit>() })
+  var hits = List<Hit>(), first_hits = List<Hit>(), set_aside = ""
+  for at, note in all_notes {
+    reason: Text = match outcomes[at] {
+      :aside(why) => why
+      :hits(own) if note.time == "except" and not own[0].meets(found, "all") =>
+        "This spares nothing.\n"
+      :hits(own) if note.time == "all" and own.all(hit => hit.meets(found, "except")) =>
+        "Every place is spared.\n"
+      :hits(own) => {
+        first_hits.push(own[0])
+        if note.time != "except" {
+          hits.append(own.filter(hit => note.time != "all" or not hit.meets(found, "except")))
+        }
+
+        continue
+      }
     }
 
-    set_aside.add("\n{wrapped("  * ", "[note {note.line}] {note.text()}")}    {reason}")
+    set_aside.add("{note.entry()}    {reason}")
   }
 
   retakes = @retakes(hits, has_headings)
-  var page = "PICKUP SHEET\n{all_notes.size.with_noun("note", "notes")}: {hits.size} in "
-  page.add(
-    "{retakes.size.with_noun("retake", "retakes")}, {all_notes.size - hits.size} set aside.\n"
-  )
+  exceptions = first_hits.count(hit => hit.note.time == "except")
+  var page = "PICKUP SHEET\n{all_notes.size.with_noun("note", "notes")}: "
+  page.add("{first_hits.size - exceptions} in {retakes.size.with_noun("retake", "retakes")}, ")
+  if exceptions > 0 {
+    page.add("{exceptions.with_noun("exception", "exceptions")}, ")
+  }
+
+  page.add("{all_notes.size - first_hits.size} set aside.\n")
   if hits.size > 0 {
     page.add("Read each passage whole. Faulty words are [[marked]].\n")
+  }
+
+  throughout = first_hits.filter(hit => hit.note.time is "all" | "except")
+  if throughout.size > 0 { page.add("\nThroughout:\n") }
+  for hit in throughout {
+    spared = "Spared on manuscript line {@words[hit.first].line}."
+    effect = if hit.note.time == "all" { tally(hit.note, hits, retakes) } else { spared }
+    page.add(hit.note.entry() + wrapped("    ", effect))
   }
 
   page.add(retakes.join(""))
@@ -316,18 +435,14 @@ fn Model.sheet(self, all_notes: [Note], has_headings: Bool) -> Text {
   page
 }
 
-test "the sheet matches a simple model" (
-  front: List<Sentence>,
-  sections: List<Section>,
-  remarks: List<Remark>,
-) {
+fn expect_model_sheet(front: [Sentence], sections: [Section], remarks: [(Remark, Role)]) {
   model = model_of(front, sections)
   if model.words.is_empty() { return }  // The command refuses such a manuscript.
 
   var lines = List<Text>(), written = List<Note>()
-  for remark in remarks {
+  for (remark, role) in remarks {
     if remark.slip is some(:blank_line_before) { lines.push("") }
-    note = model.note_for(remark, lines.size + 1)
+    note = model.note_for(remark, lines.size + 1).in_role(role)
     if remark.slip is some(:commented_out) {
       lines.push("// {note.text()}")
     } else {
@@ -339,4 +454,38 @@ test "the sheet matches a simple model" (
   whole = book.read(model.manuscript)
   expect sheet.render(whole, plan.make(whole, notes.read(lines.join("\n"))))
     == model.sheet(written, sections.size > 0)
+}
+
+test "the sheet matches a simple model" (
+  front: List<Sentence>,
+  sections: List<Section>,
+  remarks: List<Remark>,
+) {
+  expect_model_sheet(front, sections, remarks.map(remark => (remark, Role.timed)))
+}
+
+test "the sheet matches it with all notes and exceptions too" (
+  front: List<Sentence>,
+  sections: List<Section>,
+  remarks: List<(Remark, Role)>,
+) {
+  expect_model_sheet(front, sections, remarks)
+}
+
+// Drawn notes seldom meet, so these all begin their faults on one word, which the all note quotes
+// alone.
+test "the sheet matches it where the three kinds of note meet" (
+  front: List<Sentence>,
+  sections: List<Section>,
+  remark: Remark,
+  reach: Reach,
+  spelling: Spelling,
+  others: List<(Few, Role)>,
+) {
+  long = Remark { ..remark, before: 0, after: 3, slip: none }
+  word = (Remark { ..long, extra_faulty: 0, after: 0 }, Role.every_place(reach, spelling))
+  var remarks =
+    others.first_items(4).map(((extra_faulty, role)) => (Remark { ..long, extra_faulty }, role))
+  remarks.insert(remarks.size / 2, word)
+  expect_model_sheet(front, sections, remarks)
 }
