@@ -489,3 +489,21 @@ test "the sheet matches it where the three kinds of note meet" (
   remarks.insert(remarks.size / 2, word)
   expect_model_sheet(front, sections, remarks)
 }
+
+test "the sheet matches it for each way that an exception can overlap an all note's place" {
+  front = [Shape.endings, Shape.plain, Shape.titled].map(shape => {
+    Sentence { gap: :space, shape, first: :bo, second: :cy, is_wrapped: true }
+  })
+
+  word = Remark { at: 0, before: 0, extra_faulty: 0, after: 0, name: 0, slip: none }
+  role = Role.every_place(:star, each(Spelling.all))
+  for at in 1..8 {
+    for shift in 0..3 {
+      for (extra_faulty, extra_spared) in [(0, 0), (0, 1), (1, 0), (1, 1)] {
+        every_place = Remark { ..word, at: u8(at), extra_faulty }
+        spared = Remark { ..word, at: u8(at + shift - 1), extra_faulty: extra_spared, after: 2 }
+        expect_model_sheet(front, [], [(every_place, role), (spared, Role.exception(:upper))])
+      }
+    }
+  }
+}

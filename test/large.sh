@@ -31,3 +31,26 @@ awk 'BEGIN {
     for (n = 10; n <= 500; n += 10) print "    “Is crate [[c" chapter "x" n "]] here?” Dr. Reyes asked."
 }' > expected
 grep '^    “Is crate' sheet | cmp - expected
+
+# Two all notes mark 100,000 places, but for the 5,000 that exceptions spare.
+awk 'BEGIN {
+  print "* | all | Reyes | say RAY-es"
+  for (chapter = 100; chapter >= 1; chapter--)
+    for (n = 500; n >= 1; n -= 10) print chapter " | except | c" chapter "x" n " here? Dr. [[Reyes]]"
+  print "1..100 | all | hold"
+}' > notes
+
+"$PROGRAM" book notes > sheet
+grep -qx '5,002 notes: 2 in 95,000 retakes, 5,000 exceptions, 0 set aside.' sheet
+grep -q '^    45,000 places, in retakes 1, 3, 5, ' sheet
+sed -n 's/^  \* \[note \([0-9]*\)\].*/\1/p' sheet > listed
+seq 5002 | cmp - listed
+
+awk 'BEGIN {
+  for (chapter = 1; chapter <= 100; chapter++)
+    for (n = 1; n <= 500; n++) {
+      if (n % 10) print "    “Is crate c" chapter "x" n " here?” Dr. [[Reyes]] asked."
+      print "    The [[hold]] was dark."
+    }
+}' > expected
+grep -e '^    “Is crate' -e '^    The ' sheet | cmp - expected
