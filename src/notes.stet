@@ -123,6 +123,14 @@ fn has_faulty_capital(text: Str) -> Bool {
 
 // Returns the quote that a note of this kind is searched for by.
 fn quote_for(kind: Kind, text: Str) -> Quote {
+  // Only an `all` note fits endings or heeds capitals.
+  claim if succeeds {
+    result.keys == read_quote(text).keys
+      and result.faulty == read_quote(text).faulty
+      and result.allows_ending == (kind is :throughout)
+      and result.needs_capital == (kind is :throughout and has_faulty_capital(text))
+  }
+
   quote = read_quote(text)
   if kind is not :throughout { return quote }
   Quote { ..quote, allows_ending: true, needs_capital: has_faulty_capital(text) }

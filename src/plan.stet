@@ -55,13 +55,34 @@ spec fn has_fault(book: Book, note: Note, kind: Kind, fault: Span) -> Bool {
   note.mistake() returns mistake and mistake.kind == kind and is_fault_of(book, mistake, fault)
 }
 
-// Says whether `fault` shares a word with a fault of some note of this kind.
-spec fn meets(book: Book, notes: [Note], kind: Kind, fault: Span) -> Bool {
+// Says whether the word at `at` is in a fault of some note of this kind.
+spec fn is_faulted(book: Book, notes: [Note], kind: Kind, at: Int) -> Bool {
   any note in notes {
-    any other: Span {
-      has_fault(book, note, kind, other) and other.start < fault.end and fault.start < other.end
+    any fault: Span {
+      has_fault(book, note, kind, fault) and fault.start <= at < fault.end
     }
   }
+}
+
+// Says whether `fault` shares a word with a fault of some note of this kind.
+spec fn meets(book: Book, notes: [Note], kind: Kind, fault: Span) -> Bool {
+  any at in fault.start..fault.end { is_faulted(book, notes, kind, at) }
+}
+
+// Says whether the other notes leave a fault of this kind of note with something to do.
+spec fn takes_effect(book: Book, notes: [Note], kind: Kind, fault: Span) -> Bool {
+  match kind {
+    :timed => true
+    :throughout => not meets(book, notes, :exception, fault)
+    :exception => meets(book, notes, :throughout, fault)
+  }
+}
+
+// Says whether a note has to mark this fault, or to spare it if it's an exception.
+spec fn is_due(book: Book, notes: [Note], note: Note, fault: Span) -> Bool {
+  note.mistake() returns mistake
+    and is_fault_of(book, mistake, fault)
+    and takes_effect(book, notes, mistake.kind, fault)
 }
 
 // Says whether a pickup is at one of its note's faults, and is widened from there.
@@ -121,13 +142,19 @@ spec fn is_justified(book: Book, notes: [Note], note: Note, reason: Reason) -> B
 
 type Verdict = found(Mistake, faults: List<Span>) | set_aside(Reason)
 
-fn judge(book: Book, note: Note) -> Verdict {
-  claim match result {
+// Says whether a verdict is right for a note by itself, before any place is spared.
+spec fn is_judged(book: Book, note: Note, verdict: Verdict) -> Bool {
+  match verdict {
     :found(mistake, faults) => says(note, mistake)
       and (faults.size == 1 or (faults.size > 1 and mistake.kind is :throughout))
       and every fault: Span { faults.has(fault) == is_fault_of(book, mistake, fault) }
-    :set_aside(reason) => is_justified(book, [], note, reason)
+    :set_aside(reason) =>
+      reason is not :spares_nothing | :all_spared and is_justified(book, [], note, reason)
   }
+}
+
+fn judge(book: Book, note: Note) -> Verdict {
+  claim is_judged(book, note, result)
 
   mistake = note.mistake() catch flaw { return :set_aside(:unreadable(flaw)) }
   chapters = scopes.chapters_for(book, mistake) else return :set_aside(:bad_range(mistake))
@@ -141,14 +168,50 @@ fn judge(book: Book, note: Note) -> Verdict {
   }
 }
 
+spec fn has_word(verdict: Verdict, kind: Kind, at: Int) -> Bool {
+  verdict is :found(mistake, faults)
+    and mistake.kind == kind
+    and any fault in faults { fault.start <= at < fault.end }
+}
+
+fn add_words(edit positions: Set<Int>, faults: [Span]) {
+  claim every at: Int {
+    positions.has(at)
+      == ((old positions).has(at) or any fault in faults { fault.start <= at < fault.end })
+  }
+
+  for done, fault in faults {
+    invariant every at: Int {
+      positions.has(at)
+        == ((old positions).has(at)
+          or any earlier in faults[..done] { earlier.start <= at < earlier.end })
+    }
+
+    spec before = positions
+    for next in fault.start..fault.end {
+      invariant every at: Int {
+        positions.has(at) == (before.has(at) or fault.start <= at < next)
+      }
+
+      _ = positions.add(next)
+    }
+  }
+}
+
 // Returns the position of each faulty word that notes of this kind have found.
 fn faulty_words(verdicts: [Verdict], kind: Kind) -> Set<Int> {
+  claim every at: Int {
+    result.has(at) == any verdict in verdicts { has_word(verdict, kind, at) }
+  }
+
   var positions = Set<Int>()
-  for verdict in verdicts {
+  for done, verdict in verdicts {
+    invariant every at: Int {
+      positions.has(at) == any earlier in verdicts[..done] { has_word(earlier, kind, at) }
+    }
+
     if verdict is :found(mistake, faults) and mistake.kind == kind {
-      for fault in faults {
-        for at in fault.start..fault.end { _ = positions.add(at) }
-      }
+      add_words(edit positions, faults)
     }
   }
 
@@ -157,6 +220,17 @@ fn faulty_words(verdicts: [Verdict], kind: Kind) -> Set<Int> {
 
 fn shares_word(fault: Span, positions: Set<Int>) -> Bool {
   any at in fault.start..fault.end { positions.has(at) }
+}
+
+// Says whether a verdict is right for a note among these notes.
+spec fn is_settled(book: Book, notes: [Note], note: Note, verdict: Verdict) -> Bool {
+  match verdict {
+    :found(mistake, faults) => says(note, mistake)
+      and (faults.size == 1 or (faults.size > 1 and mistake.kind is :throughout))
+      and every fault: Span { faults.has(fault) == is_due(book, notes, note, fault) }
+    :set_aside(reason) => is_justified(book, notes, note, reason)
+      and every fault: Span { not is_due(book, notes, note, fault) }
+  }
 }
 
 // Takes the spared places from an `all` note, and sets aside a note that then has no effect. The
@@ -177,6 +251,135 @@ fn spare(take verdict: Verdict, covered: Set<Int>, excepted: Set<Int>) -> Verdic
   }
 }
 
+// Returns each note's verdict. All are judged before any is spared, so their order doesn't matter.
+fn settle(book: Book, notes: [Note]) -> List<Verdict> {
+  claim result.size == notes.size
+    and every at in 0..notes.size { is_settled(book, notes, notes[at], result[at]) }
+
+  verdicts = notes.map(note => judge(book, note))
+  covered = faulty_words(verdicts, :throughout)
+  excepted = faulty_words(verdicts, :exception)
+  proof words_show_meetings(book, notes, verdicts, :throughout, covered)
+  proof words_show_meetings(book, notes, verdicts, :exception, excepted)
+  var settled = List<Verdict>()
+  for at, verdict in verdicts {
+    invariant settled.size == at
+      and every i in 0..at { is_settled(book, notes, notes[i], settled[i]) }
+
+    proof sparing_settles(book, notes, notes[at], verdict, covered, excepted)
+    settled.push(spare(verdict, covered, excepted))
+  }
+
+  settled
+}
+
+fn pickups_at(book: Book, note: Note, mistake: Mistake, faults: [Span]) -> List<Pickup> {
+  claim result.size == faults.size and every at in 0..faults.size {
+    result[at].note == note
+      and result[at].mistake == mistake
+      and result[at].fault == faults[at]
+      and places.is_widened(book, faults[at], result[at].passage)
+  }
+
+  faults.map(fault => Pickup { note, mistake, fault, passage: places.widen(book, fault) })
+}
+
+// Says whether a listed note is an exception that spares a place, or an `all` note that has one
+// left.
+spec fn is_well_listed(book: Book, notes: [Note], item: Listed) -> Bool {
+  item.note.mistake() returns mistake
+    and if item.excepted is some(fault) {
+      mistake.kind is :exception and is_due(book, notes, item.note, fault)
+    } else {
+      mistake.kind is :throughout and any fault: Span { is_due(book, notes, item.note, fault) }
+    }
+}
+
+// Says whether a pickup marks what its note has to.
+spec fn is_called_for(book: Book, notes: [Note], pickup: Pickup) -> Bool {
+  notes.has(pickup.note)
+    and pickup.mistake.kind is not :exception
+    and is_due(book, notes, pickup.note, pickup.fault)
+}
+
+// Says whether each fault that a note has to mark is among these pickups.
+spec fn is_served(book: Book, notes: [Note], note: Note, pickups: [Pickup]) -> Bool {
+  every fault: Span {
+    if note.mistake() returns mistake
+        and mistake.kind is not :exception
+        and is_due(book, notes, note, fault) {
+      any pickup in pickups { pickup.note == note and pickup.fault == fault }
+    }
+  }
+}
+
+// A plan whose pickups aren't merged yet.
+data Draft {
+  pickups: List<Pickup> = [],
+  throughout: List<Listed> = [],
+  set_aside: List<SetAside> = [],
+}
+
+spec fn Draft.given(self) -> [Note] {
+  timed_notes(@pickups) + @throughout.map(item => item.note) + @set_aside.map(item => item.note)
+}
+
+spec fn Draft.is_right(self, book: Book, notes: [Note]) -> Bool {
+  (every pickup in @pickups {
+    is_well_placed(book, pickup) and is_called_for(book, notes, pickup)
+  })
+    and (every item in @throughout { is_well_listed(book, notes, item) })
+    and every item in @set_aside { is_justified(book, notes, item.note, item.reason) }
+}
+
+fn Draft.add(edit self, book: Book, note: Note, verdict: Verdict) {
+  proved require if verdict is :found(mistake, faults) and mistake.kind is :timed {
+    faults.size == 1
+  }
+
+  claim every notes: [Note] {
+    if notes.has(note)
+        and is_settled(book, notes, note, verdict)
+        and (old self).is_right(book, notes) {
+      @is_right(book, notes) and is_served(book, notes, note, @pickups)
+    }
+  }
+
+  claim is_permutation(@given(), (old self).given() + [note])
+  claim every pickup in old @pickups { @pickups.has(pickup) }
+
+  match verdict {
+    :found(mistake, faults) if mistake.kind is :exception =>
+      @throughout.push(Listed { note, excepted: faults[0] })
+    :found(mistake, faults) => {
+      if mistake.kind is :throughout { @throughout.push(Listed { note, excepted: none }) }
+      added = pickups_at(book, note, mistake, faults)
+      prove if mistake.kind is :throughout { timed_notes(added).size == 0 }
+      prove if mistake.kind is :timed { timed_notes(added) == [note] }
+      prove timed_notes(@pickups + added) == timed_notes(@pickups) + timed_notes(added)
+      prove faults.size == 0 or faults.has(faults[0])
+      @pickups.append(added)
+    }
+    :set_aside(reason) => @set_aside.push(SetAside { note, reason })
+  }
+}
+
+fn draft_for(book: Book, notes: [Note]) -> Draft {
+  claim is_permutation(result.given(), notes) and result.is_right(book, notes)
+  claim every note in notes { is_served(book, notes, note, result.pickups) }
+
+  verdicts = settle(book, notes)
+  var draft = Draft {}
+  for at, note in notes {
+    invariant is_permutation(draft.given(), notes[..at]) and draft.is_right(book, notes)
+    invariant every earlier in notes[..at] { is_served(book, notes, earlier, draft.pickups) }
+
+    draft.add(book, note, verdicts[at])
+  }
+
+  draft
+}
+
 pub fn make(book: Book, notes: [Note]) -> Plan {
   // No note is lost, repeated or made up.
   claim is_permutation(
@@ -191,15 +394,37 @@ pub fn make(book: Book, notes: [Note]) -> Plan {
   claim retakes.are_in_order(result.retakes)
   claim every retake in result.retakes { retakes.is_tight(retake) }
 
-  // Nobody is asked to resolve a note that's readable and fits one place.
+  // Each place that a note fits is marked, unless it's spared, and nothing else is.
+  claim every note in notes { is_served(book, notes, note, all_pickups(result.retakes)) }
+  claim every pickup in all_pickups(result.retakes) { is_called_for(book, notes, pickup) }
+  claim every item in result.throughout { is_well_listed(book, notes, item) }
+
+  // No exception, nor any other note, takes away a timed note's marks.
+  claim every note in notes {
+    if note.mistake() returns mistake
+        and mistake.kind is :timed
+        and scopes.chapters_for(book, mistake) returns _ {
+      every fault: Span {
+        if is_fault_of(book, mistake, fault) {
+          any pickup in all_pickups(result.retakes) {
+            pickup.note == note and pickup.fault == fault
+          }
+        }
+      }
+    }
+  }
+
+  // Nobody is asked to resolve a timed note that fits one place.
   claim every item in result.set_aside {
-    if item.note.mistake() returns mistake {
+    if item.note.mistake() returns mistake and mistake.kind is :timed {
       every place: Size {
         if fits(book, mistake, place) {
           any other: Size { other != place and fits(book, mistake, other) }
         }
       }
     }
+  } by {
+    one_place_is_enough(book, notes, item.note, item.reason)
   }
 
   // The narrator never has to start or stop in the middle of a sentence.
@@ -217,33 +442,16 @@ pub fn make(book: Book, notes: [Note]) -> Plan {
     faults_are_in_order(book, retake)
   }
 
-  verdicts = notes.map(note => judge(book, note))
-  covered = faulty_words(verdicts, :throughout)
-  excepted = faulty_words(verdicts, :exception)
-  var pickups = List<Pickup>(), throughout = List<Listed>(), set_aside = List<SetAside>()
-  for at, note in notes {
-    invariant is_permutation(
-      timed_notes(pickups) + throughout.map(item => item.note) + set_aside.map(item => item.note),
-      notes[..at],
-    )
-
-    invariant every pickup in pickups { is_well_placed(book, pickup) }
-
-    match spare(verdicts[at], covered, excepted) {
-      :found(mistake, faults) if mistake.kind is :exception =>
-        throughout.push(Listed { note, excepted: faults[0] })
-      :found(mistake, faults) => {
-        if mistake.kind is :throughout { throughout.push(Listed { note, excepted: none }) }
-        pickups.append(faults.map(fault => Pickup {
-          note,
-          mistake,
-          fault,
-          passage: places.widen(book, fault),
-        }))
-      }
-      :set_aside(reason) => set_aside.push(SetAside { note, reason })
-    }
+  draft = draft_for(book, notes)
+  merged = retakes.merge(draft.pickups)
+  prove every pickup in all_pickups(merged) {
+    draft.pickups.has(pickup) and is_well_placed(book, pickup)
   }
 
-  Plan { retakes: retakes.merge(pickups), throughout, set_aside }
+  prove every retake in merged {
+    every pickup in retake.pickups { is_well_placed(book, pickup) }
+  }
+
+  prove is_permutation(timed_notes(all_pickups(merged)), timed_notes(draft.pickups))
+  Plan { retakes: merged, throughout: draft.throughout, set_aside: draft.set_aside }
 }

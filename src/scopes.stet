@@ -39,7 +39,11 @@ pub fn chapters_for(book: Book, mistake: Mistake) -> List<Chapter>? {
     every chapter in chapters { book.chapters.has(chapter) }
   }
 
-  claim if mistake.kind is not :throughout { result == book.chapters_named(mistake.chapter) }
+  claim if mistake.kind is not :throughout
+      or (mistake.chapter != "*" and not mistake.chapter.contains("..")) {
+    result == book.chapters_named(mistake.chapter)
+  }
+
   claim if mistake.kind is :throughout and mistake.chapter == "*" { result == book.chapters }
 
   text = mistake.chapter
