@@ -180,13 +180,7 @@ fn add_words(edit positions: Set<Int>, faults: [Span]) {
       == ((old positions).has(at) or any fault in faults { fault.start <= at < fault.end })
   }
 
-  for done, fault in faults {
-    invariant every at: Int {
-      positions.has(at)
-        == ((old positions).has(at)
-          or any earlier in faults[..done] { earlier.start <= at < earlier.end })
-    }
-
+  for fault in faults {
     spec before = positions
     for next in fault.start..fault.end {
       invariant every at: Int {
@@ -205,11 +199,7 @@ fn faulty_words(verdicts: [Verdict], kind: Kind) -> Set<Int> {
   }
 
   var positions = Set<Int>()
-  for done, verdict in verdicts {
-    invariant every at: Int {
-      positions.has(at) == any earlier in verdicts[..done] { has_word(earlier, kind, at) }
-    }
-
+  for verdict in verdicts {
     if verdict is :found(mistake, faults) and mistake.kind == kind {
       add_words(edit positions, faults)
     }

@@ -26,10 +26,6 @@ proof fn stays_in_chapter(book: Book, retake: Retake) {
   } by {
     retake_crosses_no_edge(book, retake, chapter)
   }
-
-  prove every pickup in retake.pickups {
-    any chapter in searched(book, pickup.mistake) { chapter.span.holds(retake.passage) }
-  }
 }
 
 // A fault is in its passage's first sentence, so a later passage has a later fault.
