@@ -1,4 +1,4 @@
-// Lemmas for the claims in plan.stet.
+// Lemmas for the claims in plan.stet and verdicts.stet.
 part of plan
 
 // Each gap between a retake's words is inside some pickup's passage, so it isn't a chapter's edge.
