@@ -3,7 +3,8 @@
 `pickups` turns an audiobook proofer's notes into the script of passages that the narrator has to
 record again. Each mistake is widened to whole sentences, passages that overlap become one retake,
 and retakes come in book order with the faulty words marked. A note whose words can't be found, or
-fit several places, is set aside for a person to resolve.
+fit several places, is set aside for a person to resolve. One note can also cover a word that's wrong
+throughout.
 
     stet build -o pickups
     ./pickups example/manuscript.txt example/notes.txt
@@ -20,8 +21,8 @@ Where the manuscript has two or more `[` in a row, or two or more `]`, retakes a
 each as a round bracket, as in `It said ((Level Up)) in [[gold]].` A single square bracket, chapter
 titles and the notes' own text are printed as they stand.
 
-A note's number is its line in the notes file. The exit code is 0 if every note has a retake, 1 if
-some are set aside, 2 if the command line or a file can't be used, and 3 if the sheet can't be written.
+A note's number is its line in the notes file. The exit code is 0 if no note is set aside, 1 if
+some are, 2 if the command line or a file can't be used, and 3 if the sheet can't be written.
 
 ## The notes
 A UTF-8 text file with one note on each line. Tabs can stand in for the bars, and lines that begin
@@ -32,12 +33,42 @@ with `//` are skipped.
     1 | 0:24 | looked at [[the]] water | word dropped
 
 - **Chapter:** its number (`2`, `II`, `Chapter Two`) or its title (`The Keeper`, `Prologue`).
-- **Time:** `4:07`, `1:04:07` or `4:07.25`. It's passed on as written.
+- **Time:** `4:07`, `1:04:07` or `4:07.25`. It's passed on as written. For `all` and `except`, see
+  below.
 - **Words:** as the manuscript has them, and not as they were misread. Case, accents, punctuation and
   line breaks don't matter. If they occur more than once in the chapter, quote more and put `[[ ]]`
   around the faulty ones. The sheet suggests such quotes, with four words on each side. A refrain may
   need more.
 - **Comment:** optional.
+
+### A word that's wrong throughout
+Write `all` in place of the time to mark every place that the words fit, and `except` to spare a place
+that was right. Either may be in any case.
+
+    * | all | Nice | say NEESS
+    2 | except | [[Nice]] weather
+
+- An `all` note's chapter is a name, `*` for the whole manuscript, or a range such as `Prologue..4`,
+  which includes both ends. Each end has to name one chapter, in book order. Other notes can't use `*`
+  or a range.
+- Its last word also fits with ’s, ’d or ’ll added, and is marked with that ending.
+- If its faulty words have a capital anywhere, the manuscript's must have one somewhere too. So `Nice`
+  doesn't fit "nice", while `nice` fits both.
+- An `except` note finds its one place as a timed note does, so it has to quote any ending, and case
+  doesn't matter. It spares each place of any `all` note whose faulty words share a word with its own.
+  It takes nothing from a timed note.
+- An exception that spares nothing is set aside, and so is an `all` note whose places are all spared.
+
+The sheet gives both kinds before the retakes, and each of an `all` note's retakes points to it with a
+line such as `[see note 1] "Nice"`.
+
+    Throughout:
+
+      * [note 1] * | all | Nice | say NEESS
+        3 places, in retakes 1, 2.
+
+      * [note 2] 2 | except | [[Nice]] weather
+        Spared on manuscript line 7.
 
 ## The manuscript
 A UTF-8 text file of English prose, with blank lines between paragraphs. A chapter begins at a line
@@ -77,23 +108,30 @@ The proofs hold for every book and every list of notes, in any run that finishes
 doesn't crash is only tested.
 
 **Notes.** Proved:
-- Each note ends up exactly once, in a retake or set aside, and no line makes two notes.
+- Each note ends up exactly once, in a retake, under `Throughout:` or set aside, and no line makes two
+  notes.
 - A note is unreadable only if it has too few fields, no chapter, or a time or words that are
   refused. Words without `[[ ]]` are refused only if there are none.
 - Otherwise it's searched for by the chapter and words on its own line, and its faulty words are those
-  between its `[[ ]]`, or all of them. It gets a retake if they fit exactly one place in that chapter.
-- If they don't, it's set aside, for a reason that's true of it and with the places where they do fit.
+  between its `[[ ]]`, or all of them. A timed note gets a retake if they fit exactly one place in that
+  chapter, whatever exceptions there are.
+- An `all` note marks every place that it fits in its chapters, by the rules on endings and capitals,
+  unless the faulty words there share a word with an exception's. It marks nothing else.
+- An exception is listed just when it fits one place and spares something there. It marks nothing.
+- Any other note is set aside, for a reason that's true of it. If its words are only elsewhere, or fit
+  several places where one is needed, that comes with the places where they do fit.
 
 Only tested: dividing the file into lines, skipping blank lines and remarks, choosing between bars
-and tabs, which times and which uses of `[[ ]]` are accepted, the comment, and ignoring case and
-accents. So are recognizing headings, which includes the rule for those that read like prose, and
-working out which chapters a name stands for. "One place in that chapter" relies on both: if prose is
-taken for a heading, the text after it isn't searched.
+and tabs, which times and which uses of `[[ ]]` are accepted, recognizing `all` and `except`, the
+comment, ignoring case and accents, and telling whether words have a capital. So are recognizing
+headings, which includes the rule for those that read like prose, and working out which chapters a name
+or a range stands for, or that a range is refused. "One place in that chapter" relies on both: if prose
+is taken for a heading, the text after it isn't searched.
 
 **Retakes.** Proved:
 - A retake begins and ends at sentence boundaries, holds all of its notes' faulty words, and has no
   sentence that they don't touch.
-- It stays in one chapter, which is one that each of its notes' names stands for.
+- It stays in one chapter, which is one that each of its notes looks in.
 - Retakes are in book order, and no word is in two of them. Passages only merge if they overlap.
 - A retake's notes are in the order of their faulty words.
 
@@ -125,6 +163,7 @@ divided the same way whatever finished text comes before it. Other speeches and 
 
 Only tested: gathering the manuscript's lines into paragraphs, that a row of brackets isn't divided
 between two words, that a suggested quote can be pasted back, wrapping, and laying out the sheet, which
-includes putting every retake and note on it. The tests compare whole sheets, byte for byte, with a
-simple model's that has paragraphs, titled headings, `[[ ]]` and each reason for setting a note aside.
-They also run a book of 550,000 words with 6,000 notes, which takes a few seconds.
+includes putting every retake and note on it, the counts and the `see note` lines. The tests compare
+whole sheets, byte for byte, with a simple model's that has paragraphs, titled headings, `[[ ]]`, all
+three kinds of note, ranges and each reason for setting a note aside. They also run a book of 550,000
+words with 6,000 notes, which takes a few seconds, and with two `all` notes that fit 100,000 places.

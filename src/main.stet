@@ -10,6 +10,12 @@ import ./sheet
 
 // Turns a proofer's notes into a pickup sheet. Each line of NOTES is: chapter | time | words |
 // comment. Exits with 1 if any note is set aside for a person to resolve.
+//
+// For a word that's wrong throughout, write all in place of the time. The chapter may then also be
+// * for the whole manuscript, or a range such as Prologue..4. Write except to spare one place:
+//
+//   * | all | Nice | say NEESS
+//   2 | except | [[Nice]] weather
 data Options {
   manuscript: cli.File,  // the book, as UTF-8 text
   notes: cli.File,       // the proofer's notes, as UTF-8 text

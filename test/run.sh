@@ -10,3 +10,5 @@ diff "$example/sheet.txt" sheet
 
 "$PROGRAM" --help > help
 grep -q 'MANUSCRIPT NOTES' help
+grep -qF '* | all | Nice | say NEESS' help
+grep -qF '2 | except | [[Nice]] weather' help
