@@ -36,8 +36,8 @@
   space before it, as in "Lt.Col."
 - "I." is an initial at the start of a sentence or after an abbreviation, and otherwise the pronoun.
 - A line of notes that can't be understood, even just for its time, is set aside with the reason.
-- A line of notes is divided at its tabs if a time, `all` or `except` follows the first one, before any
-  bar, or if it has fewer than two bars. Its comment may have either.
+- A line of notes is divided at its tabs if, before any bar, a time follows the first one, or `all` or
+  `except` stands between the first two. So is one with fewer than two bars. Its comment may have either.
 - Identical notes are each kept. Within a retake, notes are in the order of their faulty words, and a
   `see note` line goes by the first place that it marks there. Ties go by the notes file, as do the
   notes under `Throughout:` and those set aside.

@@ -142,8 +142,12 @@ fn is_tabbed(line: Str) -> Bool {
   claim if not line.has('\t') { not result }
   claim if line.has('\t') and line.count("|") == 0 { result }
 
-  second = line.cut('|').0.split('\t').get(1)
-  if second is some(field) and kind_of(unicode.trim(field)) is not none { return true }
+  fields = line.cut('|').0.split('\t').list()
+  if fields.get(1) is some(second) and kind_of(unicode.trim(second)) is some(kind) {
+    // Without a tab after it, "All" may be the end of a chapter's title.
+    if kind is :timed or fields.size > 2 { return true }
+  }
+
   line.count("|") < 2 and line.has('\t')
 }
 

@@ -61,6 +61,10 @@ test "a row from a spreadsheet may have any number of bars in its comment" {
   expect parse("3\t4:07\tword\t{comment}").comment == comment
 }
 
+test "a title that's pasted with a tab before the word All doesn't make a row of its line" {
+  expect parse("Chapter 3\tAll | 4:07 | word").chapter == "Chapter 3\tAll"
+}
+
 table Divider | text: Str {
   bar         | "|"
   spaced_bar  | " | "
