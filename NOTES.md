@@ -1,5 +1,10 @@
 # Notes
 
+## Open question
+Should `--join` run from one chapter into the next? The ticket joins a retake that begins with "the very
+next sentence", and doesn't mention chapters. That clashes with rule 10 when a chapter's last sentence
+and the next chapter's heading are both marked. Rule 10 is kept, so those are two retakes.
+
 ## Rules that must always hold
 1. Every note is given exactly once: in a retake, under `Throughout:`, or set aside. A `see note` line
    only points to it.
@@ -23,10 +28,16 @@
 14. Every place that an `all` note fits is marked in exactly one retake, unless an exception spares it,
     and the note marks nothing else.
 15. An exception never takes away a timed note's retake or marks.
+16. With `--join` I record just the sentences that I would without it, each once, with the same words
+    marked.
+17. Every retake number under `Throughout:` leads to a retake that points back to that note.
 
 ## Other rules
-- Passages that only touch stay apart. Mistakes in neighboring sentences are two retakes, unless some
-  note's words run across both sentences.
+- Without `--join`, passages that only touch stay apart. Mistakes in neighboring sentences are then two
+  retakes, unless some note's words run across both sentences.
+- For `--join`, a heading is a sentence of its chapter: a marked one joins its neighbors there, and an
+  unmarked one keeps them apart. A paragraph with no words, such as `“…”`, isn't a sentence, so retakes
+  join over it.
 - A doubtful sentence end runs on, as after "p.m." and before a name. A retake that's too long costs
   seconds, and one that's too short can't be spliced in.
 - The audio time never chooses among places. A timed note that fits several is set aside, even if
