@@ -67,6 +67,8 @@ pub fn Book.chapter_at(self, at: Int) -> read Chapter {
   @chapters[@chapters.partition_point(chapter => chapter.span.end <= at)]
 }
 
+pub fn Book.starts_chapter(self, at: Int) -> Bool { @chapter_at(at).span.start == at }
+
 type Line = blank | scene_break | heading(Heading) | prose
 
 // Says whether the line at `at` is in the middle of a sentence, as "Chapter 2." is after "as told

@@ -1,4 +1,4 @@
-// pickups MANUSCRIPT NOTES
+// pickups [--join] MANUSCRIPT NOTES
 //
 // Prints the passages that a narrator has to record again.
 import cli
@@ -19,6 +19,7 @@ import ./sheet
 data Options {
   manuscript: cli.File,  // the book, as UTF-8 text
   notes: cli.File,       // the proofer's notes, as UTF-8 text
+  join: Bool,            // join retakes in neighboring sentences of a chapter into one
 }
 
 Options is cli.Cli { manuscript as "MANUSCRIPT", notes as "NOTES" }
@@ -28,9 +29,9 @@ const bad_input: u8 = 2
 const output_lost: u8 = 3
 
 // Prints the sheet, and returns the exit code.
-fn print_sheet(manuscript: Str, note_file: Str) -> u8 {
+fn print_sheet(manuscript: Str, note_file: Str, is_joining: Bool) -> u8 {
   spec the_book = book.read(manuscript)
-  spec the_plan = plan.make(the_book, notes.read(note_file))
+  spec the_plan = plan.make(the_book, notes.read(note_file), is_joining)
   claim (result == bad_input) == the_book.words.is_empty()
 
   // Unless it reports a failure, what's printed is the sheet for these two files, and all of it.
@@ -44,7 +45,7 @@ fn print_sheet(manuscript: Str, note_file: Str) -> u8 {
     return io.report(bad_input, "pickups: the manuscript has no words")
   }
 
-  decided = plan.make(whole, notes.read(note_file))
+  decided = plan.make(whole, notes.read(note_file), is_joining)
   io.write_stdout(sheet.render(whole, decided)) catch e {
     return io.report(output_lost, "pickups: the sheet is incomplete: {e}")
   }
@@ -61,5 +62,5 @@ fn main() -> u8 {
     return io.report(bad_input, "pickups: {e}")
   }
 
-  print_sheet(manuscript, note_file)
+  print_sheet(manuscript, note_file, options.join)
 }

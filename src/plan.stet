@@ -247,7 +247,8 @@ fn draft_for(book: Book, notes: [Note]) -> Draft {
   draft
 }
 
-pub fn make(book: Book, notes: [Note]) -> Plan {
+// If `is_joining`, passages that follow one another in a chapter are one retake.
+pub fn make(book: Book, notes: [Note], is_joining: Bool = false) -> Plan {
   // No note is lost, repeated or made up.
   claim is_permutation(
     timed_notes(all_pickups(result.retakes))
@@ -310,7 +311,7 @@ pub fn make(book: Book, notes: [Note]) -> Plan {
   }
 
   draft = draft_for(book, notes)
-  merged = retakes.merge(draft.pickups)
+  merged = retakes.merge(book, draft.pickups, is_joining)
   prove every pickup in all_pickups(merged) {
     draft.pickups.has(pickup) and is_well_placed(book, pickup)
   }

@@ -1,4 +1,5 @@
-// Merges passages that overlap, so that nothing is recorded twice.
+// Merges passages that overlap, so that nothing is recorded twice, and joins neighbors if asked.
+import ./book { Book }
 import ./notes { Mistake, Note }
 import ./span { Span }
 
@@ -56,8 +57,9 @@ fn Retake.absorb(edit self, take pickup: Pickup) {
   @pickups.push(pickup)
 }
 
-// Adds a pickup to the last retake if they overlap, and otherwise begins a new one.
-fn add(edit retakes: List<Retake>, pickup: Pickup) {
+// Adds a pickup to the last retake if they overlap or are to be joined, and otherwise begins a new
+// one.
+fn add(edit retakes: List<Retake>, book: Book, pickup: Pickup, is_joining: Bool) {
   proved require are_in_order(retakes)
   proved require every retake in retakes {
     is_tight(retake) and is_sorted(retake) and comes_after(pickup, retake)
@@ -69,7 +71,10 @@ fn add(edit retakes: List<Retake>, pickup: Pickup) {
     is_tight(retake) and is_sorted(retake) and comes_after(pickup, retake)
   }
 
-  if edit retakes.last() is some(last) and pickup.passage.start < last.passage.end {
+  start = pickup.passage.start
+  may_join = is_joining and not book.starts_chapter(start)
+  if edit retakes.last() is some(last)
+      and (start < last.passage.end or (may_join and start == last.passage.end)) {
     last.absorb(pickup)
   } else {
     retakes.push(Retake { passage: pickup.passage, pickups: [pickup] })
@@ -77,7 +82,7 @@ fn add(edit retakes: List<Retake>, pickup: Pickup) {
 }
 
 // Within a retake, pickups are in the order of their faults, and then in the order they were given.
-pub fn merge(pickups: [Pickup]) -> List<Retake> {
+pub fn merge(book: Book, pickups: [Pickup], is_joining: Bool) -> List<Retake> {
   claim is_permutation(all_pickups(result), pickups)
   claim are_in_order(result)
   claim every retake in result { is_tight(retake) and is_sorted(retake) }
@@ -87,7 +92,7 @@ pub fn merge(pickups: [Pickup]) -> List<Retake> {
   for at, pickup in sorted {
     invariant identical(all_pickups(retakes), sorted[..at])
 
-    add(edit retakes, pickup)
+    add(edit retakes, book, pickup, is_joining)
   }
 
   retakes
