@@ -1218,3 +1218,46 @@ test "neither a quote's context nor a note that's set aside joins retakes" with 
     args: "--join book notes",
   )
 }
+
+test "a marked heading joins its own chapter's retake, and not the one before it" with scenarios {
+  expect_sheet(
+    "Chapter 1\n\nWe sailed for Nice.\n\nChapter 2: Nice\n\nNice was shut.\n\n“…”\n\nWe left Nice.\n",
+    "* | all | Nice\n",
+    """
+      PICKUP SHEET
+      1 note: 1 in 2 retakes, 0 set aside.
+      Read each passage whole. Faulty words are [[marked]].
+
+      Throughout:
+
+        * [note 1] * | all | Nice
+          4 places, in retakes 1, 2.
+
+
+      Chapter 1
+      =========
+
+      Retake 1 (manuscript line 3)
+
+          We sailed for [[Nice]].
+
+        * [see note 1] "Nice"
+
+
+      Chapter 2: Nice
+      ===============
+
+      Retake 2 (manuscript line 5)
+
+          Chapter 2: [[Nice]]
+
+          [[Nice]] was shut.
+
+          We left [[Nice]].
+
+        * [see note 1] "Nice"
+
+      """,
+    args: "--join book notes",
+  )
+}

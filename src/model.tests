@@ -260,12 +260,25 @@ fn wrapped(lead: Str, text: Str) -> Text {
 
 fn underlined(title: Str) -> Text { "\n\n{title}\n{"=".repeat(title.size)}\n" }
 
+// Says whether the sentence that the word at `at` is in has a marked word.
+fn Model.is_sentence_marked(self, hits: [Hit], at: Int) -> Bool {
+  var first = at, last = at
+  while not @words[first].starts_sentence { first -= 1 }
+  while last + 1 < @words.size and not @words[last + 1].starts_sentence { last += 1 }
+  hits.any(hit => hit.first <= last and first <= hit.last)
+}
+
 // Cuts the book at each sentence's start that no fault runs across, and keeps the faulty pieces.
-fn Model.retakes(self, hits: [Hit], has_headings: Bool) -> List<Text> {
+// If `is_joining`, it isn't cut between two marked sentences of a chapter either.
+fn Model.retakes(self, hits: [Hit], has_headings: Bool, is_joining: Bool) -> List<Text> {
   var found = List<Text>(), start = 0, chapter = -1
   for end in 1..@words.size + 1 {
     if end < @words.size and not @words[end].starts_sentence { continue }
     if hits.any(hit => hit.first < end <= hit.last) { continue }
+    if is_joining and end < @words.size and @words[end - 1].chapter == @words[end].chapter {
+      if @is_sentence_marked(hits, end - 1) and @is_sentence_marked(hits, end) { continue }
+    }
+
     inside = hits.filter(hit => start <= hit.first < end).sorted_by(hit => hit.first)
     if inside.size > 0 {
       first = @words[start]
@@ -377,7 +390,7 @@ fn tally(note: Note, hits: [Hit], retakes: [Text]) -> Text {
 
 fn Note.entry(self) -> Text { "\n{wrapped("  * ", "[note {@line}] {@text()}")}" }
 
-fn Model.sheet(self, all_notes: [Note], has_headings: Bool) -> Text {
+fn Model.sheet(self, all_notes: [Note], has_headings: Bool, is_joining: Bool) -> Text {
   outcomes = all_notes.map(note => @outcome(note))
   found = outcomes.flat_map(outcome => if outcome is :hits(own) { own } else { List<Hit>() })
   var hits = List<Hit>(), first_hits = List<Hit>(), set_aside = ""
@@ -401,7 +414,7 @@ fn Model.sheet(self, all_notes: [Note], has_headings: Bool) -> Text {
     set_aside.add("{note.entry()}    {reason}")
   }
 
-  retakes = @retakes(hits, has_headings)
+  retakes = @retakes(hits, has_headings, is_joining)
   exceptions = first_hits.count(hit => hit.note.time == "except")
   var page = "PICKUP SHEET\n{all_notes.size.with_noun("note", "notes")}: "
   page.add("{first_hits.size - exceptions} in {retakes.size.with_noun("retake", "retakes")}, ")
@@ -435,6 +448,7 @@ fn Model.sheet(self, all_notes: [Note], has_headings: Bool) -> Text {
   page
 }
 
+// Compares the sheets both without --join and with it.
 fn expect_model_sheet(front: [Sentence], sections: [Section], remarks: [(Remark, Role)]) {
   model = model_of(front, sections)
   if model.words.is_empty() { return }  // The command refuses such a manuscript.
@@ -452,8 +466,10 @@ fn expect_model_sheet(front: [Sentence], sections: [Section], remarks: [(Remark,
   }
 
   whole = book.read(model.manuscript)
-  expect sheet.render(whole, plan.make(whole, notes.read(lines.join("\n"))))
-    == model.sheet(written, sections.size > 0)
+  for is_joining in [false, true] {
+    expect sheet.render(whole, plan.make(whole, notes.read(lines.join("\n")), is_joining))
+      == model.sheet(written, sections.size > 0, is_joining)
+  }
 }
 
 test "the sheet matches a simple model" (
@@ -506,4 +522,34 @@ test "the sheet matches it for each way that an exception can overlap an all not
       }
     }
   }
+}
+
+test "the sheet matches it for each choice of marked sentences and headings" {
+  sentence = Sentence {
+    gap: each(Gap.all),
+    shape: :plain,
+    first: :bo,
+    second: :cy,
+    is_wrapped: false,
+  }
+
+  front = [sentence, Sentence { ..sentence, first: :ann }]
+  sections = [
+    Section { heading: :numbered, is_spaced: true, sentences: [front[0]] },
+    Section { heading: :deeper, is_spaced: true, sentences: [front[1]] },
+    Section { heading: :titled, is_spaced: true, sentences: [] },
+  ]
+
+  // Each set of sentences gets a note on the whole of each.
+  words = model_of(front, sections).words
+  var choices: List<List<(Remark, Role)>> = [[]]
+  for at, word in words {
+    if not word.starts_sentence { continue }
+    extra_faulty: Few = if words[at + 1].starts_sentence { 0 } else { 1 }
+    remark = Remark { at: u8(at), before: 0, extra_faulty, after: 0, name: 0, slip: none }
+    choices.append(choices.map(remarks => remarks + [(remark, Role.timed)]))
+  }
+
+  expect choices.size == 128
+  for remarks in choices { expect_model_sheet(front, sections, remarks) }
 }
