@@ -54,3 +54,22 @@ awk 'BEGIN {
     }
 }' > expected
 grep -e '^    “Is crate' -e '^    The ' sheet | cmp - expected
+
+# With --join, only a spared sentence or a chapter's end stops a retake. The same text is read.
+"$PROGRAM" --join book notes > joined
+grep -qx '5,002 notes: 2 in 5,100 retakes, 5,000 exceptions, 0 set aside.' joined
+tr -s ' \n' '\n\n' < expected > expected_words
+sed -n '/^Retake 1 /,$p' joined | grep '^    ' | tr -s ' \n' '\n\n' | cmp - expected_words
+
+# The first note lists just the retakes that point back to it.
+awk '/^Retake / { number = $2 } /\[see note 1\]/ { print number }' joined > pointing
+test "$(wc -l < pointing)" -eq 5000
+sed -n '/^    45,000 places, in retakes /,/^$/p' joined | sed 's/.*retakes//' | grep -oE '[0-9]+' | cmp - pointing
+
+# Without its headings and blank lines, the book is one paragraph, and all of it is one retake.
+grep '^“' book > paragraph
+printf '%s\n' '* | all | Reyes' '* | all | hold' > notes
+"$PROGRAM" --join paragraph notes > joined
+grep -qx '2 notes: 2 in 1 retake, 0 set aside.' joined
+test "$(grep -c 'see note' joined)" -eq 2
+test "$(grep -oF -e '[[Reyes]]' -e '[[hold]]' joined | wc -l)" -eq 100000
