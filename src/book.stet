@@ -67,7 +67,12 @@ pub fn Book.chapter_at(self, at: Int) -> read Chapter {
   @chapters[@chapters.partition_point(chapter => chapter.span.end <= at)]
 }
 
-pub fn Book.starts_chapter(self, at: Int) -> Bool { @chapter_at(at).span.start == at }
+pub fn Book.starts_chapter(self, at: Int) -> Bool {
+  require 0 <= at < @words.size
+  claim result == not any chapter in @chapters { chapter.span.start < at < chapter.span.end }
+
+  @chapter_at(at).span.start == at
+}
 
 type Line = blank | scene_break | heading(Heading) | prose
 

@@ -260,7 +260,8 @@ pub fn make(book: Book, notes: [Note], is_joining: Bool = false) -> Plan {
   claim every pickup in all_pickups(result.retakes) { is_well_placed(book, pickup) }
   claim every item in result.set_aside { is_justified(book, notes, item.note, item.reason) }
   claim retakes.are_in_order(result.retakes)
-  claim every retake in result.retakes { retakes.is_tight(retake) }
+  claim every retake in result.retakes { retakes.is_tight(book, retake, is_joining) }
+  claim retakes.are_fully_joined(book, result.retakes, is_joining)
 
   // Each place that a note fits is marked, unless it's spared, and nothing else is.
   claim every note in notes { is_served(book, notes, note, all_pickups(result.retakes)) }
@@ -303,12 +304,17 @@ pub fn make(book: Book, notes: [Note], is_joining: Bool = false) -> Plan {
 
   // A retake stays in one chapter, and that's one which each of its notes names.
   claim every retake in result.retakes { is_in_its_chapter(book, retake) } by {
-    stays_in_chapter(book, retake)
+    stays_in_chapter(book, retake, is_joining)
   }
 
   claim every retake in result.retakes { has_faults_in_order(retake) } by {
-    faults_are_in_order(book, retake)
+    faults_are_in_order(book, retake, is_joining)
   }
+
+  // Only the grouping of pickups into retakes depends on `is_joining`.
+  spec unmerged = draft_for(book, notes)
+  claim identical(all_pickups(result.retakes), retakes.in_book_order(unmerged.pickups))
+  claim result.throughout == unmerged.throughout and result.set_aside == unmerged.set_aside
 
   draft = draft_for(book, notes)
   merged = retakes.merge(book, draft.pickups, is_joining)
@@ -322,4 +328,22 @@ pub fn make(book: Book, notes: [Note], is_joining: Bool = false) -> Plan {
 
   prove is_permutation(timed_notes(all_pickups(merged)), timed_notes(draft.pickups))
   Plan { retakes: merged, throughout: draft.throughout, set_aside: draft.set_aside }
+}
+
+spec fn Plan.records(self, at: Int) -> Bool {
+  any retake in @retakes { retake.passage.start <= at < retake.passage.end }
+}
+
+// With --join, the narrator records the same words, with the same faults and notes in the same
+// order, and the same notes are listed or set aside.
+pub proof fn joining_changes_only_the_stops(book: Book, notes: [Note]) {
+  claim if make(book, notes, true) returns joined and make(book, notes, false) returns apart {
+    (every at: Int { joined.records(at) == apart.records(at) })
+      and all_pickups(joined.retakes) == all_pickups(apart.retakes)
+      and joined.throughout == apart.throughout
+      and joined.set_aside == apart.set_aside
+  } by {
+    records_just_the_passages(book, make(book, notes, true), true)
+    records_just_the_passages(book, make(book, notes, false), false)
+  }
 }

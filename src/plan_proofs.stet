@@ -1,9 +1,10 @@
 // Lemmas for the claims in plan.stet and verdicts.stet.
 part of plan
 
-// Each gap between a retake's words is inside some pickup's passage, so it isn't a chapter's edge.
-proof fn retake_crosses_no_edge(book: Book, retake: Retake, chapter: Chapter) {
-  require retakes.is_tight(retake), book.chapters.has(chapter)
+// Each gap between a retake's words is inside some pickup's passage, or is a join inside a chapter.
+// So it isn't a chapter's edge.
+proof fn retake_crosses_no_edge(book: Book, retake: Retake, chapter: Chapter, is_joining: Bool) {
+  require retakes.is_tight(book, retake, is_joining), book.chapters.has(chapter)
   require every pickup in retake.pickups { is_well_placed(book, pickup) }
   claim not (retake.passage.start < chapter.span.start < retake.passage.end)
   claim not (retake.passage.start < chapter.span.end < retake.passage.end)
@@ -15,8 +16,8 @@ proof fn retake_crosses_no_edge(book: Book, retake: Retake, chapter: Chapter) {
   }
 }
 
-proof fn stays_in_chapter(book: Book, retake: Retake) {
-  require retakes.is_tight(retake)
+proof fn stays_in_chapter(book: Book, retake: Retake, is_joining: Bool) {
+  require retakes.is_tight(book, retake, is_joining)
   require every pickup in retake.pickups { is_well_placed(book, pickup) }
   claim is_in_its_chapter(book, retake)
 
@@ -24,15 +25,22 @@ proof fn stays_in_chapter(book: Book, retake: Retake) {
     not (retake.passage.start < chapter.span.start < retake.passage.end)
       and not (retake.passage.start < chapter.span.end < retake.passage.end)
   } by {
-    retake_crosses_no_edge(book, retake, chapter)
+    retake_crosses_no_edge(book, retake, chapter, is_joining)
   }
 }
 
 // A fault is in its passage's first sentence, so a later passage has a later fault.
-proof fn faults_are_in_order(book: Book, retake: Retake) {
-  require retakes.is_tight(retake), retakes.is_sorted(retake)
+proof fn faults_are_in_order(book: Book, retake: Retake, is_joining: Bool) {
+  require retakes.is_tight(book, retake, is_joining), retakes.is_sorted(retake)
   require every pickup in retake.pickups { is_well_placed(book, pickup) }
   claim has_faults_in_order(retake)
+}
+
+proof fn records_just_the_passages(book: Book, plan: Plan, is_joining: Bool) {
+  require every retake in plan.retakes { retakes.is_tight(book, retake, is_joining) }
+  claim every at: Int {
+    plan.records(at) == retakes.covers(all_pickups(plan.retakes), at)
+  }
 }
 
 proof fn fault_is_found(book: Book, note: Note, verdict: Verdict, kind: Kind) {

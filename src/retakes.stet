@@ -8,14 +8,35 @@ pub data Pickup { note: Note, mistake: Mistake, fault: Span, passage: Span }
 
 pub data Retake { passage: Span, pickups: List<Pickup> }
 
-// Says whether a retake is just its pickups' passages, and couldn't be split without cutting one.
-pub spec fn is_tight(retake: Retake) -> Bool {
+// Says whether two passages are to be joined if they meet just before the word at `at`.
+spec fn joins_at(book: Book, at: Int, is_joining: Bool) -> Bool {
+  is_joining and any chapter in book.chapters { chapter.span.start < at < chapter.span.end }
+}
+
+pub spec fn covers(pickups: [Pickup], at: Int) -> Bool {
+  any pickup in pickups { pickup.passage.start <= at < pickup.passage.end }
+}
+
+// Says whether a retake is just its pickups' passages, and couldn't be split without cutting one or
+// undoing a join.
+pub spec fn is_tight(book: Book, retake: Retake, is_joining: Bool) -> Bool {
   (every pickup in retake.pickups { retake.passage.holds(pickup.passage) })
     and (any pickup in retake.pickups { pickup.passage.start == retake.passage.start })
     and (any pickup in retake.pickups { pickup.passage.end == retake.passage.end })
+    and (every at in retake.passage.start..retake.passage.end { covers(retake.pickups, at) })
     and every at in retake.passage.start + 1..retake.passage.end {
-      any pickup in retake.pickups { pickup.passage.start < at < pickup.passage.end }
+      joins_at(book, at, is_joining)
+        or any pickup in retake.pickups { pickup.passage.start < at < pickup.passage.end }
     }
+}
+
+// Says whether no retake is left that should have been joined to the one before it.
+pub spec fn are_fully_joined(book: Book, retakes: [Retake], is_joining: Bool) -> Bool {
+  every i in 1..retakes.size {
+    if retakes[i - 1].passage.end == retakes[i].passage.start {
+      not joins_at(book, retakes[i].passage.start, is_joining)
+    }
+  }
 }
 
 // Says whether the retakes are in book order, with no word in two of them.
@@ -48,9 +69,16 @@ spec fn comes_after(pickup: Pickup, retake: Retake) -> Bool {
 }
 
 fn Retake.absorb(edit self, take pickup: Pickup) {
-  proved require is_tight(self), is_sorted(self)
-  proved require comes_after(pickup, self), pickup.passage.start < @passage.end
-  claim is_tight(self) and is_sorted(self)
+  proved require is_sorted(self), comes_after(pickup, self), pickup.passage.start <= @passage.end
+  claim every book: Book, is_joining: Bool {
+    if is_tight(book, old self, is_joining)
+        and (old pickup.passage.start < old @passage.end
+          or joins_at(book, old pickup.passage.start, is_joining)) {
+      is_tight(book, self, is_joining)
+    }
+  }
+
+  claim is_sorted(self)
   claim @passage.start == old @passage.start and identical(@pickups, old @pickups + [old pickup])
 
   @passage.end = max(@passage.end, pickup.passage.end)
@@ -60,15 +88,15 @@ fn Retake.absorb(edit self, take pickup: Pickup) {
 // Adds a pickup to the last retake if they overlap or are to be joined, and otherwise begins a new
 // one.
 fn add(edit retakes: List<Retake>, book: Book, pickup: Pickup, is_joining: Bool) {
-  proved require are_in_order(retakes)
+  proved require are_in_order(retakes), are_fully_joined(book, retakes, is_joining)
   proved require every retake in retakes {
-    is_tight(retake) and is_sorted(retake) and comes_after(pickup, retake)
+    is_tight(book, retake, is_joining) and is_sorted(retake) and comes_after(pickup, retake)
   }
 
   claim identical(all_pickups(retakes), all_pickups(old retakes) + [pickup])
-  claim are_in_order(retakes)
+  claim are_in_order(retakes) and are_fully_joined(book, retakes, is_joining)
   claim every retake in retakes {
-    is_tight(retake) and is_sorted(retake) and comes_after(pickup, retake)
+    is_tight(book, retake, is_joining) and is_sorted(retake) and comes_after(pickup, retake)
   }
 
   start = pickup.passage.start
@@ -81,13 +109,18 @@ fn add(edit retakes: List<Retake>, book: Book, pickup: Pickup, is_joining: Bool)
   }
 }
 
+pub fn in_book_order(pickups: [Pickup]) -> List<Pickup> {
+  pickups.sorted_by(pickup => (pickup.passage.start, pickup.fault.start))
+}
+
 // Within a retake, pickups are in the order of their faults, and then in the order they were given.
 pub fn merge(book: Book, pickups: [Pickup], is_joining: Bool) -> List<Retake> {
   claim is_permutation(all_pickups(result), pickups)
-  claim are_in_order(result)
-  claim every retake in result { is_tight(retake) and is_sorted(retake) }
+  claim identical(all_pickups(result), in_book_order(pickups))
+  claim are_in_order(result) and are_fully_joined(book, result, is_joining)
+  claim every retake in result { is_tight(book, retake, is_joining) and is_sorted(retake) }
 
-  sorted = pickups.sorted_by(pickup => (pickup.passage.start, pickup.fault.start))
+  sorted = in_book_order(pickups)
   var retakes = List<Retake>()
   for at, pickup in sorted {
     invariant identical(all_pickups(retakes), sorted[..at])
