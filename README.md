@@ -24,6 +24,24 @@ titles and the notes' own text are printed as they stand.
 A note's number is its line in the notes file. The exit code is 0 if no note is set aside, 1 if
 some are, 2 if the command line or a file can't be used, and 3 if the sheet can't be written.
 
+## Recording neighbors in one go
+
+    ./pickups --join MANUSCRIPT NOTES
+
+With `--join`, a retake that begins with the very next sentence after another's last is joined to it,
+even over a paragraph's end or a scene break, which shows as a blank line. A run of any length becomes
+one retake, with the same marks and all of its parts' notes:
+
+    Retake 1 (manuscript line 3)
+
+        It [[rained]]. [[Tom]] left.
+
+      * [note 1] 0:02 "rained"
+      * [note 2] 0:03 "Tom"
+
+A sentence with no marked word keeps retakes apart. So does a chapter's end, even if the next heading is
+marked. Retakes are numbered after joining, and the summary and `Throughout:` use those numbers.
+
 ## The notes
 A UTF-8 text file with one note on each line. Tabs can stand in for the bars, and lines that begin
 with `//` are skipped.
@@ -132,7 +150,10 @@ is taken for a heading, the text after it isn't searched.
 - A retake begins and ends at sentence boundaries, holds all of its notes' faulty words, and has no
   sentence that they don't touch.
 - It stays in one chapter, which is one that each of its notes looks in.
-- Retakes are in book order, and no word is in two of them. Passages only merge if they overlap.
+- Retakes are in book order, and no word is in two of them. Without `--join`, passages only merge if
+  they overlap. With it, they also merge just when one directly follows another in the same chapter.
+- With `--join` and without it, the retakes hold the same sentences, faulty words and notes, in the
+  same order, and the same notes are under `Throughout:` or set aside.
 - A retake's notes are in the order of their faulty words.
 
 **Sentences.** Proved:
@@ -163,7 +184,8 @@ divided the same way whatever finished text comes before it. Other speeches and 
 
 Only tested: gathering the manuscript's lines into paragraphs, that a row of brackets isn't divided
 between two words, that a suggested quote can be pasted back, wrapping, and laying out the sheet, which
-includes putting every retake and note on it, the counts and the `see note` lines. The tests compare
-whole sheets, byte for byte, with a simple model's that has paragraphs, titled headings, `[[ ]]`, all
-three kinds of note, ranges and each reason for setting a note aside. They also run a book of 550,000
-words with 6,000 notes, which takes a few seconds, and with two `all` notes that fit 100,000 places.
+includes putting every retake and note on it, the counts, the `see note` lines and the retake numbers
+under `Throughout:`. The tests compare whole sheets, byte for byte, with a simple model's that has
+paragraphs, titled headings, `[[ ]]`, all three kinds of note, ranges, `--join` and each reason for
+setting a note aside. They also run a book of 550,000 words with 6,000 notes, which takes a few seconds,
+and with two `all` notes that fit 100,000 places, both joined and not.

@@ -12,3 +12,4 @@ diff "$example/sheet.txt" sheet
 grep -q 'MANUSCRIPT NOTES' help
 grep -qF '* | all | Nice | say NEESS' help
 grep -qF '2 | except | [[Nice]] weather' help
+grep -q -e '--join .*neighboring' help
