@@ -125,33 +125,40 @@ words from each in the note.
 The proofs hold for every book and every list of notes, in any run that finishes. That the program
 doesn't crash is only tested.
 
+The rules below take the book's words, paragraphs and chapters as the program finds them. Finding them
+is only tested: where a word ends, which word a punctuation mark goes with, where a paragraph ends, and
+which lines begin a chapter. If prose or a subheading is taken for a new chapter, the real chapter's
+notes miss the text after it, and there may be no warning.
+
 **Notes.** Proved:
 - Each note ends up exactly once, in a retake, under `Throughout:` or set aside, and no line makes two
   notes.
-- A note is unreadable only if it has too few fields, no chapter, or a time or words that are
-  refused. Words without `[[ ]]` are refused only if there are none.
-- Otherwise it's searched for by the chapter and words on its own line, and its faulty words are those
-  between its `[[ ]]`, or all of them. A timed note gets a retake if they fit exactly one place in that
-  chapter, whatever exceptions there are.
+- A note is unreadable only if it has too few fields, no chapter, no words, or a time or a use of
+  `[[ ]]` that isn't accepted.
+- A readable note is searched for by the chapter and words on its own line. Its faulty words are those
+  between its `[[ ]]`, or all of them if it has none.
+- A timed note gets a retake if its words fit exactly one place in its chapter, whatever exceptions
+  there are.
 - An `all` note marks every place that it fits in its chapters, by the rules on endings and capitals,
   unless the faulty words there share a word with an exception's. It marks nothing else.
-- An exception is listed just when it fits one place and spares something there. It marks nothing.
-- Any other note is set aside, for a reason that's true of it. If its words are only elsewhere, or fit
-  several places where one is needed, that comes with the places where they do fit.
+- An exception goes under `Throughout:` just when it fits one place and spares something there. It
+  marks nothing.
+- Any other note is set aside, for a reason that's true of it. If its words are only in other chapters,
+  or fit several places where one is needed, all of those places are found. The sheet shows up to five.
 
 Only tested: dividing the file into lines, skipping blank lines and remarks, choosing between bars
 and tabs, which times and which uses of `[[ ]]` are accepted, recognizing `all` and `except`, the
-comment, ignoring case and accents, and telling whether words have a capital. So are recognizing
-headings, which includes the rule for those that read like prose, and working out which chapters a name
-or a range stands for, or that a range is refused. "One place in that chapter" relies on both: if prose
-is taken for a heading, the text after it isn't searched.
+comment, ignoring case and accents, and telling whether words have a capital. So is working out which
+chapters a name or a range stands for, or that a range is refused.
 
 **Retakes.** Proved:
-- A retake begins and ends at sentence boundaries, holds all of its notes' faulty words, and has no
-  sentence that they don't touch.
-- It stays in one chapter, which is one that each of its notes looks in.
-- Retakes are in book order, and no word is in two of them. Without `--join`, passages only merge if
-  they overlap. With it, they also merge just when one directly follows another in the same chapter.
+- A retake begins and ends at the sentence boundaries that the program finds. That a reader would stop
+  there too is only partly proved: see **Sentences**.
+- It holds all of its notes' faulty words, and has no sentence without one.
+- It stays in one chapter, and each of its notes applies to that chapter.
+- Retakes are in book order, and no word is in two of them.
+- Without `--join`, passages only merge if they overlap. With it, those that directly follow one another
+  in a chapter merge too, and no others do.
 - With `--join` and without it, the retakes hold the same sentences, faulty words and notes, in the
   same order, and the same notes are under `Throughout:` or set aside.
 - A retake's notes are in the order of their faulty words.
@@ -161,31 +168,37 @@ is taken for a heading, the text after it isn't searched.
   blank line, or between two words that have just a space between them.
 - No boundary parts a speech that ends in just `?”`, `!”` or `.”` from a tag in lower case, as in
   `“Why?” she asked`, even over a blank line.
-- Nor does one part such a question or cry from a tag that's one name, a listed verb in a form
-  such as `asks` or `asked`, and a period, as in `“Why?” Anna asked.` With `asked` or `said`, that's so
-  over a blank line too, or after `.”` in the same paragraph.
+- A speech that ends in just `?”` or `!”` stays with a two-word tag in the same paragraph, as in
+  `“Why?” Anna asked.` The tag has to be a name, a listed verb in a form such as `asks` or `asked`, and
+  a period. If the verb is `asked` or `said`, there may be a blank line between them, or the speech may
+  end in `.”`, but not both.
 - There is a boundary between a plain period and a word that isn't in lower case, unless the period
   follows a lone letter, a number or a word that's read as an abbreviation.
 
-The rest goes by rules of thumb, so an unlisted abbreviation or an unusual tag, such as
-`Anna wheedled the guard`, can end a sentence early. Only tested: looking words up in the lists, titles
-in italics, abbreviations that aren't always titles, such as `St.` and `No.`, and that a paragraph is
-divided the same way whatever finished text comes before it. Other speeches and tags, such as
-`Tom would ask`, are tested on drawn mixes of quotes, endings, speakers, asides, verbs and tenses.
+The rest goes by rules of thumb. A sentence can end early at an unlisted abbreviation, or before any
+other tag, even one with a listed verb, such as `Anna half whispered`.
+
+Only tested: looking words up in the lists, initials, titles in italics, abbreviations that aren't
+always titles, such as `St.` and `No.`, and that a paragraph is divided the same way whatever finished
+text comes before it. Other speeches and tags, such as `Tom would ask`, are tested on random mixes of
+quotes, endings, speakers, asides, verbs and tenses.
 
 **The printed passage.** Proved:
-- Splitting a paragraph that has a letter or a digit loses, adds and moves nothing, but for making
-  each run of white space one space, and dropping it at the ends.
+- Dividing a paragraph into words changes only its white space: each run becomes one space, and is
+  dropped at the ends. A paragraph with no letter or digit is left out.
 - Before it's wrapped, a retake's text is its words and their punctuation, in order, with a blank line
-  between paragraphs and marks around just the faulty words. The punctuation on each side of a word is
-  shown with its doubled square brackets made round and nothing else changed, so it has no `[[` or `]]`.
+  between paragraphs and marks around just the faulty words.
+- In the punctuation on each side of a word, doubled square brackets are made round, and nothing else
+  changes.
 - Unless the command reports a failure, it prints the whole sheet, and exits with 0 just when no note
   is set aside.
 
-Only tested: gathering the manuscript's lines into paragraphs, that a row of brackets isn't divided
-between two words, that a suggested quote can be pasted back, wrapping, and laying out the sheet, which
-includes putting every retake and note on it, the counts, the `see note` lines and the retake numbers
-under `Throughout:`. The tests compare whole sheets, byte for byte, with a simple model's that has
+Only tested: reading the command line and the files, that a row of brackets isn't divided between two
+words, that a suggested quote can be pasted back, wrapping, and laying out the sheet. The layout includes
+putting every retake and note on it, the manuscript line numbers, the counts, the `see note` lines and
+the retake numbers under `Throughout:`.
+
+The tests compare whole sheets, byte for byte, with those from a simple model of the program. It has
 paragraphs, titled headings, `[[ ]]`, all three kinds of note, ranges, `--join` and each reason for
-setting a note aside. They also run a book of 550,000 words with 6,000 notes, which takes a few seconds,
-and with two `all` notes that fit 100,000 places, both joined and not.
+setting a note aside. They also run a book of 550,000 words in 100 chapters with 6,000 notes, which takes
+a few seconds, and with two `all` notes that fit 100,000 places, both joined and not.
