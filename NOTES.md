@@ -1,10 +1,5 @@
 # Notes
 
-## Open question
-Should `--join` run from one chapter into the next? The ticket joins a retake that begins with "the very
-next sentence", and doesn't mention chapters. That clashes with rule 10 when a chapter's last sentence
-and the next chapter's heading are both marked. Rule 10 is kept, so those are two retakes.
-
 ## Rules that must always hold
 1. Every note is given exactly once: in a retake, under `Throughout:`, or set aside. A `see note` line
    only points to it.
@@ -20,7 +15,7 @@ and the next chapter's heading are both marked. Rule 10 is kept, so those are tw
    break comes before it.
 9. A retake never begins or ends between a speech and its tag, as in `“Why?” she asked.`, whatever
    the tense of the tag's listed verb.
-10. A retake stays in one chapter.
+10. A retake stays in one chapter, even with `--join`, since each chapter is its own audio file.
 11. A note in the right form is never set aside as unreadable.
 12. A line that README.md's rule on headings calls prose never hides the rest of its chapter from a
     note.
