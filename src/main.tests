@@ -1261,3 +1261,101 @@ test "a marked heading joins its own chapter's retake, and not the one before it
     args: "--join book notes",
   )
 }
+
+test "a subheading doesn't hide a note's second place" with scenarios {
+  expect_sheet(
+    "Chapter 1\n\nTom ran.\n\n## Noon\n\nTom sat.\n",
+    "1 | 9:00 | Tom\n1 | 9:05 | sat\n",
+    """
+      PICKUP SHEET
+      2 notes: 1 in 1 retake, 1 set aside.
+      Read each passage whole. Faulty words are [[marked]].
+
+
+      Chapter 1
+      =========
+
+      Retake 1 (manuscript line 7)
+
+          Tom [[sat]].
+
+        * [note 2] 9:05 "sat"
+
+
+      SET ASIDE: for a person to resolve
+      ==================================
+
+        * [note 1] 1 | 9:00 | Tom
+          These words fit 2 places. Quote more, to choose one:
+          - Chapter 1, line 3: Chapter 1 / [[Tom]] ran. / Noon / Tom sat.
+          - Chapter 1, line 7: 1 / Tom ran. / Noon / [[Tom]] sat.
+
+      """,
+    exit_code: 1,
+  )
+}
+
+test "a range has the text below its plain chapters' subheadings" with scenarios {
+  expect_sheet(
+    """
+      Chapter 1
+
+      ## The Road
+
+      Tom ran.
+
+      Chapter 2
+
+      ## The Sea
+
+      Tom sat.
+
+      # The Keeper
+
+      Tom hid.
+
+      """,
+    "1..2 | all | Tom\nThe Keeper | 0:03 | hid\n",
+    """
+      PICKUP SHEET
+      2 notes: 2 in 3 retakes, 0 set aside.
+      Read each passage whole. Faulty words are [[marked]].
+
+      Throughout:
+
+        * [note 1] 1..2 | all | Tom
+          2 places, in retakes 1, 2.
+
+
+      Chapter 1
+      =========
+
+      Retake 1 (manuscript line 5)
+
+          [[Tom]] ran.
+
+        * [see note 1] "Tom"
+
+
+      Chapter 2
+      =========
+
+      Retake 2 (manuscript line 11)
+
+          [[Tom]] sat.
+
+        * [see note 1] "Tom"
+
+
+      The Keeper
+      ==========
+
+      Retake 3 (manuscript line 15)
+
+          Tom [[hid]].
+
+        * [note 2] 0:03 "hid"
+
+      """,
+  )
+}
