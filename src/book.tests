@@ -67,6 +67,30 @@ test "each word is in one chapter, which begins a sentence" (lines: List<Sample>
   expect end == book.words.size
 }
 
+// A line that may follow a numbered chapter's heading.
+table Below   | text: Str      | ends_chapter: Bool {
+  sentence    | "It rained."   | false
+  blank       | ""             | false
+  scene_break | "***"          | false
+  deeper      | "## Noon"      | false
+  lower_case  | "## at noon"   | false
+  numbered    | "### 2"        | false
+  part        | "## Epilogue"  | false
+  chapter     | "## Chapter 9" | true
+  marked      | "# The Keeper" | true
+  plain       | "\nEpilogue\n" | true
+}
+
+test "a numbered chapter holds the same subheadings, with its # or without" (below: List<Below>) {
+  text = below.map(line => line.text).join("\n")
+  held = below[..below.find_where(line => line.ends_chapter) else below.size]
+  for heading in ["Chapter 1", "CHAPTER II.", "Chapter Three: The long road"] {
+    plain = read("{heading}\n{text}").chapters.map(chapter => chapter.span)
+    expect plain == read("# {heading}\n{text}").chapters.map(chapter => chapter.span)
+    expect plain[0].end == words.keys(heading).size + held.sum(line => words.keys(line.text).size)
+  }
+}
+
 // A word of each kind that bears on where a sentence ends.
 table Token     | text: Str {
   name          | "Reyes"

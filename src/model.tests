@@ -114,7 +114,7 @@ fn model_of(front: [Sentence], sections: [Section]) -> Model {
     if not (heading is :deeper and is_in_numbered) {
       names = heading.answers_to.split_text(", ").map(name => Text(name))
       model.chapters.push(Chapter { title: heading.text, names })
-      is_in_numbered = heading is :numbered
+      is_in_numbered = heading is :one | :two | :numbered
     }
 
     margin = if section.is_spaced { "\n" } else { "" }
@@ -552,4 +552,19 @@ test "the sheet matches it for each choice of marked sentences and headings" {
 
   expect choices.size == 128
   for remarks in choices { expect_model_sheet(front, sections, remarks) }
+}
+
+test "the sheet matches it for each heading below each other" {
+  sentence = Sentence { gap: :space, shape: :plain, first: :bo, second: :cy, is_wrapped: false }
+  sections = [each(Heading.all), each(Heading.all)].map(heading => {
+    Section { heading, is_spaced: true, sentences: [sentence] }
+  })
+
+  // Both notes name the first chapter, and quote a word that's below each heading.
+  at = u8(sections[0].heading.text.words().count())
+  remark = Remark { at, before: 0, extra_faulty: 0, after: 0, name: 0, slip: none }
+  expect_model_sheet([], sections, [
+    (remark, Role.timed),
+    (remark, Role.every_place(:chapter, :lower)),
+  ])
 }
