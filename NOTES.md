@@ -26,6 +26,7 @@
 16. With `--join` I record just the sentences that I would without it, each once, with the same words
     marked.
 17. Every retake number under `Throughout:` leads to a retake that points back to that note.
+18. A numbered chapter keeps the same subheadings, with `# ` or without.
 
 ## Other rules
 - Without `--join`, passages that only touch stay apart. Mistakes in neighboring sentences are then two
@@ -63,7 +64,8 @@
 - Text before the first heading is the chapter `0` or `Front matter`. If there are no headings, the
   whole manuscript is searched, whatever chapter or range a note gives.
 - A heading is read aloud, so a note may be about its words. A deeper `#` heading inside a numbered
-  chapter stays in that chapter, unless it begins with "Chapter".
+  chapter stays in that chapter, unless it begins with "Chapter". A heading with no `#` counts as having
+  one.
 - A heading is one line. A label that's alone on a paragraph's first line, as `Chapter 2` is, is always
   a heading.
 - A line such as `Chapter 2.` is prose if it's in the middle of a wrapped sentence. Once a numbered or

@@ -85,7 +85,7 @@ fn is_mid_sentence(lines: [Text], at: Int) -> Bool {
   // Wrapping wouldn't end a paragraph's first line after just a label.
   if before.is_empty() and headings.is_bare_label(lines[at]) { return false }
   if lines.get(at + 1) is some(next) and words.split(next).first() is some(word) {
-    if word.is_lower_case() { return true }
+    if word.is_lower_case() and headings.read(next) is none { return true }
   }
 
   last = before.last() else return false
@@ -151,11 +151,12 @@ fn Reader.end_chapter(edit self) {
   @chapters.push(Chapter { heading: @heading, span: Span { start, end: @words.size } })
 }
 
-// Says whether a heading only divides the chapter, as "## Noon" does below "# Chapter 1".
+// Says whether a heading only divides the chapter, as "## Noon" does below "# Chapter 1". A
+// plain "Chapter 1" ranks as if it had that one #.
 fn Reader.is_subheading(self, heading: Heading) -> Bool {
   @heading is some(current)
     and current.is_numbered()
-    and 0 < current.depth < heading.depth
+    and max(current.depth, 1) < heading.depth
     and not heading.text.lower_ascii().starts_with("chapter")
 }
 

@@ -26,6 +26,10 @@ test "a subheading stays in its numbered chapter" {
     == ["Book", "1. Day", "Night", "2", "Chapter 3"]
 }
 
+test "a subheading in lower case doesn't make prose of the heading above it" {
+  expect titles_in("Chapter 1: Day\n## at noon\nHot.") == ["Chapter 1: Day"]
+}
+
 test "a sentence runs over a line's end, but not over a heading or a scene break" {
   book = read("# 1\nit rained\nAll day. We sat,\n* * *\nand Dr.\n# 2\n\n\nso on")
   expect first_words(book) == ["1:1", "2:it", "3:We", "5:and", "6:2", "9:so"]
