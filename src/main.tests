@@ -1359,3 +1359,86 @@ test "a range has the text below its plain chapters' subheadings" with scenarios
       """,
   )
 }
+
+test "a title that begins with a number doesn't move a chapter's notes" with scenarios {
+  expect_sheet(
+    """
+      Chapter Twenty: One Last Try
+
+      Tom ran.
+
+      Chapter Twenty One
+
+      Tom sat.
+
+      # Chapter Thirty. Two Brothers
+
+      Tom hid.
+
+      CHAPTER FORTY - THREE DAYS LATER
+
+      Tom woke.
+
+      """,
+    """
+      21 | all | Tom
+      20 | 0:05 | ran
+      One Last Try | 0:04 | Tom
+      30 | 0:06 | hid
+      40 | 0:07 | woke
+
+      """,
+    """
+      PICKUP SHEET
+      5 notes: 5 in 4 retakes, 0 set aside.
+      Read each passage whole. Faulty words are [[marked]].
+
+      Throughout:
+
+        * [note 1] 21 | all | Tom
+          1 place, in retake 2.
+
+
+      Chapter Twenty: One Last Try
+      ============================
+
+      Retake 1 (manuscript line 3)
+
+          [[Tom]] [[ran]].
+
+        * [note 3] 0:04 "Tom"
+        * [note 2] 0:05 "ran"
+
+
+      Chapter Twenty One
+      ==================
+
+      Retake 2 (manuscript line 7)
+
+          [[Tom]] sat.
+
+        * [see note 1] "Tom"
+
+
+      Chapter Thirty. Two Brothers
+      ============================
+
+      Retake 3 (manuscript line 11)
+
+          Tom [[hid]].
+
+        * [note 4] 0:06 "hid"
+
+
+      CHAPTER FORTY - THREE DAYS LATER
+      ================================
+
+      Retake 4 (manuscript line 15)
+
+          Tom [[woke]].
+
+        * [note 5] 0:07 "woke"
+
+      """,
+  )
+}
