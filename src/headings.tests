@@ -49,3 +49,53 @@ test "prose isn't a heading" {
 test "a heading loses its marks, but not a # of its own" {
   expect read(each("# Learning C#", "## Learning C# ##", "# Learning C#\t#"))?.text == "Learning C#"
 }
+
+// A number as a heading may spell it. Most of these could go on with another word.
+table Spelled | text: Str                | number: Int {
+  digits      | "20"                     | 20
+  roman       | "XX"                     | 20
+  unit        | "One"                    | 1
+  ten         | "Twenty"                 | 20
+  spaced      | "Twenty One"             | 21
+  hyphenated  | "Twenty-One"             | 21
+  unbreakable | "Twenty\u{2011}One"      | 21
+  dashed      | "Twenty–One"             | 21
+  italic      | "_Twenty_ _One_"         | 21
+  hundred     | "One Hundred"            | 100
+  long        | "One Hundred and Twenty" | 120
+}
+
+// Each sets off a title, which goes in place of the @.
+const title_settings: List<Text> = [
+  ": @", ":@", ". @", ", @", " (@)", " [@]", "—@", " — @", " - @", "- @", " -@", " – @", " –@",
+  "--@", "; @", " “@”",
+]
+
+test "a chapter answers to just its own number, whatever title is set off from it" {
+  spelled = each(Spelled.all)
+  for setting in title_settings {
+    for title in ["Rain", "One", "One Last Try", "Hundred Days", "Ten Years On", "And Two More"] {
+      line = "Chapter {spelled.text}{setting.replace("@", title)}"
+      for written in [line, "# {line}", line.upper_ascii()] {
+        numbers = read(written).map(heading => heading.names.filter(name => name is :number(_)))
+        expect (written, numbers) == (written, some([Name.number(spelled.number)]))
+        expect answers_to(written, title) and answers_to(written, line)
+      }
+    }
+  }
+}
+
+test "a title in digits doesn't take the end of a number" {
+  line = "Chapter Twenty-One{each(title_settings).replace("@", "1984")}"
+  expect answers_to(line, "21") and not answers_to(line, "20")
+}
+
+test "a number ends at its title without the word Chapter too" {
+  line = "# Twenty{each(": ", ". ", "—", " - ")}One"
+  expect answers_to(line, "20") and not answers_to(line, each("21", "Twenty-One"))
+}
+
+test "a whole heading isn't taken for the number that has the same words" {
+  expect not answers_to("Chapter Twenty: One", "Chapter Twenty-One")
+  expect not answers_to(each("Chapter Twenty-One", "Chapter 21"), "Chapter Twenty: One")
+}
