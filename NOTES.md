@@ -27,6 +27,7 @@
     marked.
 17. Every retake number under `Throughout:` leads to a retake that points back to that note.
 18. A numbered chapter keeps the same subheadings, with `# ` or without.
+19. A title that's set off from a chapter's number never changes that number.
 
 ## Other rules
 - Without `--join`, passages that only touch stay apart. Mistakes in neighboring sentences are then two
@@ -66,6 +67,9 @@
 - A heading is read aloud, so a note may be about its words. A deeper `#` heading inside a numbered
   chapter stays in that chapter, unless it begins with "Chapter". A heading with no `#` counts as having
   one.
+- A number of several words ends at any punctuation but a hyphen or an en dash with no space beside it,
+  so also at `--`, a semicolon or a quote. That goes for a note's chapter too, so `Chapter Twenty: One`
+  and `Chapter Twenty-One` never name each other.
 - A heading is one line. A label that's alone on a paragraph's first line, as `Chapter 2` is, is always
   a heading.
 - A line such as `Chapter 2.` is prose if it's in the middle of a wrapped sentence. Once a numbered or

@@ -1,4 +1,5 @@
 // Recognizes a chapter's heading, and works out the names that a note may call the chapter by.
+import unicode
 import ./abbreviations
 import ./numerals
 import ./sentences
@@ -20,18 +21,55 @@ const part_names: List<Text> = [
   "foreword", "interlude", "introduction", "preface", "prologue",
 ]
 
+fn keys_of(line: [Word]) -> List<Text> { line.map(word => word.key) }
+
+// Says whether two words can be in one number. Only a space, or a hyphen or short dash with no
+// space beside it, may come between them.
+fn are_linked(word: Word, next: Word) -> Bool {
+  gap = "{word.closing}{next.opening}"
+  seen = gap.chars.filter(c => not words.is_emphasis(c) and not unicode.is_default_ignorable(c))
+  seen is [] | [' ' | '-' | '\u{2010}'..='\u{2013}' | '\u{2212}']
+}
+
+// Returns the number that begins at `line[start]`, and the position after its last word.
+fn find_number(line: [Word], start: Int) -> (Int, Int)? {
+  var found: (Int, Int)? = none
+  for at in start..min(start + numerals.max_words, line.size) {
+    if at > start and not are_linked(line[at - 1], line[at]) { break }
+    if numerals.read(keys_of(line[start..at + 1])) is some(number) { found = (number, at + 1) }
+  }
+
+  found
+}
+
+// Returns where a name's number would begin.
+fn number_start(name: [Word]) -> Int {
+  if name.first()?.key is some("chapter" | "chap" | "ch") { 1 } else { 0 }
+}
+
+// A title's punctuation only counts where it tells "Chapter Twenty: One" from "Chapter Twenty-One".
+pub fn title_of(name: [Word]) -> Name {
+  var keys = keys_of(name)
+  start = number_start(name)
+  if numerals.read(keys[start..]) is not none and find_number(name, start) is some((_, end)) {
+    if end < name.size { keys.insert(end, ":") }
+  }
+
+  :title(keys)
+}
+
 // Returns what a note may mean by its chapter. "3", "Ch. 3" and "Chapter Three" are the same
 // number, but any text may also be a title, as "1984" may.
 pub fn names_of(text: Str) -> List<Name> {
-  keys = words.keys(text)
-  start = if keys.first() is some("chapter" | "chap" | "ch") { 1 } else { 0 }
-  number = numerals.read(keys[start..]) else return [:title(keys)]
-  [:title(keys), :number(number)]
+  name = words.split(text)
+  if find_number(name, number_start(name)) is some((number, end)) and end == name.size {
+    return [title_of(name), :number(number)]
+  }
+
+  [title_of(name)]
 }
 
 pub fn Heading.answers_to(self, names: [Name]) -> Bool { names.any(name => @names.has(name)) }
-
-fn keys_of(line: [Word]) -> List<Text> { line.map(word => word.key) }
 
 // Says whether the first `size` words stand apart, as a label does from the title after it.
 fn is_set_off(line: [Word], size: Int) -> Bool {
@@ -46,14 +84,13 @@ fn find_label(line: [Word]) -> (Name, Int)? {
   first = try line.first()
   if part_names.has(first.key) and is_set_off(line, 1) { return (:title([first.key]), 1) }
   start = if first.key == "chapter" { 1 } else { 0 }
-  for size in reverse start + 1..min(start + numerals.max_words, line.size) + 1 {
-    number = numerals.read(keys_of(line[start..size])) else continue
-    if is_set_off(line, size) or (start == 1 and line[size].is_capitalized()) {
-      return (:number(number), size)
-    }
-  }
+  (number, size) = try find_number(line, start)
+  if is_set_off(line, size) { return (:number(number), size) }
 
-  none
+  // After "Chapter" and its number, a capital is enough to begin a title. So is a digit, if the
+  // number has several words.
+  has_title = line[size].is_capitalized() or (size > 2 and line[size].is_number())
+  if start == 1 and has_title { (:number(number), size) } else { none }
 }
 
 // Says whether a line is a label with no title after it.
@@ -78,15 +115,15 @@ pub fn read(line: Str) -> Heading? {
   parts = words.split(text)
   if parts.is_empty() { return none }
 
-  var names: List<Name> = [:title(keys_of(parts))]
+  var names: List<Name> = [title_of(parts)]
   if find_label(parts) is some((label, size)) {
+    if not is_marked and reads_like_prose(parts, size) { return none }
     names.push(label)
-    if size < parts.size { names.push(:title(keys_of(parts[size..]))) }
+    if size < parts.size { names.push(title_of(parts[size..])) }
   } else if not is_marked {
     return none
   }
 
-  if not is_marked and reads_like_prose(parts) { return none }
   Heading { text, depth, names }
 }
 
@@ -120,18 +157,6 @@ fn is_sure_prose_word(line: [Word], at: Int) -> Bool {
     and line.get(at - 1)?.closing is not some("-")
 }
 
-// Returns the position of the last word of the label that a line begins with, whatever follows it.
-fn label_end(line: [Word]) -> Int {
-  if line[0].key != "chapter" { return 0 }
-  var end = 1
-  for at in 2..min(numerals.max_words + 1, line.size) {
-    if is_set_off(line, at) or line[at - 1].closing.has(',') { break }
-    if numerals.read(keys_of(line[1..at + 1])) is not none { end = at }
-  }
-
-  end
-}
-
 fn has_full_stop(line: [Word], at: Int) -> Bool {
   if stop_after(line[at]) is not :period { return false }
   if at + 1 == line.size { return abbreviations.kind(line, at) != :leads_on }
@@ -140,11 +165,11 @@ fn has_full_stop(line: [Word], at: Int) -> Bool {
 
 // Says whether a line that begins with a label is prose all the same, as `Chapter 11. That was it.`
 // and `Chapter 1, “Dreams,” follows` are.
-fn reads_like_prose(line: [Word]) -> Bool {
-  end = label_end(line)
+fn reads_like_prose(line: [Word], label_size: Int) -> Bool {
   line[0].text != line[0].text.upper_ascii()
     and any at in 0..line.size { is_sure_prose_word(line, at) }
-    and (line[end].closing.has(',') or any at in end + 1..line.size { has_full_stop(line, at) })
+    and (line[label_size - 1].closing.has(',')
+      or any at in label_size..line.size { has_full_stop(line, at) })
 }
 
 // Says whether a line that begins with a label could be the rest of a sentence, as "Chapter 2. It

@@ -31,7 +31,7 @@ fn is_alphanumeric(c: Char) -> Bool { unicode.is_letter(c) or unicode.category(c
 
 const max_emphasis = 3  // As in "***", which is bold and italic.
 
-fn is_emphasis(c: Char) -> Bool { c is '_' | '*' }
+pub fn is_emphasis(c: Char) -> Bool { c is '_' | '*' }
 
 // Says whether italics or bold end at `at` before an ending such as the 's of "_Titanic_'s".
 fn leads_to_ending(chars: [Char], at: Int) -> Bool {
