@@ -1442,3 +1442,201 @@ test "a title that begins with a number doesn't move a chapter's notes" with sce
       """,
   )
 }
+
+test "a heading may have a comma, brackets or a numbered label" with scenarios {
+  expect_sheet(
+    """
+      Chapter 1
+
+      Tom ran.
+
+      Chapter 2 (1984)
+
+      Tom sat.
+
+      Interlude II
+
+      Tom hid.
+
+      Chapter 3, 1985
+
+      Tom woke.
+
+      CHAPTER IV, in which it rains
+
+      Tom swam.
+
+      # Chapter 5, in which it snows
+
+      Tom slid.
+
+      Epilogue (Ten Years Later)
+
+      Tom slept.
+
+      """,
+    """
+      1 | 0:01 | Tom
+      2 | 0:02 | Tom
+      Interlude II | 0:03 | Tom
+      3 | 0:04 | Tom
+      4 | 0:05 | Tom
+      5 | 0:06 | Tom
+      Epilogue | 0:07 | Tom
+
+      """,
+    """
+      PICKUP SHEET
+      7 notes: 7 in 7 retakes, 0 set aside.
+      Read each passage whole. Faulty words are [[marked]].
+
+
+      Chapter 1
+      =========
+
+      Retake 1 (manuscript line 3)
+
+          [[Tom]] ran.
+
+        * [note 1] 0:01 "Tom"
+
+
+      Chapter 2 (1984)
+      ================
+
+      Retake 2 (manuscript line 7)
+
+          [[Tom]] sat.
+
+        * [note 2] 0:02 "Tom"
+
+
+      Interlude II
+      ============
+
+      Retake 3 (manuscript line 11)
+
+          [[Tom]] hid.
+
+        * [note 3] 0:03 "Tom"
+
+
+      Chapter 3, 1985
+      ===============
+
+      Retake 4 (manuscript line 15)
+
+          [[Tom]] woke.
+
+        * [note 4] 0:04 "Tom"
+
+
+      CHAPTER IV, in which it rains
+      =============================
+
+      Retake 5 (manuscript line 19)
+
+          [[Tom]] swam.
+
+        * [note 5] 0:05 "Tom"
+
+
+      Chapter 5, in which it snows
+      ============================
+
+      Retake 6 (manuscript line 23)
+
+          [[Tom]] slid.
+
+        * [note 6] 0:06 "Tom"
+
+
+      Epilogue (Ten Years Later)
+      ==========================
+
+      Retake 7 (manuscript line 27)
+
+          [[Tom]] slept.
+
+        * [note 7] 0:07 "Tom"
+
+      """,
+  )
+}
+
+test "prose with a comma or brackets after a label stays in its chapter" with scenarios {
+  expect_sheet(
+    """
+      Chapter 1
+
+      Tom ran.
+
+      Chapter 2 (see page 40) gives these rules:
+
+      Tom sat.
+
+      Chapter 2, in which it rains
+
+      Tom hid.
+
+      Dedication I had, but no luck.
+
+      Tom woke.
+
+      # Chapter 2 (1984)
+
+      Tom swam.
+
+      """,
+    "1 | all | Tom\n2 | 0:05 | Tom\n",
+    """
+      PICKUP SHEET
+      2 notes: 2 in 5 retakes, 0 set aside.
+      Read each passage whole. Faulty words are [[marked]].
+
+      Throughout:
+
+        * [note 1] 1 | all | Tom
+          4 places, in retakes 1, 2, 3, 4.
+
+
+      Chapter 1
+      =========
+
+      Retake 1 (manuscript line 3)
+
+          [[Tom]] ran.
+
+        * [see note 1] "Tom"
+
+      Retake 2 (manuscript line 7)
+
+          [[Tom]] sat.
+
+        * [see note 1] "Tom"
+
+      Retake 3 (manuscript line 11)
+
+          [[Tom]] hid.
+
+        * [see note 1] "Tom"
+
+      Retake 4 (manuscript line 15)
+
+          [[Tom]] woke.
+
+        * [see note 1] "Tom"
+
+
+      Chapter 2 (1984)
+      ================
+
+      Retake 5 (manuscript line 19)
+
+          [[Tom]] swam.
+
+        * [note 2] 0:05 "Tom"
+
+      """,
+  )
+}
