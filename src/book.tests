@@ -207,7 +207,16 @@ table Mention | text: Str {
   titled      | "She wrote to Tom about Anna’s @. Was it true?"
 }
 
-const mentioned: List<Text> = ["Chapter 2", "Chapter Eleven", "Introduction", "Epilogue"]
+// The no-break space is there since README.md lets a label that's wrapped alone begin a chapter.
+const mentioned: List<Text> = [
+  "Chapter 2",
+  "Chapter Eleven",
+  "Introduction",
+  "Epilogue",
+  "Chapter 2\u{a0}(1984)",
+  "Chapter 2, 1984",
+  "Interlude II",
+]
 
 // Paragraphs whose first word could also be a heading.
 const musings: List<Text> = [
@@ -299,6 +308,7 @@ table Label  | text: Str                     | is_in_capitals: Bool {
   lower_half | "Chapter Twenty-one"          | false
   long       | "Chapter One Hundred and Two" | false
   part       | "Epilogue"                    | false
+  counted    | "Interlude II"                | false
   capitals   | "CHAPTER Two"                 | true
   loud_part  | "PROLOGUE"                    | true
 }
@@ -310,6 +320,9 @@ table Clause   | text: Str                    | has_prose_word: Bool | has_full_
   hyphenated   | "A Well-known Man"           | false                | false
   stopped      | "The Storm."                 | false                | true
   number       | "One."                       | false                | true
+  year         | "1984"                       | false                | false
+  lower_case   | "in which Tom sits"          | true                 | false
+  bracketed    | "Ten (or So) Years On"       | false                | false
   plain        | "The long road"              | true                 | false
   listing      | "One, two and three"         | true                 | false
   titled       | "In which Mr. Hale sings"    | true                 | false
@@ -331,8 +344,10 @@ fn expect_read_as(line: Str, is_heading: Bool) {
 }
 
 fn expect_heading_unless_prose(label: Label, joint: Str, clauses: [Clause]) {
-  if joint == ", " and label is :part | :loud_part { return }  // A comma never sets these off.
-  line = "{label.text}{joint}{clauses.map(clause => clause.text).join(" ")}"
+  // A comma never sets these off.
+  if joint == ", " and label is :part | :counted | :loud_part { return }
+  end = if joint == " (" { ")" } else { "" }
+  line = "{label.text}{joint}{clauses.map(clause => clause.text).join(" ")}{end}"
   is_prose = not label.is_in_capitals
     and clauses.any(clause => clause.has_prose_word)
     and (joint == ", " or clauses.any(clause => clause.has_full_stop))
@@ -340,7 +355,7 @@ fn expect_heading_unless_prose(label: Label, joint: Str, clauses: [Clause]) {
   expect_read_as("# {line}", is_heading: true)
 }
 
-const joints: List<Text> = [". ", ": ", " — ", ", "]
+const joints: List<Text> = [". ", ": ", " — ", ", ", " ("]
 
 test "a line with a label is a heading, unless it reads like prose" (
   label: Label,
@@ -356,6 +371,10 @@ test "every label and clause are a heading, unless they read like prose" {
       for joint in joints { expect_heading_unless_prose(label, joint, [clause]) }
     }
   }
+}
+
+test "front matter with a number or a bracketed title is a heading anywhere in the book" {
+  expect_read_as(each("Preface (to the second edition)", "Preface two"), is_heading: true)
 }
 
 test "a comma after the whole of a label makes it prose" {

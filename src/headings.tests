@@ -99,3 +99,43 @@ test "a whole heading isn't taken for the number that has the same words" {
   expect not answers_to("Chapter Twenty: One", "Chapter Twenty-One")
   expect not answers_to(each("Chapter Twenty-One", "Chapter 21"), "Chapter Twenty: One")
 }
+
+test "a heading answers to its label and its title, however the title is set off" {
+  var labels: List<Text> = ["Chapter 2", "CHAPTER II", "Chapter Two"]
+  for part in part_names {
+    labels.append(["", " II", " 2", " Twenty-Two"].map(number => "{part.upper_ascii()}{number}"))
+  }
+
+  mark = each("", "# ")
+  title = each("1984", "Ten Years Later", "in the Rain", "“Rain”")
+  for label in labels {
+    is_chapter = label.lower_ascii().starts_with("chapter")
+    for setting in ["", ": @", ". @", " — @", ", @", " (@)", "(@)", " ( @ )", " _(@)_"] {
+      if setting == ", @" and not is_chapter { continue }
+      line = "{mark}{label}{setting.replace("@", title)}"
+      expect (line, answers_to(line, label)) == (line, true)
+      expect (line, answers_to(line, title)) == (line, setting != "")
+      expect (line, answers_to(line, "2")) == (line, is_chapter)
+    }
+  }
+}
+
+test "a numbered part doesn't answer to another's name" {
+  expect not answers_to("Interlude II", each("Interlude", "Interlude I", "II"))
+}
+
+test "a label doesn't make a heading of a line that goes on without a title" {
+  expect read(
+    each(
+      "Chapter 2 (see page 40) gives these rules:",
+      "Chapter 2 (1984) and Chapter 3 (1985)",
+      "Chapter 2 (1984).",
+      "Chapter 2 (see page",
+      "Chapter Twenty-One (see page 40) gives these rules:",
+      "Epilogue, Ten Years Later",
+      "Interlude II, 1984",
+      "Interlude II was short",
+      "Dedication I had, but no luck.",
+    )
+  ) is none
+}
