@@ -70,6 +70,10 @@
 - A number of several words ends at any punctuation but a hyphen or an en dash with no space beside it,
   so also at `--`, a semicolon or a quote. That goes for a note's chapter too, so `Chapter Twenty: One`
   and `Chapter Twenty-One` never name each other.
+- `Interlude II` doesn't answer to `Interlude` or `Interlude 2`, and isn't a numbered chapter, so a
+  subheading below it begins a chapter.
+- Brackets set off a title only if one round pair holds the whole rest of the line, apart from italics or
+  bold. They do so after a bare number too, as in `# 2 (1984)`.
 - A heading is one line. A label that's alone on a paragraph's first line, as `Chapter 2` is, is always
   a heading.
 - A line such as `Chapter 2.` is prose if it's in the middle of a wrapped sentence. Once a numbered or

@@ -348,9 +348,15 @@ fn expect_heading_unless_prose(label: Label, joint: Str, clauses: [Clause]) {
   if joint == ", " and label is :part | :counted | :loud_part { return }
   end = if joint == " (" { ")" } else { "" }
   line = "{label.text}{joint}{clauses.map(clause => clause.text).join(" ")}{end}"
+
+  // A period doesn't end a sentence if a word in lower case follows.
+  ends_sentence = any at in 0..clauses.size {
+    clauses[at].has_full_stop and clauses.get(at + 1) is not some(:lower_case)
+  }
+
   is_prose = not label.is_in_capitals
     and clauses.any(clause => clause.has_prose_word)
-    and (joint == ", " or clauses.any(clause => clause.has_full_stop))
+    and (joint == ", " or ends_sentence)
   expect_read_as(line, is_heading: not is_prose)
   expect_read_as("# {line}", is_heading: true)
 }

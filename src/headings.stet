@@ -71,25 +71,51 @@ pub fn names_of(text: Str) -> List<Name> {
 
 pub fn Heading.answers_to(self, names: [Name]) -> Bool { names.any(name => @names.has(name)) }
 
-// Says whether the first `size` words stand apart, as a label does from the title after it.
-fn is_set_off(line: [Word], size: Int) -> Bool {
-  size == line.size
-    or line[size - 1].closing.chars.any(c => c is ':' | '.' | '—' | '–')
-    or line[size - 1].closing.contains("- ")
+// Says whether a colon, a period or a dash follows a word.
+fn has_separator(word: Word) -> Bool {
+  word.closing.chars.any(c => c is ':' | '.' | '—' | '–') or word.closing.contains("- ")
 }
 
-// Returns the label that a line begins with, such as "Chapter 3", "3." or "Prologue", and how many
-// words it has.
+// Says whether one pair of round brackets holds all that follows the first `size` words.
+fn is_rest_in_brackets(line: [Word], size: Int) -> Bool {
+  var rest = copy line[size - 1].closing
+  for word in line[size..] { rest.add("{word.opening}{word.text}{word.closing}") }
+  chars = rest.chars.filter(c => c != ' ' and not words.is_emphasis(c))
+  if chars.first() is not some('(') { return false }
+  var depth = 0
+  for at, c in chars {
+    if c == '(' { depth += 1 }
+    if c == ')' { depth -= 1 }
+    if depth == 0 { return at + 1 == chars.size }
+  }
+
+  false
+}
+
+// Says whether the first `size` words stand apart, as a label does from the title after it.
+fn is_set_off(line: [Word], size: Int) -> Bool {
+  size == line.size or has_separator(line[size - 1]) or is_rest_in_brackets(line, size)
+}
+
+// Returns the label that a line begins with, such as "Chapter 3", "3.", "Prologue" or "Interlude
+// II", and how many words it has.
 fn find_label(line: [Word]) -> (Name, Int)? {
   first = try line.first()
-  if part_names.has(first.key) and is_set_off(line, 1) { return (:title([first.key]), 1) }
+  if part_names.has(first.key) {
+    size = if is_set_off(line, 1) { 1 } else { (try find_number(line, 1)).1 }
+    if size > 1 and not (are_linked(first, line[1]) and is_set_off(line, size)) { return none }
+    return (title_of(line[..size]), size)
+  }
+
   start = if first.key == "chapter" { 1 } else { 0 }
   (number, size) = try find_number(line, start)
   if is_set_off(line, size) { return (:number(number), size) }
 
-  // After "Chapter" and its number, a capital is enough to begin a title. So is a digit, if the
-  // number has several words.
-  has_title = line[size].is_capitalized() or (size > 2 and line[size].is_number())
+  // After "Chapter" and its number, a comma or a capital is enough to begin a title. So is a digit,
+  // if the number has several words.
+  has_title = line[size - 1].closing.has(',')
+    or line[size].is_capitalized()
+    or (size > 2 and line[size].is_number())
   if start == 1 and has_title { (:number(number), size) } else { none }
 }
 
@@ -187,6 +213,7 @@ pub fn is_front_label_in_prose(line: Str) -> Bool {
   parts = words.split(line)
   [first, second, ..] = parts else return false
   first.key is "dedication" | "epigraph" | "foreword" | "introduction" | "preface"
+    and has_separator(first)
     and has_prose_word(parts)
     and (first.closing.has('.') or second.is_lower_case())
 }

@@ -133,6 +133,7 @@ test "a label doesn't make a heading of a line that goes on without a title" {
       "Chapter 2 (see page",
       "Chapter Twenty-One (see page 40) gives these rules:",
       "Epilogue, Ten Years Later",
+      "Epilogue, 1984",
       "Interlude II, 1984",
       "Interlude II was short",
       "Dedication I had, but no luck.",
