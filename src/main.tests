@@ -1640,3 +1640,73 @@ test "prose with a comma or brackets after a label stays in its chapter" with sc
       """,
   )
 }
+
+test "files that were joined keep their headings, notes and remarks" with scenarios {
+  expect_sheet(
+    """
+      \u{feff}Chapter 1
+
+      Tom ran.
+
+      \u{feff}Chapter 2
+
+      Tom sat.
+
+      \u{feff}# The Keeper
+
+      \u{feff}Tom hid.
+
+      """,
+    """
+      \u{feff}1 | all | Tom
+      \u{feff}// the second batch
+      2 | 0:05 | sat
+      \u{feff}The Keeper | all | hid
+
+      """,
+    """
+      PICKUP SHEET
+      3 notes: 3 in 3 retakes, 0 set aside.
+      Read each passage whole. Faulty words are [[marked]].
+
+      Throughout:
+
+        * [note 1] 1 | all | Tom
+          1 place, in retake 1.
+
+        * [note 4] The Keeper | all | hid
+          1 place, in retake 3.
+
+
+      Chapter 1
+      =========
+
+      Retake 1 (manuscript line 3)
+
+          [[Tom]] ran.
+
+        * [see note 1] "Tom"
+
+
+      Chapter 2
+      =========
+
+      Retake 2 (manuscript line 7)
+
+          Tom [[sat]].
+
+        * [note 3] 0:05 "sat"
+
+
+      The Keeper
+      ==========
+
+      Retake 3 (manuscript line 11)
+
+          Tom [[hid]].
+
+        * [see note 4] "hid"
+
+      """,
+  )
+}
