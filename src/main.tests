@@ -75,6 +75,38 @@ test "a sheet that can't be written gives 3" with scenarios {
   })
 }
 
+// One of each kind of line, in either file.
+table FileLine | text: Str {
+  heading      | "Chapter 1"
+  marked       | "# 2"
+  deeper       | "## Noon"
+  blank        | ""
+  scene_break  | "* * *"
+  sentence     | "Tom ran."
+  question     | "“Why?”"
+  tag          | "Tom asked the maid."
+  timed        | "1 | 0:01 | maid"
+  everywhere   | "* | all | Tom"
+  remark       | "// more"
+}
+
+type MarkCount = Int where 0 <= it <= 2  // An empty file leaves its mark before the next one's.
+
+fn sheet_for(manuscript: Str, note_file: Str) -> Text {
+  whole = book.read(manuscript)
+  sheet.render(whole, plan.make(whole, notes.read(note_file), false))
+}
+
+test "byte order marks at the start of any line change nothing on the sheet" (
+  drawn: List<(MarkCount, FileLine)>,
+) {
+  lines = drawn + [(MarkCount(1), FileLine.everywhere)]
+  plain = lines.map(((_, line)) => line.text).join("\n")
+  marked = lines.map(((count, line)) => "{"\u{feff}".repeat(count)}{line.text}").join("\n")
+  expect sheet_for(marked, plain) == sheet_for(plain, plain)
+  expect sheet_for(plain, marked) == sheet_for(plain, plain)
+}
+
 fn expect_sheet(
   manuscript: Str,
   note_file: Str,
