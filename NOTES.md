@@ -103,4 +103,5 @@
 - The sheet is 76 columns wide. It leaves out scene breaks and paragraphs with no words, shows
   control characters as U+FFFD, and lists at most five of a note's places. In a suggested quote, a
   paragraph's end or a bar is shown as `/`.
+- Byte order marks at the start of a line are ignored, in both files.
 - A manuscript with no words is refused. A notes file with no notes gives an empty sheet.

@@ -179,9 +179,16 @@ pub fn split(paragraph: Str, first_line: Int = 1) -> List<Word> {
 
 pub fn keys(text: Str) -> List<Text> { split(text).map(word => word.key) }
 
+// Where files were joined into one, each may have left its byte order mark at the start of a line.
+fn without_byte_order_marks(line: Str) -> Text {
+  var rest = line
+  while rest.strip_prefix("\u{feff}") is some(after) { rest = after }
+  rest
+}
+
 // Splits a file into lines, which may end in LF, CR LF or a lone CR.
 pub fn lines(file: Str) -> List<Text> {
-  file.replace("\r\n", "\n").replace("\r", "\n").lines().map(line => Text(line))
+  file.replace("\r\n", "\n").replace("\r", "\n").lines().map(without_byte_order_marks)
 }
 
 // The punctuation after a word, as a reader hears it.
