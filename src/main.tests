@@ -1742,3 +1742,79 @@ test "files that were joined keep their headings, notes and remarks" with scenar
       """,
   )
 }
+
+test "a retake keeps the tag of a thought" with scenarios {
+  expect_sheet(
+    """
+      Chapter 1
+
+      _Why me?_ I asked myself. It rained.
+
+      *Not again!* I thought to myself. It rained.
+
+      Where now? Anna asked herself. It rained.
+
+      —When? Anna asked with a frown. It rained.
+
+      _Who?_ Anna opened the door.
+
+      “Is he in? I asked the maid.”
+
+      """,
+    """
+      1 | 0:01 | Why
+      1 | 0:02 | again
+      1 | 0:03 | herself
+      1 | 0:04 | When
+      1 | 0:05 | Who
+      1 | 0:06 | maid
+
+      """,
+    """
+      PICKUP SHEET
+      6 notes: 6 in 6 retakes, 0 set aside.
+      Read each passage whole. Faulty words are [[marked]].
+
+
+      Chapter 1
+      =========
+
+      Retake 1 (manuscript line 3)
+
+          _[[Why]] me?_ I asked myself.
+
+        * [note 1] 0:01 "Why"
+
+      Retake 2 (manuscript line 5)
+
+          *Not [[again]]!* I thought to myself.
+
+        * [note 2] 0:02 "again"
+
+      Retake 3 (manuscript line 7)
+
+          Where now? Anna asked [[herself]].
+
+        * [note 3] 0:03 "herself"
+
+      Retake 4 (manuscript line 9)
+
+          —[[When]]? Anna asked with a frown.
+
+        * [note 4] 0:04 "When"
+
+      Retake 5 (manuscript line 11)
+
+          _[[Who]]?_
+
+        * [note 5] 0:05 "Who"
+
+      Retake 6 (manuscript line 13)
+
+          I asked the [[maid]].”
+
+        * [note 6] 0:06 "maid"
+
+      """,
+  )
+}
