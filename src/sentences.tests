@@ -139,7 +139,7 @@ test "a speech can hold several sentences, and be split by its tag" {
 
 test "a thought can have a tag too" {
   expect_sentences(
-    "Where was he? Anna wondered. / _Why?_ I thought. / Who knew? / Tom asked a nurse."
+    "Where was he? Anna wondered. / _Why?_ I thought. / Who knew? Tom asked a nurse."
   )
 }
 

@@ -375,3 +375,101 @@ test "a paragraph that can stand by itself isn't a tag" {
   next = each("Anna agreed.", "Anna asked again.", "Anna said nothing.", "Anna said, “Because.”")
   expect_sentences("“Go{each("?", ".")}”\n\n/ {next}")
 }
+
+// The ways to write a question or a cry with no quotes.
+table Unquoted | open: Str | close: Str {
+  plain        | ""        | ""
+  italic       | "_"       | "_"
+  starred      | "*"       | "*"
+  bold         | "***"     | "***"
+  dashed       | "—"       | ""
+}
+
+const question_endings: List<Text> = ["?", "!", "?!", "?…", "!...", "?—"]
+
+test "a question with no quotes keeps any tag, in any tense" (
+  drawn: Tagged,
+  unquoted: Unquoted,
+  tense: Tense,
+  verb: Forms,
+) {
+  for ending in question_endings {
+    thought = "{drawn.lead.text}{unquoted.open}{drawn.speech.text}{ending}{unquoted.close}"
+    for telling in ["{drawn.aside.text} {drawn.verb.text}", tense.of(verb, "")] {
+      expect_sentences("{thought} {drawn.speaker.text}{telling}{drawn.tail.text}. / Tom rose.")
+    }
+  }
+}
+
+fn is_cut_between(before: Str, after: Str) -> Bool {
+  book.read("{before} {after}").starts_sentence[words.split(before).size]
+}
+
+// Each has quotation marks or apostrophes, and leaves no speech open.
+const closed_texts: List<Text> = [
+  "",
+  "“Go,” he said.",
+  `"Go," he said.`,
+  `“Go," he said.`,
+  "‘Go,’ he said.",
+  "'Go,' he said.",
+  "« Go ! » he said.",
+  "„Go,“ he said.",
+  "“Go”—he turned—“now.”",
+  `"Go"—he turned—"now."`,
+  `"Wait—"he said.`,
+  "“Go, ‘Arry!”",
+  "“…”",
+  "The ‘Victory’ sank.",
+  "It was the boys’ room.",
+  `It was a 6" nail.`,
+  "'Tis late.",
+  "'Tis late,' he said.",
+  "He got ‘em in ‘84.",
+  "He liked rock 'n' roll.",
+]
+
+test "outside a speech, a question keeps each tag that it would keep in quotes" {
+  before = each(closed_texts)
+  for after in closed_texts {
+    for tag in ["I asked myself.", "Anna would ask.", "She asked softly.", "Can asked the maid."] {
+      for ending in ["?", "?…", "?."] {
+        is_kept = not is_cut_between("{before} _Why me{ending}_", "{tag} {after}")
+        if not is_cut_between("{before} “Why me{ending}”", "{tag} {after}") {
+          expect (ending, tag, after, is_kept) == (ending, tag, after, true)
+        }
+      }
+    }
+  }
+}
+
+test "a question with no quotes doesn't take the next sentence for its tag" {
+  unquoted = each(Unquoted.all)
+  next =
+    each("Anna opened the door.", "Tom said nothing.", "He asked the driver.", "Who would ask?")
+  expect_sentences("{unquoted.open}Why me?{unquoted.close} / {next}")
+}
+
+test "inside a speech, a question doesn't take what the speaker says next for its tag" {
+  quotes = each(Quotes.all)
+  for lead in ["", "He said, ", "“Go!” / ", "'Tis late. / "] {
+    // A speech that goes on in the next paragraph isn't closed.
+    for close in [quotes.close, ""] {
+      expect_sentences("{lead}{quotes.open}Is he in? / I asked the maid.{close}")
+    }
+  }
+
+  for lead in ["", "He said ", "He said—"] {
+    for question in [
+      "Is he in",
+      "Is the boys’ dog in",
+      "Is he goin' in",
+      "Is ‘Tom’ in",
+      "Is “Tom” in",
+      "40 days",
+      "It is late.\n\n/ Is he in",
+    ] {
+      expect_sentences("{lead}{quotes.open}{question}? / I asked the maid.{quotes.close}")
+    }
+  }
+}
