@@ -1,6 +1,7 @@
 // Splits prose into words, each with the punctuation around it. The manuscript and the notes are
 // both split here, so they agree on what a word is.
 import unicode
+import ./speeches
 
 // What divides a word from the next one, beyond its punctuation.
 pub type Break = inline | paragraph | section
@@ -14,6 +15,7 @@ pub data Word {
   key: Text,      // Two words match if their keys are equal.
   line: Int,
   break_after: Break = :inline,
+  is_in_speech: Bool = false,
 }
 
 pub fn Word.is_capitalized(self) -> Bool { @text.chars.first() is some(c) and unicode.is_upper(c) }
@@ -123,6 +125,13 @@ spec fn joined(words: [Word]) -> [u8] {
   words.flat_map(word => word.opening.bytes + word.text.bytes + word.closing.bytes)
 }
 
+fn mark_speeches(edit paragraph: List<Word>) {
+  claim paragraph.size == old paragraph.size and joined(paragraph) == joined(old paragraph)
+
+  spoken = speeches.find(paragraph)
+  for at, is_in_speech in spoken { paragraph[at].is_in_speech = is_in_speech }
+}
+
 // Returns the words of one paragraph, which begins on line `first_line` of its file.
 pub fn split(paragraph: Str, first_line: Int = 1) -> List<Word> {
   // No letter or punctuation is lost, added or moved, unless there are no words at all.
@@ -174,6 +183,7 @@ pub fn split(paragraph: Str, first_line: Int = 1) -> List<Word> {
     last.break_after = :paragraph
   }
 
+  mark_speeches(edit words)
   words
 }
 

@@ -1,0 +1,90 @@
+// Finds the words of a paragraph that are inside quotes. A single quote may be an apostrophe, and a
+// speech of several paragraphs lacks some of its quotes, so they can't just be paired up.
+import ./abbreviations { word_set }
+import ./words { Word }
+
+table Style | straight: Char | openers: Str | closers: Str {
+  double    | '"'            | "“«„"        | "”»"
+  single    | '\''           | "‘"          | "’"
+}
+
+fn Style.is_quote(self, c: Char) -> Bool {
+  c == @straight or @openers.chars.has(c) or @closers.chars.has(c)
+}
+
+// How well the marks on one side of a word show that it's in a speech.
+type Sign = absent | doubtful | sure
+
+fn stronger(first: Sign, second: Sign) -> Sign {
+  if Int(first) > Int(second) { first } else { second }
+}
+
+table is_inside(opened: Sign, closed: Sign) -> Bool {
+  :sure     | _         => true
+  _         | :sure     => true
+  :doubtful | :doubtful => true
+  _         | _         => false
+}
+
+// Words that an apostrophe comes before, as in "'Tis" and "the U.S.'s".
+const shortened = word_set("bout cause cept d em n s til tis twas twere twill twould")
+
+// Returns none if there's no quote or apostrophe before `paragraph[at]`.
+fn opening_sign(paragraph: [Word], at: Int, style: Style) -> Sign? {
+  word = paragraph[at]
+  gap = paragraph.get(at - 1)?.closing else ""
+
+  // With no space between two words, as in `said—“Go`, the first has all the punctuation.
+  is_unspaced = at > 0 and not gap.has(' ')
+  marks = if is_unspaced { gap } else { word.opening }
+  count = marks.chars.filter(c => style.is_quote(c)).size
+  if count == 0 { return none }
+  may_open =
+    marks.chars.any(c => style.openers.chars.has(c) or (c == style.straight and not is_unspaced))
+
+  // A pair is a speech with no words, such as “…”.
+  if not may_open or count == 2 { return :absent }
+  if style is :double { return :sure }
+  if shortened.has(word.key) or word.is_number() { return :absent }
+  if gap == " " or word.is_lower_case() { :doubtful } else { :sure }
+}
+
+// A quote surely closes a speech if it follows punctuation, unlike those in `boys’` and `6"`.
+fn closing_sign(word: Word, style: Style) -> Sign {
+  if not word.closing.chars.any(c => style.is_quote(c)) { return :absent }
+  (attached, rest) = word.closing.cut(' ')
+  if rest is none and word.break_after is :inline { return :doubtful }
+  marks = attached.chars.filter(c => not words.is_emphasis(c))
+  if marks.find_where(c => style.is_quote(c)) is some(at) and at > 0 { :sure } else { :doubtful }
+}
+
+// Adds the words that are inside quotes of one style. The marks on a word that's found already say
+// nothing about the words outside its speech.
+fn add_quoted(edit found: [Bool], paragraph: [Word], style: Style) {
+  var opened = List<Sign>(), sign = Sign.absent
+  for at, word in paragraph {
+    if not found[at] {
+      sign = stronger(sign, opening_sign(paragraph, at, style) else :absent)
+    }
+
+    opened.push(sign)
+    if closing_sign(word, style) is not :absent { sign = :absent }
+  }
+
+  var closed = Sign.absent
+  for at, word in reverse paragraph {
+    if not found[at] {
+      closed = stronger(closed, closing_sign(word, style))
+      found[at] = is_inside(opened[at], closed)
+    }
+
+    if opening_sign(paragraph, at, style) is not none { closed = :absent }
+  }
+}
+
+// Says for each word of a paragraph whether it's in a speech.
+pub fn find(paragraph: [Word]) -> List<Bool> {
+  var found = List.filled(paragraph.size, false)
+  for style in Style.all { add_quoted(edit found, paragraph, style) }
+  found
+}
