@@ -28,6 +28,7 @@
 17. Every retake number under `Throughout:` leads to a retake that points back to that note.
 18. A numbered chapter keeps the same subheadings, with `# ` or without.
 19. A title that's set off from a chapter's number never changes that number.
+20. Outside a speech, a question keeps every tag in its paragraph that it would keep in quotes.
 
 ## Other rules
 - Without `--join`, passages that only touch stay apart. Mistakes in neighboring sentences are then two
@@ -98,6 +99,9 @@
 - A tag in a tense of several words, such as "Tom has been asking" or "Tom is going to ask", is read
   as "Tom asked" is. But it isn't a tag inside a speech, as in `“Is he in? I’ll ask.”`, or if it
   begins with a word such as "Who", "Nobody" or "It". "Could", "might" and "did" make no tense.
+- A speech is what's between quotes, of either kind. With no closing quote it runs to its paragraph's
+  end, and with no opening one, from its start. An apostrophe, as in "'Tis" or "the boys’ dog", isn't a
+  quote, and neither italics nor a dash makes a speech.
 - A heading loses the `#` marks at its end only if a space comes before them, so "C#" keeps its own.
 - A retake may begin or end inside a long speech, so its quotation marks may not pair up.
 - The sheet is 76 columns wide. It leaves out scene breaks and paragraphs with no words, shows

@@ -47,10 +47,17 @@ fn is_item_number(prose: [Word], at: Int) -> Bool {
   starts_paragraph and prose[at].is_number() and prose[at].text.size <= 2
 }
 
+// Says whether a word ends something that can have a tag: a speech, or a question or a cry that's
+// outside one, as in "_Why me?_ I asked myself."
+fn ends_utterance(word: Word) -> Bool {
+  closes_quote(word)
+    or (not word.is_in_speech and word.closing.chars.any(c => c is '?' | '!' | '‽'))
+}
+
 fn period_ends_sentence(prose: [Word], at: Int) -> Bool {
   word = prose[at]
   next = prose[at + 1]
-  if closes_quote(word) and speech_tags.is_stranded_tag(prose, at + 1) { return false }
+  if ends_utterance(word) and speech_tags.is_stranded_tag(prose, at + 1) { return false }
   if not word.closing.trim_chars(emphasis).starts_with(".") { return true }
   if closes_quote(word) {
     return abbreviations.kind(prose, at) != :leads_on or is_sure_start(next)
@@ -90,7 +97,7 @@ fn utterance_ends_sentence(prose: [Word], at: Int) -> Bool {
   next = prose[at + 1]
   if opens_quote(next) { return true }
   if speech_tags.is_bare_tag(prose, at + 1) { return false }
-  has_tag = closes_quote(prose[at]) and speech_tags.is_tag(prose, at + 1)
+  has_tag = ends_utterance(prose[at]) and speech_tags.is_tag(prose, at + 1)
   if is_sure_start(next) { return not (has_tag and speech_tags.may_be_name(next)) }
   not (has_tag or closes_inset(prose, at))
 }
@@ -102,6 +109,8 @@ fn ends_within_paragraph(prose: [Word], at: Int) -> Bool {
     :period => period_ends_sentence(prose, at)
     :question_or_exclamation => utterance_ends_sentence(prose, at)
     :ellipsis | :dash if closes_quote(prose[at]) => utterance_ends_sentence(prose, at)
+    :ellipsis if ends_utterance(prose[at]) =>
+      is_sure_start(next) and utterance_ends_sentence(prose, at)
     :ellipsis => is_sure_start(next)
     :dash | :comma | :unmarked => false
   }

@@ -59,7 +59,8 @@ test "initials don't end a sentence, but the pronoun I does" {
       "J. R. R. Tolkien and J.A. Smith met A. A. Milne and É. Zola.",
       "We saw I. M. Pei and Mr. I. Newton.",
       "So did I. / Tom tried plan B. / It failed.",
-      "It was… I. / Tom gasped. / Who came? / I. / The rest stayed.",
+      "It was… I. / Tom gasped. / Who came? / I. / The rest left.",
+      "Who came? I. / The rest stayed.",  // It has the shape of a tag, as it does after a speech.
     )
   )
 }

@@ -148,6 +148,9 @@ fn is_next_helper(previous: Str?, key: Str) -> Bool {
 // own, as in `“Is he in? I’ll ask.”`
 fn may_name_speaker(prose: [Word], start: Int) -> Bool {
   if non_speakers.has(prose[start].key.cut('\'').0) { return false }
+  if not prose[start].is_in_speech { return true }
+
+  // After an inner quotation, they may be its tag.
   for word in reverse prose[..start] {
     if word.break_after is not :inline or closes_quote(word) { return true }
     if opens_quote(word) { return false }

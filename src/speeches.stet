@@ -49,13 +49,16 @@ fn opening_sign(paragraph: [Word], at: Int, style: Style) -> Sign? {
   if gap == " " or word.is_lower_case() { :doubtful } else { :sure }
 }
 
-// A quote surely closes a speech if it follows punctuation, unlike those in `boys’` and `6"`.
+// A quote surely closes a speech if it follows punctuation, unlike those in `boys’` and `6"`. After
+// a space, it needs the shape of a closing one.
 fn closing_sign(word: Word, style: Style) -> Sign {
   if not word.closing.chars.any(c => style.is_quote(c)) { return :absent }
-  (attached, rest) = word.closing.cut(' ')
-  if rest is none and word.break_after is :inline { return :doubtful }
-  marks = attached.chars.filter(c => not words.is_emphasis(c))
-  if marks.find_where(c => style.is_quote(c)) is some(at) and at > 0 { :sure } else { :doubtful }
+  if word.break_after is :inline and not word.closing.has(' ') { return :doubtful }
+  marks = word.closing.chars.filter(c => not words.is_emphasis(c))
+  is_sure = marks.find_where(c => style.is_quote(c)) is some(at)
+    and at > 0
+    and (marks[at - 1] != ' ' or style.closers.chars.has(marks[at]))
+  if is_sure { :sure } else { :doubtful }
 }
 
 // Adds the words that are inside quotes of one style. The marks on a word that's found already say
