@@ -1818,3 +1818,55 @@ test "a retake keeps the tag of a thought" with scenarios {
       """,
   )
 }
+
+test "a degree and a lawsuit's v. don't end a retake, but Henry V. may" with scenarios {
+  expect_sheet(
+    """
+      Chapter 1
+
+      He has a B.Sc. Honours degree. It rained.
+
+      She took an M.Sc. The fees were high.
+
+      He cited Smith v. The State. It rained.
+
+      We read Henry V. The play was long.
+
+      """,
+    "1 | 0:01 | degree\n1 | 0:02 | fees\n1 | 0:03 | State\n1 | 0:04 | play\n",
+    """
+      PICKUP SHEET
+      4 notes: 4 in 4 retakes, 0 set aside.
+      Read each passage whole. Faulty words are [[marked]].
+
+
+      Chapter 1
+      =========
+
+      Retake 1 (manuscript line 3)
+
+          He has a B.Sc. Honours [[degree]].
+
+        * [note 1] 0:01 "degree"
+
+      Retake 2 (manuscript line 5)
+
+          The [[fees]] were high.
+
+        * [note 2] 0:02 "fees"
+
+      Retake 3 (manuscript line 7)
+
+          He cited Smith v. The [[State]].
+
+        * [note 3] 0:03 "State"
+
+      Retake 4 (manuscript line 9)
+
+          The [[play]] was long.
+
+        * [note 4] 0:04 "play"
+
+      """,
+  )
+}
