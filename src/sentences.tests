@@ -217,3 +217,29 @@ test "the less common titles and the abbreviations before a number are known" {
   expect_sentences("We met {title} Voss at {numbered}. / It was 5 EST. / Tom didn't.")
   expect_sentences("He fell at Mons. / The war went on.")
 }
+
+// Says for each word after an abbreviation whether it begins a sentence.
+fn starts_after(before: Str, abbreviation: Str, after: Str) -> List<Bool> {
+  prose = "{before}{abbreviation}{after}".split_text("\n\n").flat_map(text => words.split(text))
+  List.filled_by(prose.size, at => starts_at(prose, at)).last_items(words.split(after).size)
+}
+
+test "B.Sc. and M.Sc. are read like Ph.D., v. like vs., and V. like any initial" {
+  (abbreviation, like) = each(
+    ("B.Sc.", "Ph.D."),
+    ("M.Sc.", "Ph.D."),
+    ("M.SC.", "PH.D."),
+    ("v.", "vs."),
+    ("V.", "B."),
+    ("i.v.", "p.m."),
+  )
+  for before in ["", "Smith ", "“Smith, ", "It was late. _"] {
+    for gap in [" ", "\n\n", "” ", "_ ", ") "] {
+      for next in ["Honours", "The", "and", "5", "“Go,”", "“Jack”", "J.", "“J."] {
+        after = "{gap}{next} too."
+        expect (before, after, starts_after(before, abbreviation, after))
+          == (before, after, starts_after(before, like, after))
+      }
+    }
+  }
+}
