@@ -91,6 +91,7 @@
   after it. After "etc.", "p.m.", an initial or an ellipsis, the sentence only ends before a word
   such as "The" or "She", or an opening quote. A quoted phrase, as in `John F. “Jack” Kennedy`,
   doesn't end an abbreviation's sentence.
+- "B.Sc.", "M.Sc." and "Ph.D." are read like "etc.", and "vs." and a lower-case "v." like a title.
 - "St.", "Sr.", "Sra." and "Srta." are read like "etc.", and not as titles. So a blank line after
   one ends the sentence, as it must after "Baker St.", unless a word in lower case follows.
 - Italics and bold don't change how a speech tag is read. "Tom said nothing" isn't a tag, but

@@ -19,9 +19,9 @@ const before_number = word_set("""
   """)
 
 const may_end = word_set("""
-  Jr Mons Sr Sra Srta Esq Ph.D St Ste Ave Blvd Rd Ln Sq Hwy Ft Inc Ltd Co Corp Bros Dept Univ Assn
+  Jr Mons Sr Sra Srta Esq St Ste Ave Blvd Rd Ln Sq Hwy Ft Inc Ltd Co Corp Bros Dept Univ Assn
   Mon Tue Tues Wed Thu Thur Thurs Fri Sat Sun Wm Geo Chas Thos
-  etc al approx ca vol vols ch chap pp ed apt ext ft lb lbs oz yd mi hr hrs min sec mph
+  etc al approx ca vol vols ch chap pp ed apt ext ft lb lbs oz yd mi hr hrs min sec mph b.sc m.sc ph.d
   """)
 
 pub fn word_set(list: Str) -> Set<Text> { Set.of(list.words().map(word => Text(word))) }
@@ -66,6 +66,14 @@ pub fn kind(words: [Word], at: Int) -> Kind? {
   if is_listed(leads_on, key, is_capitalized) { return :leads_on }
   if is_listed(before_number, key, is_capitalized) { return :before_number }
   if is_listed(may_end, key, is_capitalized) { return :may_end }
+
+  // The "Sc" of "B.Sc" is nothing by itself.
+  if word_before(words, at) is some(before) and before.closing == "." {
+    if may_end.has("{before.key}.{words[at].key}") { return :may_end }
+  }
+
+  // "Smith v. Jones" is a lawsuit, but "Henry V." is a king.
+  if key == "v" and not is_capitalized { return :leads_on }
 
   // A lone letter is an initial, or ends something like "p.m.", unless it's the pronoun that
   // ends "So did I."

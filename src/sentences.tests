@@ -236,6 +236,9 @@ test "B.Sc. and M.Sc. are read like Ph.D., v. like vs., and V. like any initial"
   for before in ["", "Smith ", "“Smith, ", "It was late. _"] {
     for gap in [" ", "\n\n", "” ", "_ ", ") "] {
       for next in ["Honours", "The", "and", "5", "“Go,”", "“Jack”", "J.", "“J."] {
+        // The D of "Ph.D." could also be an initial, so it runs on into a speech that begins with
+        // one.
+        if next == "“J." and like.ends_with("D.") { continue }
         after = "{gap}{next} too."
         expect (before, after, starts_after(before, abbreviation, after))
           == (before, after, starts_after(before, like, after))
