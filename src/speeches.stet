@@ -3,13 +3,18 @@
 import ./abbreviations { word_set }
 import ./words { Word }
 
-table Style | straight: Char | openers: Str | closers: Str {
-  double    | '"'            | "“«„"        | "”»"
-  single    | '\''           | "‘"          | "’"
-}
+type Style = double | single
+type Shape = straight | opening | closing
 
-fn Style.is_quote(self, c: Char) -> Bool {
-  c == @straight or @openers.chars.has(c) or @closers.chars.has(c)
+// Returns none unless `c` is a quote of this style.
+table shape_of(style: Style, c: Char) -> Shape? {
+  :double | '"'               => :straight
+  :double | '“' or '«' or '„' => :opening
+  :double | '”' or '»'        => :closing
+  :single | '\''              => :straight
+  :single | '‘'               => :opening
+  :single | '’'               => :closing
+  _       | _                 => none
 }
 
 // How well the marks on one side of a word show that it's in a speech.
@@ -37,13 +42,12 @@ fn opening_sign(paragraph: [Word], at: Int, style: Style) -> Sign? {
   // With no space between two words, as in `said—“Go`, the first has all the punctuation.
   is_unspaced = at > 0 and not gap.has(' ')
   marks = if is_unspaced { gap } else { word.opening }
-  count = marks.chars.filter(c => style.is_quote(c)).size
-  if count == 0 { return none }
-  may_open =
-    marks.chars.any(c => style.openers.chars.has(c) or (c == style.straight and not is_unspaced))
+  quotes = marks.chars.filter_map(c => shape_of(style, c))
+  if quotes.is_empty() { return none }
+  may_open = quotes.has(:opening) or (quotes.has(:straight) and not is_unspaced)
 
   // A pair is a speech with no words, such as “…”.
-  if not may_open or count == 2 { return :absent }
+  if not may_open or quotes.size == 2 { return :absent }
   if style is :double { return :sure }
   if shortened.has(word.key) or word.is_number() { return :absent }
   if gap == " " or word.is_lower_case() { :doubtful } else { :sure }
@@ -52,12 +56,12 @@ fn opening_sign(paragraph: [Word], at: Int, style: Style) -> Sign? {
 // A quote surely closes a speech if it follows punctuation, unlike those in `boys’` and `6"`. After
 // a space, it needs the shape of a closing one.
 fn closing_sign(word: Word, style: Style) -> Sign {
-  if not word.closing.chars.any(c => style.is_quote(c)) { return :absent }
+  if not word.closing.chars.any(c => shape_of(style, c) is not none) { return :absent }
   if word.break_after is :inline and not word.closing.has(' ') { return :doubtful }
   marks = word.closing.chars.filter(c => not words.is_emphasis(c))
-  is_sure = marks.find_where(c => style.is_quote(c)) is some(at)
+  is_sure = marks.find_where(c => shape_of(style, c) is not none) is some(at)
     and at > 0
-    and (marks[at - 1] != ' ' or style.closers.chars.has(marks[at]))
+    and (marks[at - 1] != ' ' or shape_of(style, marks[at]) == :closing)
   if is_sure { :sure } else { :doubtful }
 }
 
