@@ -73,3 +73,9 @@ printf '%s\n' '* | all | Reyes' '* | all | hold' > notes
 grep -qx '2 notes: 2 in 1 retake, 0 set aside.' joined
 test "$(grep -c 'see note' joined)" -eq 2
 test "$(grep -oF -e '[[Reyes]]' -e '[[hold]]' joined | wc -l)" -eq 100000
+
+# In one paragraph of 550,000 words with no quotes, each question keeps its tag.
+awk 'BEGIN { for (n = 1; n <= 55000; n++) print "_Why me?_ I asked myself. The hold was very dark." }' > paragraph
+echo '* | all | Why' > notes
+"$PROGRAM" paragraph notes > sheet
+test "$(grep -cxF '    _[[Why]] me?_ I asked myself.' sheet)" -eq 55000
