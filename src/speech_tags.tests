@@ -411,6 +411,7 @@ const closed_texts: List<Text> = [
   "“Go,” he said.",
   `"Go," he said.`,
   `“Go," he said.`,
+  `" Go," he said.`,
   "‘Go,’ he said.",
   "'Go,' he said.",
   "« Go ! » he said.",

@@ -39,12 +39,13 @@ fn opening_sign(paragraph: [Word], at: Int, style: Style) -> Sign? {
   word = paragraph[at]
   gap = paragraph.get(at - 1)?.closing else ""
 
-  // With no space between two words, as in `said—“Go`, the first has all the punctuation.
-  is_unspaced = at > 0 and not gap.has(' ')
-  marks = if is_unspaced { gap } else { word.opening }
+  // The word before has the quote if there's no space between them, as in `said—“Go`, or if it's a
+  // straight one with a space on each side. A straight one there may just as well close.
+  is_in_gap = at > 0 and (not gap.has(' ') or gap.ends_with(` " `) or gap.ends_with(" ' "))
+  marks = if is_in_gap and word.opening.is_empty() { gap } else { word.opening }
   quotes = marks.chars.filter_map(c => shape_of(style, c))
   if quotes.is_empty() { return none }
-  may_open = quotes.has(:opening) or (quotes.has(:straight) and not is_unspaced)
+  may_open = quotes.has(:opening) or (quotes.has(:straight) and not word.opening.is_empty())
 
   // A pair is a speech with no words, such as “…”.
   if not may_open or quotes.size == 2 { return :absent }
