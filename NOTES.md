@@ -102,7 +102,8 @@
   begins with a word such as "Who", "Nobody" or "It". "Could", "might" and "did" make no tense.
 - A speech is what's between quotes, of either kind. With no closing quote it runs to its paragraph's
   end, and with no opening one, from its start. An apostrophe, as in "'Tis" or "the boys’ dog", isn't a
-  quote, and neither italics nor a dash makes a speech.
+  quote, and neither italics nor a dash makes a speech. Where the marks leave it in doubt, a question
+  keeps its tag.
 - A heading loses the `#` marks at its end only if a space comes before them, so "C#" keeps its own.
 - A retake may begin or end inside a long speech, so its quotation marks may not pair up.
 - The sheet is 76 columns wide. It leaves out scene breaks and paragraphs with no words, shows

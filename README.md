@@ -53,10 +53,10 @@ with `//` are skipped.
 - **Chapter:** its number (`2`, `II`, `Chapter Two`) or its title (`The Keeper`, `Prologue`).
 - **Time:** `4:07`, `1:04:07` or `4:07.25`. It's passed on as written. For `all` and `except`, see
   below.
-- **Words:** as the manuscript has them, and not as they were misread. Case, accents, punctuation and
-  line breaks don't matter. If they occur more than once in the chapter, quote more and put `[[ ]]`
-  around the faulty ones. The sheet suggests such quotes, with four words on each side. A refrain may
-  need more.
+- **Words:** as the manuscript has them, and not as they were misread. Case, accents, line breaks and
+  the punctuation between words don't matter. If they occur more than once in the chapter, quote more and
+  put `[[ ]]` around the faulty ones. The sheet suggests such quotes, with four words on each side. A
+  refrain may need more.
 - **Comment:** optional.
 
 ### A word that's wrong throughout
@@ -93,6 +93,15 @@ A UTF-8 text file of English prose, with blank lines between paragraphs. A chapt
 such as `Chapter 2`, `CHAPTER II. The Keeper` or `Prologue`. Put `# ` before any other heading, as in
 `# 2` or `# The Keeper`, and before one that's in bold.
 
+With or without `# `:
+- Round brackets that end the line set off a title as a colon does, as in `Epilogue (Ten Years Later)`.
+  After "Chapter" and its number, so does a comma.
+- A title that's set off never changes the number, so `Chapter Twenty: One Last Try` is chapter 20.
+- A label such as `Interlude` may have a number. Notes then call it `Interlude II`, and not `2`.
+- A subheading such as `## Noon` stays in the numbered chapter above it, unless it begins with "Chapter".
+
+Chapter files can be joined into one, and so can files of notes, even if each has a byte order mark.
+
 Take page breaks and footnote marks out of the manuscript first. A blank line in `J. R. Hale` or `No. 5`
 ends the sentence, and a mark such as `[1]` or `¹` after a period joins two sentences into one retake.
 
@@ -104,11 +113,12 @@ as `Chapter 11` or `Prologue`, is prose when all of these are true:
 - A comma comes straight after the label, or a later word on that line ends a sentence with a period.
   The label's own period doesn't count, and nor does that of "Mr."
 
-So `Chapter 2. Tom goes to sea.` is prose, while `CHAPTER II. Tom goes to sea.`, `Chapter 1: The long
-road` and `Dedication.` are headings. The rule has a limit: prose that doesn't fit it can still begin a
-chapter, as `Chapter 11. Was that its name?` does, or a line that's wrapped before its period and just
-before a name. The text after it is then hidden from the real chapter's notes, and one that fits there
-too gets its retake at the earlier place, with no warning. Join such a line to the one before it.
+So `Chapter 2. Tom goes to sea.` and `Chapter 2, in which Tom sits` are prose, while `CHAPTER II. Tom
+goes to sea.`, `Chapter 1: The long road` and `Dedication.` are headings. The rule has a limit: prose
+that doesn't fit it can still begin a chapter, as `Chapter 11. Was that its name?` does, or a line that's
+wrapped before its period and just before a name or a number. The text after it is then hidden from the
+real chapter's notes, and one that fits there too gets its retake at the earlier place, with no warning.
+Join such a line to the one before it.
 
 Sentences end where a reader would end them, so not after `Dr.` or an initial, and not between
 `"Why?"` and `she asked` or `Anna asked`. Where it's unclear, the retake runs on. The abbreviations are
@@ -116,10 +126,30 @@ listed in src/abbreviations.stet, and the verbs of speech in src/speech_verbs.st
 a tag in any tense, and with an adverb, as in `Tom would always ask`, `Tom has asked` or `I’d ask`.
 `Tom would say nothing.` and `Tom would not go.` are sentences of their own.
 
+Within a paragraph, a question or a cry in italics or without quotes keeps any tag that it would keep in
+quotes, as in `_Why me?_ I asked myself.` But inside a speech, `“Is he in? I asked the maid.”` is two
+sentences.
+
 A question doesn't run on into every sentence after it, so these doubtful ones are cut at the closing
 quote: `“Why?” Anna wheedled the guard.`, `“Why?” He asked the driver.`, `When he asked, “Why?” I
 froze.`, and `“Why?”` before a blank line and `Anna gasped.` To get both halves in one retake, quote
 words from each in the note.
+
+## Limits
+Most of these give no warning.
+- A subheading below an unnumbered chapter, such as `Prologue`, begins a chapter. Take its `#` marks off,
+  or give it as the note's chapter.
+- A part doesn't include its chapters, so give a range of chapters instead. But a part titled like
+  `# I. Youth` swallows the deeper headings that don't begin with "Chapter". Write `# Part I. Youth`.
+- An unrecognized heading, such as `Chapter 2A`, joins the chapter before. Put `# ` before it, and give
+  the whole heading in its notes. With no headings at all, a note's chapter is ignored.
+- A table of contents doubles the chapters. Take it out first.
+- Punctuation inside a word matters, as in `1,000` and `p.m.` Write it as the manuscript does.
+- An `all` note misses plurals, and divided words such as `Sio-` and `bhan` on two lines. Give each form
+  its own note.
+- Only `..` makes a range, so write `1..4`, and not `1-4` or `1+`.
+- Unusual tags and abbreviations can still cut a sentence, as in `“Why?” Anna half whispered.` and
+  `Art. IV`. Quote words from both halves in the note.
 
 ## What's proved and what's tested
 The proofs hold for every book and every list of notes, in any run that finishes. That the program
@@ -128,7 +158,8 @@ doesn't crash is only tested.
 The rules below take the book's words, paragraphs and chapters as the program finds them. Finding them
 is only tested: where a word ends, which word a punctuation mark goes with, where a paragraph ends, and
 which lines begin a chapter. If prose or a subheading is taken for a new chapter, the real chapter's
-notes miss the text after it, and there may be no warning.
+notes miss the text after it, and there may be no warning. The rules on subheadings, on a heading's
+number and title, and on byte order marks are tested on many mixes of their forms.
 
 **Notes.** Proved:
 - Each note ends up exactly once, in a retake, under `Throughout:` or set aside, and no line makes two
@@ -181,7 +212,8 @@ other tag, even one with a listed verb, such as `Anna half whispered`.
 Only tested: looking words up in the lists, initials, titles in italics, abbreviations that aren't
 always titles, such as `St.` and `No.`, and that a paragraph is divided the same way whatever finished
 text comes before it. Other speeches and tags, such as `Tom would ask`, are tested on random mixes of
-quotes, endings, speakers, asides, verbs and tenses.
+quotes, endings, speakers, asides, verbs and tenses, and so are questions without quotes. Telling whether
+a question is inside a speech is only tested too.
 
 **The printed passage.** Proved:
 - Dividing a paragraph into words changes only its white space: each run becomes one space, and is
