@@ -1,5 +1,6 @@
 // These tests run the real main on a simulated machine.
 import server/scenarios { CommandResult, run_command, start_command, write_file }
+import ./helpers { expect_sheet, sheet_for }
 
 const example_manuscript: [u8] = embed "../example/manuscript.txt"
 const example_notes: [u8] = embed "../example/notes.txt"
@@ -92,11 +93,6 @@ table FileLine | text: Str {
 
 type MarkCount = Int where 0 <= it <= 2  // An empty file leaves its mark before the next one's.
 
-fn sheet_for(manuscript: Str, note_file: Str) -> Text {
-  whole = book.read(manuscript)
-  sheet.render(whole, plan.make(whole, notes.read(note_file), false))
-}
-
 test "byte order marks at the start of any line change nothing on the sheet" (
   drawn: List<(MarkCount, FileLine)>,
 ) {
@@ -107,28 +103,12 @@ test "byte order marks at the start of any line change nothing on the sheet" (
   expect sheet_for(plain, marked) == sheet_for(plain, plain)
 }
 
-fn expect_sheet(
-  manuscript: Str,
-  note_file: Str,
-  expected: Str,
-  exit_code: u8 = 0,
-  args: Str = "book notes",
-) {
-  scenarios.run(main, autostart: false, () => {
-    write_file("book", manuscript)
-    write_file("notes", note_file)
-    expect run_command(args) == CommandResult { exit_code, stdout: expected }
-  })
-}
-
 test "a title that opens a paragraph is in its sentence's retake" with scenarios {
   expect_sheet(
     "Chapter 1\n\nThe ferry was late.\n\nDr. Reyes stood at the rail. Nobody spoke.\n",
     "1 | 0:05 | rail | slurred\n",
     """
-      PICKUP SHEET
       1 note: 1 in 1 retake, 0 set aside.
-      Read each passage whole. Faulty words are [[marked]].
 
 
       Chapter 1
@@ -149,9 +129,7 @@ test "notes on a paragraph's opening title and on its sentence share a retake" w
     "Chapter 1\n\nThe ferry was late.\n\n“Mrs. Long is here,” said Tom. He rose.\n",
     "1 | 0:07 | here | mouth click\n1 | 0:06 | Mrs. | read as Miss\n",
     """
-      PICKUP SHEET
       2 notes: 2 in 1 retake, 0 set aside.
-      Read each passage whole. Faulty words are [[marked]].
 
 
       Chapter 1
@@ -173,9 +151,7 @@ test "a title after a heading that ends in a period is in its sentence's retake"
     "CHAPTER I.\n\nMr. Bennet was among the earliest. He had always meant to go.\n",
     "1 | 0:04 | among | read as amongst\n",
     """
-      PICKUP SHEET
       1 note: 1 in 1 retake, 0 set aside.
-      Read each passage whole. Faulty words are [[marked]].
 
 
       CHAPTER I.
@@ -196,9 +172,7 @@ test "an abbreviation after a scene break or before a number opens its retake" w
     "Chapter 1\n\nThe street was dark.\n\n* * *\n\nSt. John came at noon.\n\nNo. 5 was shut. He knocked.\n",
     "1 | 0:09 | noon | plosive\n1 | 0:12 | shut | chair creaks\n",
     """
-      PICKUP SHEET
       2 notes: 2 in 2 retakes, 0 set aside.
-      Read each passage whole. Faulty words are [[marked]].
 
 
       Chapter 1
@@ -225,9 +199,7 @@ test "the paragraph before a title still ends where it did" with scenarios {
     "Chapter 1\n\nWe sailed at 6 p.m.\n\nCapt. Voss took the wheel.\n",
     "1 | 0:03 | sailed | read as sail\n1 | 0:06 | Voss | rhymes with boss\n",
     """
-      PICKUP SHEET
       2 notes: 2 in 2 retakes, 0 set aside.
-      Read each passage whole. Faulty words are [[marked]].
 
 
       Chapter 1
@@ -254,9 +226,7 @@ test "the word No that opens a paragraph is still a sentence" with scenarios {
     "Chapter 1\n\nHe asked again.\n\nNo. Tom would not go.\n",
     "1 | 0:05 | would not | read as wouldn't\n",
     """
-      PICKUP SHEET
       1 note: 1 in 1 retake, 0 set aside.
-      Read each passage whole. Faulty words are [[marked]].
 
 
       Chapter 1
@@ -286,9 +256,7 @@ test "a paragraph that begins with a label doesn't hide a note's second place" w
       """,
     "1 | 0:20 | the firm was | click\n1 | 0:15 | lawyers | slurred\n",
     """
-      PICKUP SHEET
       2 notes: 1 in 1 retake, 1 set aside.
-      Read each passage whole. Faulty words are [[marked]].
 
 
       Chapter 1
@@ -332,9 +300,7 @@ test "an introduction keeps its text after it mentions a chapter" with scenarios
       """,
     "1 | 0:02 | all dream | click\nIntroduction | 0:09 | Freud | rhymes with void\n",
     """
-      PICKUP SHEET
       2 notes: 2 in 2 retakes, 0 set aside.
-      Read each passage whole. Faulty words are [[marked]].
 
 
       Introduction
@@ -387,9 +353,7 @@ test "a heading with a mark, in capitals or with no full stop begins a chapter" 
 
       """,
     """
-      PICKUP SHEET
       4 notes: 4 in 4 retakes, 0 set aside.
-      Read each passage whole. Faulty words are [[marked]].
 
 
       Chapter 1: The long road
@@ -440,9 +404,7 @@ test "a heading that reads like prose needs its mark" with scenarios {
     "Chapter 1\n\nIt rained.\n\nChapter 2. Tom goes to sea.\n\nThe ship was small.\n",
     "1 | 0:02 | rained | click\n2 | 0:05 | small | plosive\n",
     """
-      PICKUP SHEET
       2 notes: 1 in 1 retake, 1 set aside.
-      Read each passage whole. Faulty words are [[marked]].
 
 
       Chapter 1
@@ -500,9 +462,7 @@ test "a retake keeps a tag in a tense of several words" with scenarios {
 
       """,
     """
-      PICKUP SHEET
       7 notes: 7 in 7 retakes, 0 set aside.
-      Read each passage whole. Faulty words are [[marked]].
 
 
       Chapter 1
@@ -564,9 +524,7 @@ test "a retake shows the manuscript's double brackets as round ones" with scenar
       """,
     "1 | 0:03 | gold | click\n1 | 0:05 | Quest Done | too fast\n1 | 0:08 | stayed | plosive\n",
     """
-      PICKUP SHEET
       3 notes: 3 in 3 retakes, 0 set aside.
-      Read each passage whole. Faulty words are [[marked]].
 
 
       Chapter 1
@@ -599,9 +557,7 @@ test "a suggested quote shows them so too, and can be pasted back" with scenario
     "Chapter 1\n\nIt said [[Level Up]] in gold. Then it said [[Quest Done]] in gold.\n",
     "1 | 0:03 | gold | click\n1 | 0:07 | said ((Quest Done)) in [[gold]]. | plosive\n",
     """
-      PICKUP SHEET
       2 notes: 1 in 1 retake, 1 set aside.
-      Read each passage whole. Faulty words are [[marked]].
 
 
       Chapter 1
@@ -646,9 +602,7 @@ test "an all note marks its word through the book, among timed notes" with scena
 
       """,
     """
-      PICKUP SHEET
       3 notes: 3 in 3 retakes, 0 set aside.
-      Read each passage whole. Faulty words are [[marked]].
 
       Throughout:
 
@@ -712,9 +666,7 @@ test "an all note may have a range, marks and tabs" with scenarios {
 
       """,
     """
-      PICKUP SHEET
       3 notes: 3 in 4 retakes, 0 set aside.
-      Read each passage whole. Faulty words are [[marked]].
 
       Throughout:
 
@@ -798,7 +750,6 @@ test "an all note with a bad range or no place is set aside" with scenarios {
 
       """,
     """
-      PICKUP SHEET
       6 notes: 0 in 0 retakes, 6 set aside.
 
 
@@ -840,9 +791,7 @@ test "all notes that overlap share marks, in a manuscript with no headings" with
     "Ben Nevis rose ahead, and Ben’ll climb it. Benny won’t.\n",
     "4 | 0:02 | [[Ben]] Nevis | click\n3..7 | all | ben\n* | all | Ben Nevis | say NEV-iss\n",
     """
-      PICKUP SHEET
       3 notes: 3 in 1 retake, 0 set aside.
-      Read each passage whole. Faulty words are [[marked]].
 
       Throughout:
 
@@ -878,9 +827,7 @@ test "an exception spares a place, which isn't counted" with scenarios {
       """,
     "* | all | Nice | say NEESS\n2 | except | [[Nice]] weather\n",
     """
-      PICKUP SHEET
       2 notes: 1 in 2 retakes, 1 exception, 0 set aside.
-      Read each passage whole. Faulty words are [[marked]].
 
       Throughout:
 
@@ -919,9 +866,7 @@ test "an exception that fits several places or spares nothing is set aside" with
     "Chapter 1\n\nAt last the ferry reached Leith. The wind had dropped. We slept in Leith.\n",
     "1 | except | Leith\n1 | except | reached Leith. The [[wind]]\n1 | all | Leith | say LEETH\n",
     """
-      PICKUP SHEET
       3 notes: 1 in 2 retakes, 2 set aside.
-      Read each passage whole. Faulty words are [[marked]].
 
       Throughout:
 
@@ -973,9 +918,7 @@ test "an exception may spare a note's every place, but not a timed note's" with 
 
       """,
     """
-      PICKUP SHEET
       4 notes: 2 in 2 retakes, 1 exception, 1 set aside.
-      Read each passage whole. Faulty words are [[marked]].
 
       Throughout:
 
@@ -1024,9 +967,7 @@ test "--join makes one retake of neighboring sentences" with scenarios {
       """,
     "1 | 0:14 | she asked | read said\n1 | 0:09 | Reyes | say RAY-ess\n",
     """
-      PICKUP SHEET
       2 notes: 2 in 1 retake, 0 set aside.
-      Read each passage whole. Faulty words are [[marked]].
 
 
       Chapter 1
@@ -1055,9 +996,7 @@ test "neighboring sentences are two retakes without --join" with scenarios {
       """,
     "1 | 0:14 | she asked | read said\n1 | 0:09 | Reyes | say RAY-ess\n",
     """
-      PICKUP SHEET
       2 notes: 2 in 2 retakes, 0 set aside.
-      Read each passage whole. Faulty words are [[marked]].
 
 
       Chapter 1
@@ -1084,9 +1023,7 @@ test "a joined run keeps its marks, and ends at a sentence that has none" with s
     "Chapter 1\n\nIt rained. Tom left. Anna stayed. She slept.\nGood.\nThe lamp went out.\n",
     "1 | 0:02 | rained\n1 | 0:03 | Tom\n1 | 0:05 | stayed. She\n1 | 0:09 | lamp\n",
     """
-      PICKUP SHEET
       4 notes: 4 in 2 retakes, 0 set aside.
-      Read each passage whole. Faulty words are [[marked]].
 
 
       Chapter 1
@@ -1127,9 +1064,7 @@ test "retakes join over a paragraph's end and a scene break" with scenarios {
       """,
     "1 | 0:03 | door\n1 | 0:06 | Who\n1 | 0:12 | Morning\n",
     """
-      PICKUP SHEET
       3 notes: 3 in 1 retake, 0 set aside.
-      Read each passage whole. Faulty words are [[marked]].
 
 
       Chapter 1
@@ -1168,9 +1103,7 @@ test "a joined retake points once to an all note, which lists the new numbers" w
       """,
     "* | all | Nice | say NEESS\n1 | except | [[Nice]] weather\n1 | 0:03 | dawn | click\n",
     """
-      PICKUP SHEET
       3 notes: 2 in 3 retakes, 1 exception, 0 set aside.
-      Read each passage whole. Faulty words are [[marked]].
 
       Throughout:
 
@@ -1217,9 +1150,7 @@ test "neither a quote's context nor a note that's set aside joins retakes" with 
     "Chapter 1\n\nTom rowed. The tide turned.\nAnna bailed. The boat held.\n",
     "1 | 0:02 | [[rowed]]. The tide\n1 | 0:04 | tied turned\n1 | 0:06 | bailed\n1 | 0:08 | boat\n",
     """
-      PICKUP SHEET
       4 notes: 3 in 2 retakes, 1 set aside.
-      Read each passage whole. Faulty words are [[marked]].
 
 
       Chapter 1
@@ -1256,9 +1187,7 @@ test "a marked heading joins its own chapter's retake, and not the one before it
     "Chapter 1\n\nWe sailed for Nice.\n\nChapter 2: Nice\n\nNice was shut.\n\n“…”\n\nWe left Nice.\n",
     "* | all | Nice\n",
     """
-      PICKUP SHEET
       1 note: 1 in 2 retakes, 0 set aside.
-      Read each passage whole. Faulty words are [[marked]].
 
       Throughout:
 
@@ -1299,9 +1228,7 @@ test "a subheading doesn't hide a note's second place" with scenarios {
     "Chapter 1\n\nTom ran.\n\n## Noon\n\nTom sat.\n",
     "1 | 9:00 | Tom\n1 | 9:05 | sat\n",
     """
-      PICKUP SHEET
       2 notes: 1 in 1 retake, 1 set aside.
-      Read each passage whole. Faulty words are [[marked]].
 
 
       Chapter 1
@@ -1349,9 +1276,7 @@ test "a range has the text below its plain chapters' subheadings" with scenarios
       """,
     "1..2 | all | Tom\nThe Keeper | 0:03 | hid\n",
     """
-      PICKUP SHEET
       2 notes: 2 in 3 retakes, 0 set aside.
-      Read each passage whole. Faulty words are [[marked]].
 
       Throughout:
 
@@ -1421,9 +1346,7 @@ test "a title that begins with a number doesn't move a chapter's notes" with sce
 
       """,
     """
-      PICKUP SHEET
       5 notes: 5 in 4 retakes, 0 set aside.
-      Read each passage whole. Faulty words are [[marked]].
 
       Throughout:
 
@@ -1518,9 +1441,7 @@ test "a heading may have a comma, brackets or a numbered label" with scenarios {
 
       """,
     """
-      PICKUP SHEET
       7 notes: 7 in 7 retakes, 0 set aside.
-      Read each passage whole. Faulty words are [[marked]].
 
 
       Chapter 1
@@ -1622,9 +1543,7 @@ test "prose with a comma or brackets after a label stays in its chapter" with sc
       """,
     "1 | all | Tom\n2 | 0:05 | Tom\n",
     """
-      PICKUP SHEET
       2 notes: 2 in 5 retakes, 0 set aside.
-      Read each passage whole. Faulty words are [[marked]].
 
       Throughout:
 
@@ -1697,9 +1616,7 @@ test "files that were joined keep their headings, notes and remarks" with scenar
 
       """,
     """
-      PICKUP SHEET
       3 notes: 3 in 3 retakes, 0 set aside.
-      Read each passage whole. Faulty words are [[marked]].
 
       Throughout:
 
@@ -1771,9 +1688,7 @@ test "a retake keeps the tag of a thought" with scenarios {
 
       """,
     """
-      PICKUP SHEET
       6 notes: 6 in 6 retakes, 0 set aside.
-      Read each passage whole. Faulty words are [[marked]].
 
 
       Chapter 1
@@ -1835,9 +1750,7 @@ test "a degree and a lawsuit's v. don't end a retake, but Henry V. may" with sce
       """,
     "1 | 0:01 | degree\n1 | 0:02 | fees\n1 | 0:03 | State\n1 | 0:04 | play\n",
     """
-      PICKUP SHEET
       4 notes: 4 in 4 retakes, 0 set aside.
-      Read each passage whole. Faulty words are [[marked]].
 
 
       Chapter 1

@@ -1,7 +1,4 @@
-fn sheet_for(manuscript: Str, file: Str) -> Text {
-  whole = book.read(manuscript)
-  render(whole, plan.make(whole, notes.read(file)))
-}
+import ./helpers { sheet_for }
 
 // Returns the sheet for notes on these words of chapter 1.
 fn sheet_on(manuscript: Str, quotes: [Str]) -> Text {

@@ -1,0 +1,37 @@
+// What the tests of several modules share.
+import server/scenarios { CommandResult, run_command, write_file }
+import ./book
+import ./main
+import ./notes
+import ./plan
+import ./sheet
+
+// Returns the sheet for a manuscript and its notes, without running the command.
+pub fn sheet_for(manuscript: Str, note_file: Str) -> Text {
+  whole = book.read(manuscript)
+  sheet.render(whole, plan.make(whole, notes.read(note_file)))
+}
+
+// Adds the lines that are the same on every sheet: one above its summary, and one below that if it
+// has any retakes.
+fn with_banner(page: Str) -> Text {
+  (summary, some(rest)) = page.cut('\n') else panic("the summary is a whole line")
+  advice = "Read each passage whole. Faulty words are [[marked]].\n"
+  "PICKUP SHEET\n{summary}\n{if rest.contains("\nRetake 1 ") { advice } else { "" }}{rest}"
+}
+
+// Runs the real command on a simulated machine, and compares all that it prints, byte for byte.
+// `expected` is the sheet without its banner.
+pub fn expect_sheet(
+  manuscript: Str,
+  note_file: Str,
+  expected: Str,
+  exit_code: u8 = 0,
+  args: Str = "book notes",
+) {
+  scenarios.run(main.main, autostart: false, () => {
+    write_file("book", manuscript)
+    write_file("notes", note_file)
+    expect run_command(args) == CommandResult { exit_code, stdout: with_banner(expected) }
+  })
+}
