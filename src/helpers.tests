@@ -1,4 +1,5 @@
 // What the tests of several modules share.
+import unicode
 import server/scenarios { CommandResult, run_command, write_file }
 import ./book
 import ./main
@@ -34,4 +35,23 @@ pub fn expect_sheet(
     write_file("notes", note_file)
     expect run_command(args) == CommandResult { exit_code, stdout: with_banner(expected) }
   })
+}
+
+pub fn on_one_line(text: Str) -> Text { unicode.words(text).join(" ") }
+
+// Takes a manuscript with "/ " before each sentence but the first, and expects those to be found.
+pub fn expect_sentences(marked: Str) {
+  whole = book.read(marked.replace("/ ", ""))
+  var found = ""
+  for at, word in whole.words {
+    if at > 0 and whole.starts_sentence[at] { found.add("/ ") }
+    found.add("{word.opening}{word.text}{word.closing}")
+    found.add(match word.break_after {
+      :inline => ""
+      :paragraph => "\n\n"
+      :section => " "
+    })
+  }
+
+  expect found.trim() == marked.split_text("\n\n").map(on_one_line).join("\n\n")
 }

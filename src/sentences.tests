@@ -1,15 +1,5 @@
-// Takes prose with "/ " before each sentence but the first, and expects those to be found.
-fn expect_sentences(marked: Str) {
-  prose = marked.replace("/ ", "").split_text("\n\n").flat_map(text => words.split(text))
-  var found = ""
-  for at, word in prose {
-    if at > 0 and starts_at(prose, at) { found.add("/ ") }
-    found.add("{word.opening}{word.text}{word.closing}")
-    if word.break_after is :paragraph and at + 1 < prose.size { found.add("\n\n") }
-  }
-
-  expect found == marked
-}
+import ./book
+import ./helpers { expect_sentences }
 
 test "a period, a question mark and an exclamation mark end a sentence" {
   expect_sentences(
@@ -220,8 +210,7 @@ test "the less common titles and the abbreviations before a number are known" {
 
 // Says for each word after an abbreviation whether it begins a sentence.
 fn starts_after(before: Str, abbreviation: Str, after: Str) -> List<Bool> {
-  prose = "{before}{abbreviation}{after}".split_text("\n\n").flat_map(text => words.split(text))
-  List.filled_by(prose.size, at => starts_at(prose, at)).last_items(words.split(after).size)
+  book.read("{before}{abbreviation}{after}").starts_sentence.last_items(words.split(after).size)
 }
 
 test "B.Sc. and M.Sc. are read like Ph.D., v. like vs., and V. like any initial" {

@@ -1,4 +1,4 @@
-import ./helpers { sheet_for }
+import ./helpers { on_one_line, sheet_for }
 
 // Returns the sheet for notes on these words of chapter 1.
 fn sheet_on(manuscript: Str, quotes: [Str]) -> Text {
@@ -77,8 +77,6 @@ fn Row.text(self) -> Text {
   lead = if @before.has(:hash) { "(" } else { "" }
   "{lead}{spell(@before)}x{spell(@after)}"
 }
-
-fn on_one_line(text: Str) -> Text { unicode.words(text).join(" ") }
 
 test "a retake of a whole chapter is the manuscript's own text, wrapped to the page" (
   title: List<Piece>,

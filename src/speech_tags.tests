@@ -1,18 +1,6 @@
 // Puts drawn speeches and tags in a manuscript, and expects the sentences that a reader would hear.
 import ./book
-
-// Takes a manuscript with "/ " before each sentence but the first, and expects those to be found.
-fn expect_sentences(marked: Str) {
-  whole = book.read(marked.replace("/ ", ""))
-  var found = ""
-  for at, word in whole.words {
-    if at > 0 and whole.starts_sentence[at] { found.add("/ ") }
-    found.add("{word.opening}{word.text}{word.closing}")
-    if word.break_after is not :inline { found.add(" ") }
-  }
-
-  expect found.trim() == marked.words().list().join(" ")
-}
+import ./helpers { expect_sentences }
 
 table Lead  | text: Str {
   nothing   | ""
