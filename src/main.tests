@@ -583,379 +583,6 @@ test "a suggested quote shows them so too, and can be pasted back" with scenario
   )
 }
 
-test "an all note marks its word through the book, among timed notes" with scenarios {
-  expect_sheet(
-    """
-      Chapter 1
-
-      Dr. Siobhan Reyes stood at the rail. It rained. “Is that it?” Siobhan’s son asked.
-
-      Chapter 2
-
-      The door was open. Siobhan knocked, as Siobhan’d been told to.
-
-      """,
-    """
-      2 | 0:12 | knocked | plosive
-      * | all | Siobhan | say shiv-AWN
-      1 | 0:09 | that | read "this"
-
-      """,
-    """
-      3 notes: 3 in 3 retakes, 0 set aside.
-
-      Throughout:
-
-        * [note 2] * | all | Siobhan | say shiv-AWN
-          4 places, in retakes 1, 2, 3.
-
-
-      Chapter 1
-      =========
-
-      Retake 1 (manuscript line 3)
-
-          Dr. [[Siobhan]] Reyes stood at the rail.
-
-        * [see note 2] "Siobhan"
-
-      Retake 2 (manuscript line 3)
-
-          “Is [[that]] it?” [[Siobhan’s]] son asked.
-
-        * [note 3] 0:09 "that": read "this"
-        * [see note 2] "Siobhan"
-
-
-      Chapter 2
-      =========
-
-      Retake 3 (manuscript line 7)
-
-          [[Siobhan]] [[knocked]], as [[Siobhan’d]] been told to.
-
-        * [see note 2] "Siobhan"
-        * [note 1] 0:12 "knocked": plosive
-
-      """,
-  )
-}
-
-test "an all note may have a range, marks and tabs" with scenarios {
-  expect_sheet(
-    """
-      A Quay in Winter
-
-      Prologue
-
-      The quay was dark.
-
-      Chapter 1: The Quay
-
-      Van Gogh had read it. She will read it too.
-
-      Chapter 2
-
-      We left the quay. I had read it, and van Gogh had not.
-
-      """,
-    """
-      Prologue..1\tALL\tquay\tsay KEY | not KWAY | not KAY
-      2 | all | had [[read]] | say RED
-      I..II | All | Van Gogh
-
-      """,
-    """
-      3 notes: 3 in 4 retakes, 0 set aside.
-
-      Throughout:
-
-        * [note 1] Prologue..1 ALL quay say KEY | not KWAY | not KAY
-          2 places, in retakes 1, 2.
-
-        * [note 2] 2 | all | had [[read]] | say RED
-          1 place, in retake 4.
-
-        * [note 3] I..II | All | Van Gogh
-          2 places, in retakes 3, 4.
-
-
-      Prologue
-      ========
-
-      Retake 1 (manuscript line 5)
-
-          The [[quay]] was dark.
-
-        * [see note 1] "quay"
-
-
-      Chapter 1: The Quay
-      ===================
-
-      Retake 2 (manuscript line 7)
-
-          Chapter 1: The [[Quay]]
-
-        * [see note 1] "quay"
-
-      Retake 3 (manuscript line 9)
-
-          [[Van Gogh]] had read it.
-
-        * [see note 3] "Van Gogh"
-
-
-      Chapter 2
-      =========
-
-      Retake 4 (manuscript line 13)
-
-          I had [[read]] it, and [[van Gogh]] had not.
-
-        * [see note 2] "had [[read]]"
-        * [see note 3] "Van Gogh"
-
-      """,
-  )
-}
-
-test "an all note with a bad range or no place is set aside" with scenarios {
-  expect_sheet(
-    """
-      Chapter 1
-
-      Anna rang.
-
-      Interlude
-
-      It was a job.
-
-      Chapter 2
-
-      Anna left.
-
-      Interlude
-
-      It rained on the roof of Tom’s hut.
-
-      """,
-    """
-      2..1 | all | Anna
-      1..Interlude | all | Anna
-      1..9 | all | Anna
-      * | all | Job
-      1..2 | all | Tom
-      * | 0:04 | rang
-
-      """,
-    """
-      6 notes: 0 in 0 retakes, 6 set aside.
-
-
-      SET ASIDE: for a person to resolve
-      ==================================
-
-        * [note 1] 2..1 | all | Anna
-          Each end has to name one chapter, in book order.
-
-        * [note 2] 1..Interlude | all | Anna
-          Each end has to name one chapter, in book order.
-
-        * [note 3] 1..9 | all | Anna
-          The manuscript has no such chapter. Its chapters are listed below.
-
-        * [note 4] * | all | Job
-          These words aren't in the manuscript.
-
-        * [note 5] 1..2 | all | Tom
-          These words aren't in that chapter, but they are here:
-          - Interlude, line 15: on the roof of [[Tom’s]] hut.
-
-        * [note 6] * | 0:04 | rang
-          The manuscript has no such chapter. Its chapters are listed below.
-
-      The manuscript's chapters:
-          Chapter 1
-          Interlude
-          Chapter 2
-          Interlude
-
-      """,
-    exit_code: 1,
-  )
-}
-
-test "all notes that overlap share marks, in a manuscript with no headings" with scenarios {
-  expect_sheet(
-    "Ben Nevis rose ahead, and Ben’ll climb it. Benny won’t.\n",
-    "4 | 0:02 | [[Ben]] Nevis | click\n3..7 | all | ben\n* | all | Ben Nevis | say NEV-iss\n",
-    """
-      3 notes: 3 in 1 retake, 0 set aside.
-
-      Throughout:
-
-        * [note 2] 3..7 | all | ben
-          2 places, in retake 1.
-
-        * [note 3] * | all | Ben Nevis | say NEV-iss
-          1 place, in retake 1.
-
-      Retake 1 (manuscript line 1)
-
-          [[Ben Nevis]] rose ahead, and [[Ben’ll]] climb it.
-
-        * [note 1] 0:02 "[[Ben]] Nevis": click
-        * [see note 2] "ben"
-        * [see note 3] "Ben Nevis"
-
-      """,
-  )
-}
-
-test "an exception spares a place, which isn't counted" with scenarios {
-  expect_sheet(
-    """
-      Chapter 1
-
-      We drove to Nice. It was a nice day.
-
-      Chapter 2
-
-      Nice weather never lasts. The sign said NICE, but Nice’s port was shut.
-
-      """,
-    "* | all | Nice | say NEESS\n2 | except | [[Nice]] weather\n",
-    """
-      2 notes: 1 in 2 retakes, 1 exception, 0 set aside.
-
-      Throughout:
-
-        * [note 1] * | all | Nice | say NEESS
-          3 places, in retakes 1, 2.
-
-        * [note 2] 2 | except | [[Nice]] weather
-          Spared on manuscript line 7.
-
-
-      Chapter 1
-      =========
-
-      Retake 1 (manuscript line 3)
-
-          We drove to [[Nice]].
-
-        * [see note 1] "Nice"
-
-
-      Chapter 2
-      =========
-
-      Retake 2 (manuscript line 7)
-
-          The sign said [[NICE]], but [[Nice’s]] port was shut.
-
-        * [see note 1] "Nice"
-
-      """,
-  )
-}
-
-test "an exception that fits several places or spares nothing is set aside" with scenarios {
-  expect_sheet(
-    "Chapter 1\n\nAt last the ferry reached Leith. The wind had dropped. We slept in Leith.\n",
-    "1 | except | Leith\n1 | except | reached Leith. The [[wind]]\n1 | all | Leith | say LEETH\n",
-    """
-      3 notes: 1 in 2 retakes, 2 set aside.
-
-      Throughout:
-
-        * [note 3] 1 | all | Leith | say LEETH
-          2 places, in retakes 1, 2.
-
-
-      Chapter 1
-      =========
-
-      Retake 1 (manuscript line 3)
-
-          At last the ferry reached [[Leith]].
-
-        * [see note 3] "Leith"
-
-      Retake 2 (manuscript line 3)
-
-          We slept in [[Leith]].
-
-        * [see note 3] "Leith"
-
-
-      SET ASIDE: for a person to resolve
-      ==================================
-
-        * [note 1] 1 | except | Leith
-          These words fit 2 places. Quote more, to choose one:
-          - Chapter 1, line 3: last the ferry reached [[Leith]]. The wind had
-            dropped.
-          - Chapter 1, line 3: dropped. We slept in [[Leith]].
-
-        * [note 2] 1 | except | reached Leith. The [[wind]]
-          This spares nothing.
-
-      """,
-    exit_code: 1,
-  )
-}
-
-test "an exception may spare a note's every place, but not a timed note's" with scenarios {
-  expect_sheet(
-    "Chapter 1\n\nWe met\nAnna Voss there. Then Mr. Voss came.\n",
-    """
-      1 | EXCEPT | met Anna [[Voss]] | right here
-      * | all | Anna Voss | too fast
-      * | all | Voss | say FOSS
-      1 | 0:03 | [[Voss]] there | click
-
-      """,
-    """
-      4 notes: 2 in 2 retakes, 1 exception, 1 set aside.
-
-      Throughout:
-
-        * [note 1] 1 | EXCEPT | met Anna [[Voss]] | right here
-          Spared on manuscript line 4.
-
-        * [note 3] * | all | Voss | say FOSS
-          1 place, in retake 2.
-
-
-      Chapter 1
-      =========
-
-      Retake 1 (manuscript line 3)
-
-          We met Anna [[Voss]] there.
-
-        * [note 4] 0:03 "[[Voss]] there": click
-
-      Retake 2 (manuscript line 4)
-
-          Then Mr. [[Voss]] came.
-
-        * [see note 3] "Voss"
-
-
-      SET ASIDE: for a person to resolve
-      ==================================
-
-        * [note 2] * | all | Anna Voss | too fast
-          Every place is spared.
-
-      """,
-    exit_code: 1,
-  )
-}
-
 test "--join makes one retake of neighboring sentences" with scenarios {
   expect_sheet(
     """

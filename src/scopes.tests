@@ -1,3 +1,6 @@
+// Which chapters a note looks in: one, all of them or a range.
+import server/scenarios
+import ./helpers { expect_sheet }
 import ./notes { Note }
 
 const manuscript = """
@@ -50,4 +53,151 @@ test "a timed note or an exception can't use a star or a range" {
 
 test "a manuscript with no headings is searched whole, whatever the range" {
   expect scope(each("*", "3..7", "7..3", "3.."), prose: "It rained.") == [0]
+}
+
+// --- Whole sheets ---
+
+test "an all note may have a range, marks and tabs" with scenarios {
+  expect_sheet(
+    """
+      A Quay in Winter
+
+      Prologue
+
+      The quay was dark.
+
+      Chapter 1: The Quay
+
+      Van Gogh had read it. She will read it too.
+
+      Chapter 2
+
+      We left the quay. I had read it, and van Gogh had not.
+
+      """,
+    """
+      Prologue..1\tALL\tquay\tsay KEY | not KWAY | not KAY
+      2 | all | had [[read]] | say RED
+      I..II | All | Van Gogh
+
+      """,
+    """
+      3 notes: 3 in 4 retakes, 0 set aside.
+
+      Throughout:
+
+        * [note 1] Prologue..1 ALL quay say KEY | not KWAY | not KAY
+          2 places, in retakes 1, 2.
+
+        * [note 2] 2 | all | had [[read]] | say RED
+          1 place, in retake 4.
+
+        * [note 3] I..II | All | Van Gogh
+          2 places, in retakes 3, 4.
+
+
+      Prologue
+      ========
+
+      Retake 1 (manuscript line 5)
+
+          The [[quay]] was dark.
+
+        * [see note 1] "quay"
+
+
+      Chapter 1: The Quay
+      ===================
+
+      Retake 2 (manuscript line 7)
+
+          Chapter 1: The [[Quay]]
+
+        * [see note 1] "quay"
+
+      Retake 3 (manuscript line 9)
+
+          [[Van Gogh]] had read it.
+
+        * [see note 3] "Van Gogh"
+
+
+      Chapter 2
+      =========
+
+      Retake 4 (manuscript line 13)
+
+          I had [[read]] it, and [[van Gogh]] had not.
+
+        * [see note 2] "had [[read]]"
+        * [see note 3] "Van Gogh"
+
+      """,
+  )
+}
+
+test "an all note with a bad range or no place is set aside" with scenarios {
+  expect_sheet(
+    """
+      Chapter 1
+
+      Anna rang.
+
+      Interlude
+
+      It was a job.
+
+      Chapter 2
+
+      Anna left.
+
+      Interlude
+
+      It rained on the roof of Tom’s hut.
+
+      """,
+    """
+      2..1 | all | Anna
+      1..Interlude | all | Anna
+      1..9 | all | Anna
+      * | all | Job
+      1..2 | all | Tom
+      * | 0:04 | rang
+
+      """,
+    """
+      6 notes: 0 in 0 retakes, 6 set aside.
+
+
+      SET ASIDE: for a person to resolve
+      ==================================
+
+        * [note 1] 2..1 | all | Anna
+          Each end has to name one chapter, in book order.
+
+        * [note 2] 1..Interlude | all | Anna
+          Each end has to name one chapter, in book order.
+
+        * [note 3] 1..9 | all | Anna
+          The manuscript has no such chapter. Its chapters are listed below.
+
+        * [note 4] * | all | Job
+          These words aren't in the manuscript.
+
+        * [note 5] 1..2 | all | Tom
+          These words aren't in that chapter, but they are here:
+          - Interlude, line 15: on the roof of [[Tom’s]] hut.
+
+        * [note 6] * | 0:04 | rang
+          The manuscript has no such chapter. Its chapters are listed below.
+
+      The manuscript's chapters:
+          Chapter 1
+          Interlude
+          Chapter 2
+          Interlude
+
+      """,
+    exit_code: 1,
+  )
 }
