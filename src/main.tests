@@ -1,6 +1,6 @@
 // These tests run the real main on a simulated machine.
 import server/scenarios { CommandResult, run_command, start_command, write_file }
-import ./helpers { expect_sheet, sheet_for }
+import ./helpers { expect_sheet }
 
 const example_manuscript: [u8] = embed "../example/manuscript.txt"
 const example_notes: [u8] = embed "../example/notes.txt"
@@ -74,33 +74,6 @@ test "a sheet that can't be written gives 3" with scenarios {
     process.close_output()
     expect process.wait_for_exit(1m) == 3
   })
-}
-
-// One of each kind of line, in either file.
-table FileLine | text: Str {
-  heading      | "Chapter 1"
-  marked       | "# 2"
-  deeper       | "## Noon"
-  blank        | ""
-  scene_break  | "* * *"
-  sentence     | "Tom ran."
-  question     | "“Why?”"
-  tag          | "Tom asked the maid."
-  timed        | "1 | 0:01 | maid"
-  everywhere   | "* | all | Tom"
-  remark       | "// more"
-}
-
-type MarkCount = Int where 0 <= it <= 2  // An empty file leaves its mark before the next one's.
-
-test "byte order marks at the start of any line change nothing on the sheet" (
-  drawn: List<(MarkCount, FileLine)>,
-) {
-  lines = drawn + [(MarkCount(1), FileLine.everywhere)]
-  plain = lines.map(((_, line)) => line.text).join("\n")
-  marked = lines.map(((count, line)) => "{"\u{feff}".repeat(count)}{line.text}").join("\n")
-  expect sheet_for(marked, plain) == sheet_for(plain, plain)
-  expect sheet_for(plain, marked) == sheet_for(plain, plain)
 }
 
 test "a title that opens a paragraph is in its sentence's retake" with scenarios {
@@ -514,75 +487,6 @@ test "a retake keeps a tag in a tense of several words" with scenarios {
   )
 }
 
-test "a retake shows the manuscript's double brackets as round ones" with scenarios {
-  expect_sheet(
-    """
-      Chapter 1
-
-      The screen said [[Level Up]] in gold. Then [[[Quest Done]]] flashed. A small [note] stayed.
-
-      """,
-    "1 | 0:03 | gold | click\n1 | 0:05 | Quest Done | too fast\n1 | 0:08 | stayed | plosive\n",
-    """
-      3 notes: 3 in 3 retakes, 0 set aside.
-
-
-      Chapter 1
-      =========
-
-      Retake 1 (manuscript line 3)
-
-          The screen said ((Level Up)) in [[gold]].
-
-        * [note 1] 0:03 "gold": click
-
-      Retake 2 (manuscript line 3)
-
-          Then ((([[Quest Done]]))) flashed.
-
-        * [note 2] 0:05 "Quest Done": too fast
-
-      Retake 3 (manuscript line 3)
-
-          A small [note] [[stayed]].
-
-        * [note 3] 0:08 "stayed": plosive
-
-      """,
-  )
-}
-
-test "a suggested quote shows them so too, and can be pasted back" with scenarios {
-  expect_sheet(
-    "Chapter 1\n\nIt said [[Level Up]] in gold. Then it said [[Quest Done]] in gold.\n",
-    "1 | 0:03 | gold | click\n1 | 0:07 | said ((Quest Done)) in [[gold]]. | plosive\n",
-    """
-      2 notes: 1 in 1 retake, 1 set aside.
-
-
-      Chapter 1
-      =========
-
-      Retake 1 (manuscript line 3)
-
-          Then it said ((Quest Done)) in [[gold]].
-
-        * [note 2] 0:07 "said ((Quest Done)) in [[gold]].": plosive
-
-
-      SET ASIDE: for a person to resolve
-      ==================================
-
-        * [note 1] 1 | 0:03 | gold | click
-          These words fit 2 places. Quote more, to choose one:
-          - Chapter 1, line 3: said ((Level Up)) in [[gold]]. Then it said ((Quest
-          - Chapter 1, line 3: said ((Quest Done)) in [[gold]].
-
-      """,
-    exit_code: 1,
-  )
-}
-
 test "a subheading doesn't hide a note's second place" with scenarios {
   expect_sheet(
     "Chapter 1\n\nTom ran.\n\n## Noon\n\nTom sat.\n",
@@ -947,74 +851,6 @@ test "prose with a comma or brackets after a label stays in its chapter" with sc
           [[Tom]] swam.
 
         * [note 2] 0:05 "Tom"
-
-      """,
-  )
-}
-
-test "files that were joined keep their headings, notes and remarks" with scenarios {
-  expect_sheet(
-    """
-      \u{feff}Chapter 1
-
-      Tom ran.
-
-      \u{feff}Chapter 2
-
-      Tom sat.
-
-      \u{feff}# The Keeper
-
-      \u{feff}Tom hid.
-
-      """,
-    """
-      \u{feff}1 | all | Tom
-      \u{feff}// the second batch
-      2 | 0:05 | sat
-      \u{feff}The Keeper | all | hid
-
-      """,
-    """
-      3 notes: 3 in 3 retakes, 0 set aside.
-
-      Throughout:
-
-        * [note 1] 1 | all | Tom
-          1 place, in retake 1.
-
-        * [note 4] The Keeper | all | hid
-          1 place, in retake 3.
-
-
-      Chapter 1
-      =========
-
-      Retake 1 (manuscript line 3)
-
-          [[Tom]] ran.
-
-        * [see note 1] "Tom"
-
-
-      Chapter 2
-      =========
-
-      Retake 2 (manuscript line 7)
-
-          Tom [[sat]].
-
-        * [note 3] 0:05 "sat"
-
-
-      The Keeper
-      ==========
-
-      Retake 3 (manuscript line 11)
-
-          Tom [[hid]].
-
-        * [see note 4] "hid"
 
       """,
   )

@@ -1,9 +1,13 @@
-import ./helpers { on_one_line, sheet_for }
+// What's printed: a retake's marks, the layout and the quotes that are suggested.
+import server/scenarios
+import ./helpers { expect_sheet, on_one_line, sheet_for }
 
 // Returns the sheet for notes on these words of chapter 1.
 fn sheet_on(manuscript: Str, quotes: [Str]) -> Text {
   sheet_for(manuscript, quotes.map(quote => "1 | 0:01 | {quote}").join("\n"))
 }
+
+// --- Marks ---
 
 test "marks go around the words, inside their punctuation" {
   expect sheet_on("Hi. “Is it\nyou?” she  asked. Bye.", ["is", "you she"])
@@ -20,17 +24,13 @@ test "a retake keeps its paragraphs" {
     .contains("    He [[left.\n\n    She]] stayed.\n")
 }
 
+// --- Layout ---
+
 test "long text is wrapped to the page" {
   rows =
     sheet_for("Go {"très très loin ".repeat(20)}now.", "1 | 0:01 | now | {"slower ".repeat(30)}")
   expect rows.lines().all(row => row.char_count() <= 76)
   expect rows.count("très") == 40 and rows.count("slower") == 30
-}
-
-test "a long list of places is cut short, and counted" {
-  page = sheet_on("no ".repeat(9), ["no"])
-  expect page.contains("fit 9 places") and page.count("[[no]]") == 5
-  expect page.ends_with("    - and 4 more\n")
 }
 
 test "control characters don't reach the terminal" {
@@ -40,13 +40,53 @@ test "control characters don't reach the terminal" {
 
 expect sheet_for("It rained.", "") == "PICKUP SHEET\n0 notes: 0 in 0 retakes, 0 set aside.\n"
 
-test "a listed place shows its breaks, and doesn't stop inside an abbreviation" {
-  expect sheet_for("# 1\nGo.\n# 2\nWe left at about 6 p.m. today.", "1 | 0:01 | we")
-    .ends_with("    - 2, line 4: 2 / [[We]] left at about 6\n")
-  expect sheet_for("# 1\nGo.\n# 2\nWe left at 6 p.m. today.", "1 | 0:01 | we")
-    .ends_with("    - 2, line 4: 2 / [[We]] left at 6 p.m.\n")
-  expect sheet_for("# 1\nGo.\n# 2\nAt 6 p.m. we all had left.", "1 | 0:01 | left")
-    .ends_with("    - 2, line 4: p.m. we all had [[left]].\n")
+test "a retake points to an all note once, at its first place, and ties go by the notes file" {
+  page = sheet_for("So no, no, no more.", "1 | 0:01 | more\n1 | all | no no\n1 | 0:02 | so [[no]]")
+  expect page == """
+    PICKUP SHEET
+    3 notes: 3 in 1 retake, 0 set aside.
+    Read each passage whole. Faulty words are [[marked]].
+
+    Throughout:
+
+      * [note 2] 1 | all | no no
+        2 places, in retake 1.
+
+    Retake 1 (manuscript line 1)
+
+        So [[no, no, no]] [[more]].
+
+      * [see note 2] "no no"
+      * [note 3] 0:02 "so [[no]]"
+      * [note 1] 0:01 "more"
+
+    """
+}
+
+test "a long list of retakes is given whole, and wrapped to the page" {
+  page = sheet_for("Go, go. ".repeat(40), "1 | all | go")
+  numbers = List.filled_by(40, index => "{index + 1}").join(", ")
+  expect on_one_line(page).contains("| go 80 places, in retakes {numbers}. Retake 1 ")
+  expect page.lines().all(row => row.size <= 76)
+}
+
+test "exceptions are listed and counted even if no retake is left" {
+  expect sheet_for("So\nlong.", "1 | except | so long\n* | all | long\n1 | except | long")
+    .starts_with("""
+      PICKUP SHEET
+      3 notes: 0 in 0 retakes, 2 exceptions, 1 set aside.
+
+      Throughout:
+
+        * [note 1] 1 | except | so long
+          Spared on manuscript line 1.
+
+        * [note 3] 1 | except | long
+          Spared on manuscript line 2.
+
+
+      SET ASIDE
+      """)
 }
 
 table Piece | text: Str {
@@ -105,6 +145,23 @@ test "each note is listed once, whatever its line and the manuscript hold" (
   for number in 1..lines.size + 1 { expect page.count("\n  * [note {number}] ") == 1 }
 }
 
+// --- Suggested quotes ---
+
+test "a long list of places is cut short, and counted" {
+  page = sheet_on("no ".repeat(9), ["no"])
+  expect page.contains("fit 9 places") and page.count("[[no]]") == 5
+  expect page.ends_with("    - and 4 more\n")
+}
+
+test "a listed place shows its breaks, and doesn't stop inside an abbreviation" {
+  expect sheet_for("# 1\nGo.\n# 2\nWe left at about 6 p.m. today.", "1 | 0:01 | we")
+    .ends_with("    - 2, line 4: 2 / [[We]] left at about 6\n")
+  expect sheet_for("# 1\nGo.\n# 2\nWe left at 6 p.m. today.", "1 | 0:01 | we")
+    .ends_with("    - 2, line 4: 2 / [[We]] left at 6 p.m.\n")
+  expect sheet_for("# 1\nGo.\n# 2\nAt 6 p.m. we all had left.", "1 | 0:01 | left")
+    .ends_with("    - 2, line 4: p.m. we all had [[left]].\n")
+}
+
 // Returns the quotes that the sheet suggests for its last note.
 fn suggestions(page: Str) -> List<Text> {
   page.split_text("\n    - ")
@@ -140,6 +197,8 @@ test "any suggested quote can be pasted back, and marks the same word" (fillers:
   expect quotes.size == 2
   expect on_one_line(sheet_on(manuscript, [quotes[0]])).contains("[[left]] now. * [note 1]")
 }
+
+// --- The manuscript's own square brackets ---
 
 // Punctuation as the manuscript has it, and as the sheet has to show it.
 table Brackets | written: Str | shown: Str {
@@ -207,51 +266,73 @@ test "a chapter's title and a note's own text keep their brackets" {
   expect page.ends_with("    1. ((Up)) [[now]]\n\n  * [note 1] 0:01 \"[[now]]\": not [[up]]\n")
 }
 
-test "a retake points to an all note once, at its first place, and ties go by the notes file" {
-  page = sheet_for("So no, no, no more.", "1 | 0:01 | more\n1 | all | no no\n1 | 0:02 | so [[no]]")
-  expect page == """
-    PICKUP SHEET
-    3 notes: 3 in 1 retake, 0 set aside.
-    Read each passage whole. Faulty words are [[marked]].
+// --- Whole sheets ---
 
-    Throughout:
-
-      * [note 2] 1 | all | no no
-        2 places, in retake 1.
-
-    Retake 1 (manuscript line 1)
-
-        So [[no, no, no]] [[more]].
-
-      * [see note 2] "no no"
-      * [note 3] 0:02 "so [[no]]"
-      * [note 1] 0:01 "more"
-
+test "a retake shows the manuscript's double brackets as round ones" with scenarios {
+  expect_sheet(
     """
+      Chapter 1
+
+      The screen said [[Level Up]] in gold. Then [[[Quest Done]]] flashed. A small [note] stayed.
+
+      """,
+    "1 | 0:03 | gold | click\n1 | 0:05 | Quest Done | too fast\n1 | 0:08 | stayed | plosive\n",
+    """
+      3 notes: 3 in 3 retakes, 0 set aside.
+
+
+      Chapter 1
+      =========
+
+      Retake 1 (manuscript line 3)
+
+          The screen said ((Level Up)) in [[gold]].
+
+        * [note 1] 0:03 "gold": click
+
+      Retake 2 (manuscript line 3)
+
+          Then ((([[Quest Done]]))) flashed.
+
+        * [note 2] 0:05 "Quest Done": too fast
+
+      Retake 3 (manuscript line 3)
+
+          A small [note] [[stayed]].
+
+        * [note 3] 0:08 "stayed": plosive
+
+      """,
+  )
 }
 
-test "a long list of retakes is given whole, and wrapped to the page" {
-  page = sheet_for("Go, go. ".repeat(40), "1 | all | go")
-  numbers = List.filled_by(40, index => "{index + 1}").join(", ")
-  expect on_one_line(page).contains("| go 80 places, in retakes {numbers}. Retake 1 ")
-  expect page.lines().all(row => row.size <= 76)
-}
-
-test "exceptions are listed and counted even if no retake is left" {
-  expect sheet_for("So\nlong.", "1 | except | so long\n* | all | long\n1 | except | long")
-    .starts_with("""
-      PICKUP SHEET
-      3 notes: 0 in 0 retakes, 2 exceptions, 1 set aside.
-
-      Throughout:
-
-        * [note 1] 1 | except | so long
-          Spared on manuscript line 1.
-
-        * [note 3] 1 | except | long
-          Spared on manuscript line 2.
+test "a suggested quote shows double brackets as round, and can be pasted back" with scenarios {
+  expect_sheet(
+    "Chapter 1\n\nIt said [[Level Up]] in gold. Then it said [[Quest Done]] in gold.\n",
+    "1 | 0:03 | gold | click\n1 | 0:07 | said ((Quest Done)) in [[gold]]. | plosive\n",
+    """
+      2 notes: 1 in 1 retake, 1 set aside.
 
 
-      SET ASIDE
-      """)
+      Chapter 1
+      =========
+
+      Retake 1 (manuscript line 3)
+
+          Then it said ((Quest Done)) in [[gold]].
+
+        * [note 2] 0:07 "said ((Quest Done)) in [[gold]].": plosive
+
+
+      SET ASIDE: for a person to resolve
+      ==================================
+
+        * [note 1] 1 | 0:03 | gold | click
+          These words fit 2 places. Quote more, to choose one:
+          - Chapter 1, line 3: said ((Level Up)) in [[gold]]. Then it said ((Quest
+          - Chapter 1, line 3: said ((Quest Done)) in [[gold]].
+
+      """,
+    exit_code: 1,
+  )
 }
