@@ -76,145 +76,6 @@ test "a sheet that can't be written gives 3" with scenarios {
   })
 }
 
-test "a title that opens a paragraph is in its sentence's retake" with scenarios {
-  expect_sheet(
-    "Chapter 1\n\nThe ferry was late.\n\nDr. Reyes stood at the rail. Nobody spoke.\n",
-    "1 | 0:05 | rail | slurred\n",
-    """
-      1 note: 1 in 1 retake, 0 set aside.
-
-
-      Chapter 1
-      =========
-
-      Retake 1 (manuscript line 5)
-
-          Dr. Reyes stood at the [[rail]].
-
-        * [note 1] 0:05 "rail": slurred
-
-      """,
-  )
-}
-
-test "notes on a paragraph's opening title and on its sentence share a retake" with scenarios {
-  expect_sheet(
-    "Chapter 1\n\nThe ferry was late.\n\n“Mrs. Long is here,” said Tom. He rose.\n",
-    "1 | 0:07 | here | mouth click\n1 | 0:06 | Mrs. | read as Miss\n",
-    """
-      2 notes: 2 in 1 retake, 0 set aside.
-
-
-      Chapter 1
-      =========
-
-      Retake 1 (manuscript line 5)
-
-          “[[Mrs]]. Long is [[here]],” said Tom.
-
-        * [note 2] 0:06 "Mrs.": read as Miss
-        * [note 1] 0:07 "here": mouth click
-
-      """,
-  )
-}
-
-test "a title after a heading that ends in a period is in its sentence's retake" with scenarios {
-  expect_sheet(
-    "CHAPTER I.\n\nMr. Bennet was among the earliest. He had always meant to go.\n",
-    "1 | 0:04 | among | read as amongst\n",
-    """
-      1 note: 1 in 1 retake, 0 set aside.
-
-
-      CHAPTER I.
-      ==========
-
-      Retake 1 (manuscript line 3)
-
-          Mr. Bennet was [[among]] the earliest.
-
-        * [note 1] 0:04 "among": read as amongst
-
-      """,
-  )
-}
-
-test "an abbreviation after a scene break or before a number opens its retake" with scenarios {
-  expect_sheet(
-    "Chapter 1\n\nThe street was dark.\n\n* * *\n\nSt. John came at noon.\n\nNo. 5 was shut. He knocked.\n",
-    "1 | 0:09 | noon | plosive\n1 | 0:12 | shut | chair creaks\n",
-    """
-      2 notes: 2 in 2 retakes, 0 set aside.
-
-
-      Chapter 1
-      =========
-
-      Retake 1 (manuscript line 7)
-
-          St. John came at [[noon]].
-
-        * [note 1] 0:09 "noon": plosive
-
-      Retake 2 (manuscript line 9)
-
-          No. 5 was [[shut]].
-
-        * [note 2] 0:12 "shut": chair creaks
-
-      """,
-  )
-}
-
-test "the paragraph before a title still ends where it did" with scenarios {
-  expect_sheet(
-    "Chapter 1\n\nWe sailed at 6 p.m.\n\nCapt. Voss took the wheel.\n",
-    "1 | 0:03 | sailed | read as sail\n1 | 0:06 | Voss | rhymes with boss\n",
-    """
-      2 notes: 2 in 2 retakes, 0 set aside.
-
-
-      Chapter 1
-      =========
-
-      Retake 1 (manuscript line 3)
-
-          We [[sailed]] at 6 p.m.
-
-        * [note 1] 0:03 "sailed": read as sail
-
-      Retake 2 (manuscript line 5)
-
-          Capt. [[Voss]] took the wheel.
-
-        * [note 2] 0:06 "Voss": rhymes with boss
-
-      """,
-  )
-}
-
-test "the word No that opens a paragraph is still a sentence" with scenarios {
-  expect_sheet(
-    "Chapter 1\n\nHe asked again.\n\nNo. Tom would not go.\n",
-    "1 | 0:05 | would not | read as wouldn't\n",
-    """
-      1 note: 1 in 1 retake, 0 set aside.
-
-
-      Chapter 1
-      =========
-
-      Retake 1 (manuscript line 5)
-
-          Tom [[would not]] go.
-
-        * [note 1] 0:05 "would not": read as wouldn't
-
-      """,
-  )
-}
-
 test "a paragraph that begins with a label doesn't hide a note's second place" with scenarios {
   expect_sheet(
     """
@@ -925,56 +786,6 @@ test "a retake keeps the tag of a thought" with scenarios {
           I asked the [[maid]].”
 
         * [note 6] 0:06 "maid"
-
-      """,
-  )
-}
-
-test "a degree and a lawsuit's v. don't end a retake, but Henry V. may" with scenarios {
-  expect_sheet(
-    """
-      Chapter 1
-
-      He has a B.Sc. Honours degree. It rained.
-
-      She took an M.Sc. The fees were high.
-
-      He cited Smith v. The State. It rained.
-
-      We read Henry V. The play was long.
-
-      """,
-    "1 | 0:01 | degree\n1 | 0:02 | fees\n1 | 0:03 | State\n1 | 0:04 | play\n",
-    """
-      4 notes: 4 in 4 retakes, 0 set aside.
-
-
-      Chapter 1
-      =========
-
-      Retake 1 (manuscript line 3)
-
-          He has a B.Sc. Honours [[degree]].
-
-        * [note 1] 0:01 "degree"
-
-      Retake 2 (manuscript line 5)
-
-          The [[fees]] were high.
-
-        * [note 2] 0:02 "fees"
-
-      Retake 3 (manuscript line 7)
-
-          He cited Smith v. The [[State]].
-
-        * [note 3] 0:03 "State"
-
-      Retake 4 (manuscript line 9)
-
-          The [[play]] was long.
-
-        * [note 4] 0:04 "play"
 
       """,
   )

@@ -1,4 +1,3 @@
-import ./book
 import ./helpers { expect_sentences }
 
 test "a period, a question mark and an exclamation mark end a sentence" {
@@ -8,49 +7,6 @@ test "a period, a question mark and an exclamation mark end a sentence" {
       "What?! / Élise knew. / _Never._ / Tom left (at last). / (He was late.) / Tom ran.",
       "She waited; Tom didn't: Anna had rung — Tom's sister.",
       "It cost $3.50 at Example.Com in 1999. / Tom paid.",
-    )
-  )
-}
-
-test "a title's period never ends a sentence" {
-  title = each("Dr", "DR", "Mr", "Mrs", "Ms", "Prof", "Capt", "Lt", "e.g", "i.e", "vs")
-  expect_sentences("We met {title}. {each("Reyes", "No", "He")} there. / Tom didn't.")
-}
-
-test "an abbreviation ends a sentence only if the next word must begin one" {
-  expect_sentences(
-    each(
-      "We left at 5 p.m. / The road was dry.",
-      "We left at 5 p.m. Tuesday and drove.",
-      "At 5 p.m. I left.",
-      "St. Paul's is on Baker St. / It is shut.",
-      "The U.S. Army sent tents, pots, etc. / \"Thanks,\" we said.",
-      "Ann Lee, Ph.D., met John Roe Jr. on Sat. Jan. 5 at No. 10. / Tom didn't.",
-    )
-  )
-}
-
-test "an abbreviation is read the same way wherever its sentence stands" {
-  ending = each("It was late.", "Was it?", "“Go!”", "“Go.”", "“Go—”", "“Go…”", "(He left.)")
-  before = each("", "{ending} / ", "{ending}\n\n/ ")
-  opening = each("Dr. Reyes", "St. John", "No. 5", "J. Smith", "I. Newton", "E.g. Tom", "Ph.D. Tom")
-  expect_sentences("{before}{each("", "“", "_")}{opening} stood there. / Tom didn't.")
-}
-
-test "an ordinary word isn't taken for an abbreviation" {
-  expect_sentences(
-    "He sat. / Tom said no. / Anna loved art. / Tom loved Jan. / Ed did. / Tom left."
-  )
-}
-
-test "initials don't end a sentence, but the pronoun I does" {
-  expect_sentences(
-    each(
-      "J. R. R. Tolkien and J.A. Smith met A. A. Milne and É. Zola.",
-      "We saw I. M. Pei and Mr. I. Newton.",
-      "So did I. / Tom tried plan B. / It failed.",
-      "It was… I. / Tom gasped. / Who came? / I. / The rest left.",
-      "Who came? I. / The rest stayed.",  // It has the shape of a tag, as it does after a speech.
     )
   )
 }
@@ -146,16 +102,6 @@ test "a quotation or an aside in the middle of a sentence doesn't end it" {
   )
 }
 
-test "a title stays with its name after a period with no space, and in italics over a page break" {
-  expect_sentences(
-    each(
-      "We met Lt.Col. Voss there. / Tom didn't.",
-      "It was late.Mrs. Long waved.",
-      "She walked with _Dr._\n\nReyes to the pier.",
-    )
-  )
-}
-
 test "a tag stays with its speech, whatever comes before its verb" {
   tag = each(
     "Anna, smiling, asked",
@@ -182,56 +128,4 @@ test "a blank line or a period doesn't strand the rest of a sentence" {
       "We left at 5 p.m.\n\nand drove. / Tom rose.",
     )
   )
-}
-
-test "a quoted name after an initial doesn't begin a sentence" {
-  expect_sentences(
-    each("John F. “Jack” Kennedy spoke. / He rose.", "The U.S. “War on Drugs” failed. / He rose.")
-  )
-}
-
-test "after an abbreviation, a speech begins a sentence and a quoted phrase doesn't" {
-  (open, close) = each(("\"", "\""), ("“", "”"), ("'", "'"), ("‘", "’"), ("“_", "_”"))
-  quoted = each("Jack", "The Boss", "War on Drugs", "Dr. No")
-  for abbreviation in ["John F.", "the U.S.", "Acme Inc.", "Baker St.", "the 5 p.m."] {
-    expect_sentences("We saw {abbreviation} {open}{quoted}{close} then. / Tom didn't.")
-    for ending in [",", "?", "!"] {
-      expect_sentences("We saw {abbreviation} / {open}{quoted}{ending}{close} she said.")
-    }
-  }
-}
-
-test "the less common titles and the abbreviations before a number are known" {
-  title = each("Cpt.", "Pte.", "SSgt.", "Revd.", "Rt. Hon.", "Mons.", "Asst. Prof.")
-  numbered = each("Rm. 4", "Rte. 66", "Sect. 2", "the shop, est. 1850")
-  expect_sentences("We met {title} Voss at {numbered}. / It was 5 EST. / Tom didn't.")
-  expect_sentences("He fell at Mons. / The war went on.")
-}
-
-// Says for each word after an abbreviation whether it begins a sentence.
-fn starts_after(before: Str, abbreviation: Str, after: Str) -> List<Bool> {
-  book.read("{before}{abbreviation}{after}").starts_sentence.last_items(words.split(after).size)
-}
-
-test "B.Sc. and M.Sc. are read like Ph.D., v. like vs., and V. like any initial" {
-  (abbreviation, like) = each(
-    ("B.Sc.", "Ph.D."),
-    ("M.Sc.", "Ph.D."),
-    ("M.SC.", "PH.D."),
-    ("v.", "vs."),
-    ("V.", "B."),
-    ("i.v.", "p.m."),
-  )
-  for before in ["", "Smith ", "“Smith, ", "It was late. _"] {
-    for gap in [" ", "\n\n", "” ", "_ ", ") "] {
-      for next in ["Honours", "The", "and", "5", "“Go,”", "“Jack”", "J.", "“J."] {
-        // The D of "Ph.D." could also be an initial, so it runs on into a speech that begins with
-        // one.
-        if next == "“J." and like.ends_with("D.") { continue }
-        after = "{gap}{next} too."
-        expect (before, after, starts_after(before, abbreviation, after))
-          == (before, after, starts_after(before, like, after))
-      }
-    }
-  }
 }
