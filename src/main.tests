@@ -265,89 +265,6 @@ test "a heading that reads like prose needs its mark" with scenarios {
   )
 }
 
-test "a retake keeps a tag in a tense of several words" with scenarios {
-  expect_sheet(
-    """
-      Chapter 1
-
-      “Why?” Tom would ask. It rained.
-
-      “When?” I’d ask. It rained.
-
-      “Stop!” Anna used to shout. It rained.
-
-      “Who?” Tom has asked. It rained.
-
-      “How?” Mother would always say. It rained.
-
-      “Where?” Tom would say nothing. It rained.
-
-      “Go!” Tom would not go. It rained.
-
-      """,
-    """
-      1 | 0:10 | Why | flat
-      1 | 0:11 | When | flat
-      1 | 0:12 | Stop | flat
-      1 | 0:13 | Who | flat
-      1 | 0:14 | Mother | flat
-      1 | 0:15 | Where | flat
-      1 | 0:16 | not | flat
-
-      """,
-    """
-      7 notes: 7 in 7 retakes, 0 set aside.
-
-
-      Chapter 1
-      =========
-
-      Retake 1 (manuscript line 3)
-
-          “[[Why]]?” Tom would ask.
-
-        * [note 1] 0:10 "Why": flat
-
-      Retake 2 (manuscript line 5)
-
-          “[[When]]?” I’d ask.
-
-        * [note 2] 0:11 "When": flat
-
-      Retake 3 (manuscript line 7)
-
-          “[[Stop]]!” Anna used to shout.
-
-        * [note 3] 0:12 "Stop": flat
-
-      Retake 4 (manuscript line 9)
-
-          “[[Who]]?” Tom has asked.
-
-        * [note 4] 0:13 "Who": flat
-
-      Retake 5 (manuscript line 11)
-
-          “How?” [[Mother]] would always say.
-
-        * [note 5] 0:14 "Mother": flat
-
-      Retake 6 (manuscript line 13)
-
-          “[[Where]]?”
-
-        * [note 6] 0:15 "Where": flat
-
-      Retake 7 (manuscript line 15)
-
-          Tom would [[not]] go.
-
-        * [note 7] 0:16 "not": flat
-
-      """,
-  )
-}
-
 test "a subheading doesn't hide a note's second place" with scenarios {
   expect_sheet(
     "Chapter 1\n\nTom ran.\n\n## Noon\n\nTom sat.\n",
@@ -712,80 +629,6 @@ test "prose with a comma or brackets after a label stays in its chapter" with sc
           [[Tom]] swam.
 
         * [note 2] 0:05 "Tom"
-
-      """,
-  )
-}
-
-test "a retake keeps the tag of a thought" with scenarios {
-  expect_sheet(
-    """
-      Chapter 1
-
-      _Why me?_ I asked myself. It rained.
-
-      *Not again!* I thought to myself. It rained.
-
-      Where now? Anna asked herself. It rained.
-
-      —When? Anna asked with a frown. It rained.
-
-      _Who?_ Anna opened the door.
-
-      “Is he in? I asked the maid.”
-
-      """,
-    """
-      1 | 0:01 | Why
-      1 | 0:02 | again
-      1 | 0:03 | herself
-      1 | 0:04 | When
-      1 | 0:05 | Who
-      1 | 0:06 | maid
-
-      """,
-    """
-      6 notes: 6 in 6 retakes, 0 set aside.
-
-
-      Chapter 1
-      =========
-
-      Retake 1 (manuscript line 3)
-
-          _[[Why]] me?_ I asked myself.
-
-        * [note 1] 0:01 "Why"
-
-      Retake 2 (manuscript line 5)
-
-          *Not [[again]]!* I thought to myself.
-
-        * [note 2] 0:02 "again"
-
-      Retake 3 (manuscript line 7)
-
-          Where now? Anna asked [[herself]].
-
-        * [note 3] 0:03 "herself"
-
-      Retake 4 (manuscript line 9)
-
-          —[[When]]? Anna asked with a frown.
-
-        * [note 4] 0:04 "When"
-
-      Retake 5 (manuscript line 11)
-
-          _[[Who]]?_
-
-        * [note 5] 0:05 "Who"
-
-      Retake 6 (manuscript line 13)
-
-          I asked the [[maid]].”
-
-        * [note 6] 0:06 "maid"
 
       """,
   )

@@ -1,6 +1,57 @@
-// Puts drawn speeches and tags in a manuscript, and expects the sentences that a reader would hear.
+// Whether a speech, or a question without quotes, stays in one sentence with its tag.
+import server/scenarios
 import ./book
-import ./helpers { expect_sentences }
+import ./helpers { expect_sentences, expect_sheet }
+
+// --- A speech and its tag ---
+
+test "speech and its tag are one sentence" {
+  (open, close) = each(("\"", "\""), ("“", "”"), ("'", "'"), ("‘", "’"))
+  tag = each(
+    "she asked",
+    "asked Anna",
+    "Anna asked",
+    "I asked him",
+    "I ask",
+    "Lady Catherine interposed",
+    "Anna wheedled softly",
+    "Mrs. Long's niece wanted to know",
+    "Anna cut in",
+    "She asked softly",
+    "She asked him",
+    "Dr. Reyes demanded of the nurse",
+    "Mrs. van der Berg finally shouted, rising",
+    "Anna's little brother said",
+    "Mary-Jane and J. Smith had cried",
+  )
+
+  expect_sentences(
+    "Tom sat. / {open}Is it you{each("?", "!", "?!", "…", "—", ",")}{close} {tag}. / He rose."
+  )
+}
+
+test "a tag stays with its speech, whatever comes before its verb" {
+  tag = each(
+    "Anna, smiling, asked",
+    "Anna herself asked",
+    "Anna and her brother asked",
+    "Can asked the driver",
+    "So-yeon asked the driver",
+  )
+
+  expect_sentences("“Where to?” {tag}. / Tom rose.")
+}
+
+test "a speech can hold several sentences, and be split by its tag" {
+  expect_sentences(
+    each(
+      `"Stop. / Who's there?" she asked. / "Tom?"`,
+      `"If you go," Anna said, "I go." / Tom nodded.`,
+      `"Did he say 'why?'" Anna asked. / "Did you get 'em?" / Tom nodded.`,
+      `"Why?" / She said, "Because."`,
+    )
+  )
+}
 
 table Lead  | text: Str {
   nothing   | ""
@@ -140,6 +191,27 @@ test "every listed verb and phrase makes a tag" {
   for verb in plain_verbs { expect_sentences("“Why?” I {verb} at once. / Tom rose.") }
 }
 
+// --- Sentences that aren't tags ---
+
+test "speech ends its sentence if what follows isn't a tag" {
+  next = each(
+    "She turned away.",
+    "Anna turned away.",
+    "I left.",
+    "Anna shrugged.",
+    "Anna opened the door.",
+    "Anna cut into the cake.",
+    "He laughed.",
+    "Tom said nothing.",
+    "He asked for the bill.",
+    "Anna turned and said so.",
+    "Anna left. / Tom asked why.",
+    "\"Anna asked.\"",
+  )
+
+  expect_sentences("\"Is it you{each("?", "!", "…", "—", ".")}\" / {next}")
+}
+
 test "a speech doesn't take an action for its tag" (drawn: Tagged) {
   if drawn.ending is :comma or drawn.speaker is :pronoun | :noun { return }
   spoken = "{drawn.quotes.open}{drawn.speech.text}{drawn.ending.text}{drawn.quotes.close}"
@@ -161,6 +233,18 @@ test "a sentence that only opens like a name or an aside isn't a tag" {
   )
 
   expect_sentences("“Why?” / {next}")
+}
+
+test "a verb of speech isn't a tag where it's a noun or is done to someone" {
+  next = each("Tom’s questions hung there.", "Anna was asked to leave.", "The screams stopped.")
+  expect_sentences("“Why?” / {next}")
+}
+
+// --- Tenses ---
+
+test "a tag in the present tense stays with its speech" {
+  tag = each("Anna growls", "I blurt out", "Anna is asking", "Anna shoots back")
+  expect_sentences("“Why?” {tag}. / Tom rises.")
 }
 
 // A verb for each way that English spells its forms.
@@ -319,7 +403,7 @@ test "a verb after 's isn't taken for a noun because of the name that follows it
   expect_sentences("“Why?” Tom’s asking {each("Ted", "Will")}. / Anna rose.")
 }
 
-test "a question doesn't run on into a sentence that only begins as such a tag does" {
+test "a question doesn't run on into a sentence that only begins as a tag in some tense does" {
   next = each(
     "Tom would not go.",
     "Tom will leave.",
@@ -344,9 +428,16 @@ test "what a speaker says that they'll do isn't a tag" {
   expect_sentences(each("“Is he in? / I’ll ask.”", "“Stop! / I’d ask him. / Wait here.”"))
 }
 
-test "a verb of speech isn't a tag where it's a noun or is done to someone" {
-  next = each("Tom’s questions hung there.", "Anna was asked to leave.", "The screams stopped.")
-  expect_sentences("“Why?” / {next}")
+// --- A tag after a blank line or a period ---
+
+test "a blank line or a period doesn't part a speech from its tag" {
+  expect_sentences(
+    each(
+      "“Why?”\n\nAnna asked. / Tom rose.",
+      "“Go.”\n\nshe said. / Tom rose.",
+      "“Go.” Anna said softly. / Tom rose.",
+    )
+  )
 }
 
 test "a tag that can't be a sentence stays with its speech, over a blank line or a period" (
@@ -362,6 +453,14 @@ test "a tag that can't be a sentence stays with its speech, over a blank line or
 test "a paragraph that can stand by itself isn't a tag" {
   next = each("Anna agreed.", "Anna asked again.", "Anna said nothing.", "Anna said, “Because.”")
   expect_sentences("“Go{each("?", ".")}”\n\n/ {next}")
+}
+
+// --- Questions and cries without quotes ---
+
+test "a thought keeps its tag" {
+  expect_sentences(
+    "Where was he? Anna wondered. / _Why?_ I thought. / Who knew? Tom asked a nurse."
+  )
 }
 
 // The ways to write a question or a cry with no quotes.
@@ -461,4 +560,163 @@ test "inside a speech, a question doesn't take what the speaker says next for it
       expect_sentences("{lead}{quotes.open}{question}? / I asked the maid.{quotes.close}")
     }
   }
+}
+
+// --- Whole sheets ---
+
+test "a retake keeps a tag in a tense of several words" with scenarios {
+  expect_sheet(
+    """
+      Chapter 1
+
+      “Why?” Tom would ask. It rained.
+
+      “When?” I’d ask. It rained.
+
+      “Stop!” Anna used to shout. It rained.
+
+      “Who?” Tom has asked. It rained.
+
+      “How?” Mother would always say. It rained.
+
+      “Where?” Tom would say nothing. It rained.
+
+      “Go!” Tom would not go. It rained.
+
+      """,
+    """
+      1 | 0:10 | Why | flat
+      1 | 0:11 | When | flat
+      1 | 0:12 | Stop | flat
+      1 | 0:13 | Who | flat
+      1 | 0:14 | Mother | flat
+      1 | 0:15 | Where | flat
+      1 | 0:16 | not | flat
+
+      """,
+    """
+      7 notes: 7 in 7 retakes, 0 set aside.
+
+
+      Chapter 1
+      =========
+
+      Retake 1 (manuscript line 3)
+
+          “[[Why]]?” Tom would ask.
+
+        * [note 1] 0:10 "Why": flat
+
+      Retake 2 (manuscript line 5)
+
+          “[[When]]?” I’d ask.
+
+        * [note 2] 0:11 "When": flat
+
+      Retake 3 (manuscript line 7)
+
+          “[[Stop]]!” Anna used to shout.
+
+        * [note 3] 0:12 "Stop": flat
+
+      Retake 4 (manuscript line 9)
+
+          “[[Who]]?” Tom has asked.
+
+        * [note 4] 0:13 "Who": flat
+
+      Retake 5 (manuscript line 11)
+
+          “How?” [[Mother]] would always say.
+
+        * [note 5] 0:14 "Mother": flat
+
+      Retake 6 (manuscript line 13)
+
+          “[[Where]]?”
+
+        * [note 6] 0:15 "Where": flat
+
+      Retake 7 (manuscript line 15)
+
+          Tom would [[not]] go.
+
+        * [note 7] 0:16 "not": flat
+
+      """,
+  )
+}
+
+test "a retake keeps the tag of a thought" with scenarios {
+  expect_sheet(
+    """
+      Chapter 1
+
+      _Why me?_ I asked myself. It rained.
+
+      *Not again!* I thought to myself. It rained.
+
+      Where now? Anna asked herself. It rained.
+
+      —When? Anna asked with a frown. It rained.
+
+      _Who?_ Anna opened the door.
+
+      “Is he in? I asked the maid.”
+
+      """,
+    """
+      1 | 0:01 | Why
+      1 | 0:02 | again
+      1 | 0:03 | herself
+      1 | 0:04 | When
+      1 | 0:05 | Who
+      1 | 0:06 | maid
+
+      """,
+    """
+      6 notes: 6 in 6 retakes, 0 set aside.
+
+
+      Chapter 1
+      =========
+
+      Retake 1 (manuscript line 3)
+
+          _[[Why]] me?_ I asked myself.
+
+        * [note 1] 0:01 "Why"
+
+      Retake 2 (manuscript line 5)
+
+          *Not [[again]]!* I thought to myself.
+
+        * [note 2] 0:02 "again"
+
+      Retake 3 (manuscript line 7)
+
+          Where now? Anna asked [[herself]].
+
+        * [note 3] 0:03 "herself"
+
+      Retake 4 (manuscript line 9)
+
+          —[[When]]? Anna asked with a frown.
+
+        * [note 4] 0:04 "When"
+
+      Retake 5 (manuscript line 11)
+
+          _[[Who]]?_
+
+        * [note 5] 0:05 "Who"
+
+      Retake 6 (manuscript line 13)
+
+          I asked the [[maid]].”
+
+        * [note 6] 0:06 "maid"
+
+      """,
+  )
 }
