@@ -1,7 +1,7 @@
 // Where a sentence ends after a title, an initial or another abbreviation.
 import server/scenarios
 import ./book
-import ./helpers { expect_sentences, expect_sheet }
+import ./helpers { Marks, Token, expect_sentences, expect_sheet, spell }
 
 // --- Titles ---
 
@@ -25,6 +25,40 @@ test "the less common titles and the abbreviations before a number are known" {
   numbered = each("Rm. 4", "Rte. 66", "Sect. 2", "the shop, est. 1850")
   expect_sentences("We met {title} Voss at {numbered}. / It was 5 EST. / Tom didn't.")
   expect_sentences("He fell at Mons. / The war went on.")
+}
+
+table Title | text: Str {
+  plain     | "Dr."
+  capitals  | "MRS."
+  italic    | "_Capt._"
+  bold      | "**Mr**."
+  quoted    | "“Ms."
+  doubled   | "Lt.Col."
+}
+
+table Gap    | text: Str {
+  space      | " "
+  no_break   | "\u{a0}"
+  line_break | "\n"
+  blank_line | "\n\n"
+}
+
+test "no sentence begins between a title and a name, whatever is around them" (
+  earlier: List<(Token, Marks, Gap?)>,
+  name: (Token, Marks),
+) {
+  before = earlier.map(((token, marks, gap)) => "{spell(token, marks)}{gap?.text else ""}").join("")
+
+  // Letters that run straight into a title would make it another word.
+  apart = if earlier.last() is some((_, :bare, none)) { "-" } else { "" }
+  for title in Title.all {
+    for gap in Gap.all {
+      starts =
+        book.read("{before}{apart}{title.text}{gap.text}{spell(name.0, name.1)}").starts_sentence
+      at = words.split("{before}{apart}{title.text}").size
+      expect (title, gap, starts[at]) == (title, gap, false)
+    }
+  }
 }
 
 // --- Other abbreviations and initials ---

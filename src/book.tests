@@ -1,3 +1,5 @@
+import ./helpers { Marks, Token, spell }
+
 fn titles(chapters: [Chapter]) -> List<Text> { chapters.map(chapter => Text(chapter.title())) }
 fn titles_in(manuscript: Str) -> List<Text> { titles(read(manuscript).chapters) }
 
@@ -92,107 +94,6 @@ test "a numbered chapter holds the same subheadings, with its # or without" (bel
     plain = read("{heading}\n{text}").chapters.map(chapter => chapter.span)
     expect plain == read("# {heading}\n{text}").chapters.map(chapter => chapter.span)
     expect plain[0].end == words.keys(heading).size + held.sum(line => words.keys(line.text).size)
-  }
-}
-
-// A word of each kind that bears on where a sentence ends.
-table Token     | text: Str {
-  name          | "Reyes"
-  starter       | "The"
-  verb          | "asked"
-  title         | "Dr"
-  may_end       | "St"
-  before_number | "No"
-  number        | "5"
-  initial       | "E"
-  pronoun       | "I"
-  dotted        | "Ph.D"
-  letter        | "g"
-}
-
-table Marks | before: Str | after: Str {
-  period    | ""          | "."
-  bare      | ""          | ""
-  question  | ""          | "?"
-  ellipsis  | ""          | "…"
-  opens     | "“"         | "."
-  closes    | ""          | "!”"
-  aside     | "("         | ".)"
-}
-
-fn spell(token: Token, marks: Marks) -> Text { "{marks.before}{token.text}{marks.after}" }
-
-const finished_texts: List<Text> = [
-  "It was late.\n\n",
-  "Was it?\n\n",
-  "“Go.”\n\n",
-  "He wrote:\n\n",
-  "The Storm\n\n",
-  "We left at 6 p.m.\n\n",
-  "Try plan E.\n\n",
-  "So did I.\n\n",
-  "“Call the Dr.”\n\n",
-  "“Go on.\n\n",
-  "It was late.\n* * *\n",
-  "He saw Dr.\n\n* * *\n\n",
-  "Chapter 1\n\n",
-  "CHAPTER I.\n\n",
-  "# Noon.\n",
-]
-
-// Expects a paragraph, and the text before it, each to be divided as it is by itself.
-fn expect_divided_alike(parts: [(Token, Marks)]) {
-  paragraph = parts.map(((token, marks)) => spell(token, marks)).join(" ")
-  alone = read(paragraph)
-
-  // A word in lower case may carry on the sentence before, as after `"Why?"` and a page break.
-  may_carry_on = alone.words.first() is some(word) and word.is_lower_case()
-  for before in finished_texts {
-    earlier = read(before).starts_sentence
-    var found = read("{before}{paragraph}").starts_sentence
-    if may_carry_on { found[earlier.size] = true }
-    expect (before, found) == (before, earlier + alone.starts_sentence)
-  }
-}
-
-test "a paragraph is divided the same way after any finished text" (parts: List<(Token, Marks)>) {
-  expect_divided_alike(parts)
-}
-
-test "every way to open a paragraph is divided the same way after any finished text" {
-  expect_divided_alike([(each(Token.all), each(Marks.all)), (each(Token.all), :period)])
-}
-
-table Title | text: Str {
-  plain     | "Dr."
-  capitals  | "MRS."
-  italic    | "_Capt._"
-  bold      | "**Mr**."
-  quoted    | "“Ms."
-  doubled   | "Lt.Col."
-}
-
-table Gap    | text: Str {
-  space      | " "
-  no_break   | "\u{a0}"
-  line_break | "\n"
-  blank_line | "\n\n"
-}
-
-test "no sentence begins between a title and a name, whatever is around them" (
-  earlier: List<(Token, Marks, Gap?)>,
-  name: (Token, Marks),
-) {
-  before = earlier.map(((token, marks, gap)) => "{spell(token, marks)}{gap?.text else ""}").join("")
-
-  // Letters that run straight into a title would make it another word.
-  apart = if earlier.last() is some((_, :bare, none)) { "-" } else { "" }
-  for title in Title.all {
-    for gap in Gap.all {
-      starts = read("{before}{apart}{title.text}{gap.text}{spell(name.0, name.1)}").starts_sentence
-      at = words.split("{before}{apart}{title.text}").size
-      expect (title, gap, starts[at]) == (title, gap, false)
-    }
   }
 }
 

@@ -55,3 +55,30 @@ pub fn expect_sentences(marked: Str) {
 
   expect found.trim() == marked.split_text("\n\n").map(on_one_line).join("\n\n")
 }
+
+// A word of each kind that bears on where a sentence ends.
+pub table Token | text: Str {
+  name          | "Reyes"
+  starter       | "The"
+  verb          | "asked"
+  title         | "Dr"
+  may_end       | "St"
+  before_number | "No"
+  number        | "5"
+  initial       | "E"
+  pronoun       | "I"
+  dotted        | "Ph.D"
+  letter        | "g"
+}
+
+pub table Marks | before: Str | after: Str {
+  period        | ""          | "."
+  bare          | ""          | ""
+  question      | ""          | "?"
+  ellipsis      | ""          | "…"
+  opens         | "“"         | "."
+  closes        | ""          | "!”"
+  aside         | "("         | ".)"
+}
+
+pub fn spell(token: Token, marks: Marks) -> Text { "{marks.before}{token.text}{marks.after}" }

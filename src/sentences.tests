@@ -1,4 +1,6 @@
-import ./helpers { expect_sentences }
+// Where a sentence ends, apart from the rules in abbreviations.tests and speech_tags.tests.
+import ./book
+import ./helpers { Marks, Token, expect_sentences, spell }
 
 test "a period, a question mark and an exclamation mark end a sentence" {
   expect_sentences(
@@ -40,4 +42,47 @@ test "a quotation or an aside in the middle of a sentence doesn't end it" {
       `"It's 5 p.m." / Tom rose with _Dr_. Reyes.`,
     )
   )
+}
+
+// --- The text before a paragraph ---
+
+const finished_texts: List<Text> = [
+  "It was late.\n\n",
+  "Was it?\n\n",
+  "“Go.”\n\n",
+  "He wrote:\n\n",
+  "The Storm\n\n",
+  "We left at 6 p.m.\n\n",
+  "Try plan E.\n\n",
+  "So did I.\n\n",
+  "“Call the Dr.”\n\n",
+  "“Go on.\n\n",
+  "It was late.\n* * *\n",
+  "He saw Dr.\n\n* * *\n\n",
+  "Chapter 1\n\n",
+  "CHAPTER I.\n\n",
+  "# Noon.\n",
+]
+
+// Expects a paragraph, and the text before it, each to be divided as it is by itself.
+fn expect_divided_alike(parts: [(Token, Marks)]) {
+  paragraph = parts.map(((token, marks)) => spell(token, marks)).join(" ")
+  alone = book.read(paragraph)
+
+  // A word in lower case may carry on the sentence before, as after `"Why?"` and a page break.
+  may_carry_on = alone.words.first() is some(word) and word.is_lower_case()
+  for before in finished_texts {
+    earlier = book.read(before).starts_sentence
+    var found = book.read("{before}{paragraph}").starts_sentence
+    if may_carry_on { found[earlier.size] = true }
+    expect (before, found) == (before, earlier + alone.starts_sentence)
+  }
+}
+
+test "a paragraph is divided the same way after any finished text" (parts: List<(Token, Marks)>) {
+  expect_divided_alike(parts)
+}
+
+test "every way to open a paragraph is divided the same way after any finished text" {
+  expect_divided_alike([(each(Token.all), each(Marks.all)), (each(Token.all), :period)])
 }
