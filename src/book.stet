@@ -1,5 +1,6 @@
 // Reads a manuscript into one list of words, divided into chapters and sentences.
 import unicode
+import ./chapter_names
 import ./headings { Heading }
 import ./sentences
 import ./span { Span }
@@ -45,13 +46,13 @@ pub fn Book.chapters_named(self, text: Str) -> List<Chapter> {
   claim every chapter in result { @chapters.has(chapter) }
   claim every chapter in @chapters {
     if chapter.heading is some(heading) {
-      result.has(chapter) == heading.answers_to(headings.names_of(text))
+      result.has(chapter) == heading.answers_to(chapter_names.names_of(text))
     }
   }
 
   if not @has_headings() { return @chapters }
-  names = headings.names_of(text)
-  is_front = names.has(:number(0)) or names == headings.names_of(front_matter)
+  names = chapter_names.names_of(text)
+  is_front = names.has(:number(0)) or names == chapter_names.names_of(front_matter)
   @chapters.filter(chapter => if chapter.heading is some(heading) {
     heading.answers_to(names)
   } else {

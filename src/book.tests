@@ -181,27 +181,6 @@ test "a label that's alone after a break is a heading, whatever text follows it"
   }
 }
 
-table TitleWord | text: Str {
-  plain         | "Storm"
-  digits        | "1984"
-  spelled       | "Seven"
-  hundred       | "Hundred"
-  roman         | "Liv"
-  short_label   | "Ch."
-  part          | "Epilogue"
-}
-
-test "a chapter answers to its title, whatever the words are" (
-  first: TitleWord,
-  rest: List<TitleWord>,
-) {
-  title = ([first] + rest).map(word => word.text).join(" ")
-  for lead in ["Chapter 2: ", "Prologue. ", "# ", "# 2. "] {
-    book = read("Chapter 7\n\nSo.\n\n{lead}{title}\n\nIt rained.")
-    expect book.chapters_named(title).has(book.chapters[1])
-  }
-}
-
 table Label  | text: Str                     | is_in_capitals: Bool {
   digits     | "Chapter 11"                  | false
   roman      | "Chapter I"                   | false

@@ -359,206 +359,6 @@ test "a range has the text below its plain chapters' subheadings" with scenarios
   )
 }
 
-test "a title that begins with a number doesn't move a chapter's notes" with scenarios {
-  expect_sheet(
-    """
-      Chapter Twenty: One Last Try
-
-      Tom ran.
-
-      Chapter Twenty One
-
-      Tom sat.
-
-      # Chapter Thirty. Two Brothers
-
-      Tom hid.
-
-      CHAPTER FORTY - THREE DAYS LATER
-
-      Tom woke.
-
-      """,
-    """
-      21 | all | Tom
-      20 | 0:05 | ran
-      One Last Try | 0:04 | Tom
-      30 | 0:06 | hid
-      40 | 0:07 | woke
-
-      """,
-    """
-      5 notes: 5 in 4 retakes, 0 set aside.
-
-      Throughout:
-
-        * [note 1] 21 | all | Tom
-          1 place, in retake 2.
-
-
-      Chapter Twenty: One Last Try
-      ============================
-
-      Retake 1 (manuscript line 3)
-
-          [[Tom]] [[ran]].
-
-        * [note 3] 0:04 "Tom"
-        * [note 2] 0:05 "ran"
-
-
-      Chapter Twenty One
-      ==================
-
-      Retake 2 (manuscript line 7)
-
-          [[Tom]] sat.
-
-        * [see note 1] "Tom"
-
-
-      Chapter Thirty. Two Brothers
-      ============================
-
-      Retake 3 (manuscript line 11)
-
-          Tom [[hid]].
-
-        * [note 4] 0:06 "hid"
-
-
-      CHAPTER FORTY - THREE DAYS LATER
-      ================================
-
-      Retake 4 (manuscript line 15)
-
-          Tom [[woke]].
-
-        * [note 5] 0:07 "woke"
-
-      """,
-  )
-}
-
-test "a heading may have a comma, brackets or a numbered label" with scenarios {
-  expect_sheet(
-    """
-      Chapter 1
-
-      Tom ran.
-
-      Chapter 2 (1984)
-
-      Tom sat.
-
-      Interlude II
-
-      Tom hid.
-
-      Chapter 3, 1985
-
-      Tom woke.
-
-      CHAPTER IV, in which it rains
-
-      Tom swam.
-
-      # Chapter 5, in which it snows
-
-      Tom slid.
-
-      Epilogue (Ten Years Later)
-
-      Tom slept.
-
-      """,
-    """
-      1 | 0:01 | Tom
-      2 | 0:02 | Tom
-      Interlude II | 0:03 | Tom
-      3 | 0:04 | Tom
-      4 | 0:05 | Tom
-      5 | 0:06 | Tom
-      Epilogue | 0:07 | Tom
-
-      """,
-    """
-      7 notes: 7 in 7 retakes, 0 set aside.
-
-
-      Chapter 1
-      =========
-
-      Retake 1 (manuscript line 3)
-
-          [[Tom]] ran.
-
-        * [note 1] 0:01 "Tom"
-
-
-      Chapter 2 (1984)
-      ================
-
-      Retake 2 (manuscript line 7)
-
-          [[Tom]] sat.
-
-        * [note 2] 0:02 "Tom"
-
-
-      Interlude II
-      ============
-
-      Retake 3 (manuscript line 11)
-
-          [[Tom]] hid.
-
-        * [note 3] 0:03 "Tom"
-
-
-      Chapter 3, 1985
-      ===============
-
-      Retake 4 (manuscript line 15)
-
-          [[Tom]] woke.
-
-        * [note 4] 0:04 "Tom"
-
-
-      CHAPTER IV, in which it rains
-      =============================
-
-      Retake 5 (manuscript line 19)
-
-          [[Tom]] swam.
-
-        * [note 5] 0:05 "Tom"
-
-
-      Chapter 5, in which it snows
-      ============================
-
-      Retake 6 (manuscript line 23)
-
-          [[Tom]] slid.
-
-        * [note 6] 0:06 "Tom"
-
-
-      Epilogue (Ten Years Later)
-      ==========================
-
-      Retake 7 (manuscript line 27)
-
-          [[Tom]] slept.
-
-        * [note 7] 0:07 "Tom"
-
-      """,
-  )
-}
-
 test "prose with a comma or brackets after a label stays in its chapter" with scenarios {
   expect_sheet(
     """

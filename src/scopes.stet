@@ -1,6 +1,6 @@
 // Works out which chapters a note looks in.
 import ./book { Book, Chapter }
-import ./headings
+import ./chapter_names
 import ./notes { Mistake }
 import ./words
 
@@ -9,7 +9,7 @@ fn is_dotted_title(book: Book, text: Str) -> Bool {
   book.chapters.any(chapter => {
     chapter.heading is some(heading)
       and (heading.text.contains("..") or heading.text.contains("…"))
-      and heading.answers_to([headings.title_of(words.split(text))])
+      and heading.answers_to([chapter_names.title_of(words.split(text))])
   })
 }
 
