@@ -1,7 +1,7 @@
 // What the tests of several modules share.
 import unicode
 import server/scenarios { CommandResult, run_command, write_file }
-import ./book
+import ./book { Chapter }
 import ./main
 import ./notes
 import ./plan
@@ -82,3 +82,6 @@ pub table Marks | before: Str | after: Str {
 }
 
 pub fn spell(token: Token, marks: Marks) -> Text { "{marks.before}{token.text}{marks.after}" }
+
+pub fn titles(chapters: [Chapter]) -> List<Text> { chapters.map(chapter => Text(chapter.title())) }
+pub fn titles_in(manuscript: Str) -> List<Text> { titles(book.read(manuscript).chapters) }
