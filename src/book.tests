@@ -2,24 +2,10 @@
 import server/scenarios
 import ./helpers { expect_sheet, titles, titles_in }
 
-fn first_words(book: Book) -> List<Text> {
-  var found = List<Text>()
-  for at, word in book.words {
-    if book.starts_sentence[at] { found.push("{word.line}:{word.text}") }
-  }
-
-  found
-}
-
 test "headings divide the book, with or without blank lines" {
   lines: List<Text> = ["My Book", "Prologue", "It began.", "Chapter 1: The end", "Chapter 2", "So."]
   expect titles_in(lines.join(each("\n", "\n\n", "\r\n")))
     == ["Front matter", "Prologue", "Chapter 1: The end", "Chapter 2"]
-}
-
-test "a sentence runs over a line's end, but not over a heading or a scene break" {
-  book = read("# 1\nit rained\nAll day. We sat,\n* * *\nand Dr.\n# 2\n\n\nso on")
-  expect first_words(book) == ["1:1", "2:it", "3:We", "5:and", "6:2", "9:so"]
 }
 
 test "a name finds every chapter that has it" {

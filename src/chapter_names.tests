@@ -2,7 +2,9 @@
 import server/scenarios
 import ./book
 import ./headings
-import ./helpers { expect_sheet }
+import ./helpers { expect_sheet, lines_by_retake }
+import ./notes
+import ./plan
 
 fn answers_to(line: Str, chapter: Str) -> Bool {
   headings.read(line) is some(heading) and heading.answers_to(names_of(chapter))
@@ -76,7 +78,7 @@ test "a title in digits doesn't take the end of a number" {
   expect answers_to(line, "21") and not answers_to(line, "20")
 }
 
-test "a number ends at its title without the word Chapter too" {
+test "a number with no Chapter before it ends where its title begins" {
   line = "# Twenty{each(": ", ". ", "—", " - ")}One"
   expect answers_to(line, "20") and not answers_to(line, each("21", "Twenty-One"))
 }
@@ -129,6 +131,14 @@ test "a chapter answers to its title, whatever the words are" (
     whole = book.read("Chapter 7\n\nSo.\n\n{lead}{title}\n\nIt rained.")
     expect whole.chapters_named(title).has(whole.chapters[1])
   }
+}
+
+test "a note may name a chapter by a title that's a number" {
+  whole =
+    book.read("Chapter 2: Seven\n\nIt was dry.\n\nChapter 3: 1984\n\nSo.\n\nChapter 7\n\nDry.")
+  decided = plan.make(whole, notes.read("Seven | 0:01 | dry\n1984 | 0:01 | so"))
+  expect decided.set_aside.map(item => item.reason) is [:several_places(_, [_, _])]
+  expect lines_by_retake(decided) == [[2]]
 }
 
 // --- Whole sheets ---

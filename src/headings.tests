@@ -1,7 +1,9 @@
 // Whether a line is a heading or prose.
 import server/scenarios
 import ./book
-import ./helpers { Marks, Token, expect_sheet, spell, titles, titles_in }
+import ./helpers { Marks, Token, expect_sheet, lines_by_retake, spell, titles, titles_in }
+import ./notes
+import ./plan
 
 // --- A line by itself ---
 
@@ -126,12 +128,12 @@ test "front matter with a number or a bracketed title is a heading anywhere in t
   expect_read_as(each("Preface (to the second edition)", "Preface two"), is_heading: true)
 }
 
-test "a comma after the whole of a label makes it prose" {
+test "a comma after the whole of a label makes its line prose" {
   label = each(Label.all.filter(label => not label.is_in_capitals))
   expect_read_as("{label.text}, which Tom wrote for", is_heading: false)
 }
 
-test "a period at the end of a line makes it prose, unless it's a label's or a title's" {
+test "a line that ends in a period is prose, unless the period is a label's or a title's" {
   expect_read_as("Chapter 11. Tom left at {each("5 p.m.", "No. 5.", "Baker St.")}", false)
   expect_read_as(each("Chapter eleven.", "Dedication.", "Chapter 4. In which we meet Mr."), true)
 }
@@ -234,6 +236,19 @@ test "a label that's alone after a break is a heading, whatever text follows it"
 
 test "a subheading in lower case doesn't make prose of the heading above it" {
   expect titles_in("Chapter 1: Day\n## at noon\nHot.") == ["Chapter 1: Day"]
+}
+
+test "prose that looks like a heading doesn't hide a note's other place" {
+  prose =
+    each("He read Smith’s\nIntroduction. It was dull.", "Dedication. That was what he lacked.")
+  whole = book.read("Chapter 1\n\nThe door shut.\n\n{prose}\n\nThe door opened.")
+  decided = plan.make(whole, notes.read("1 | 9:00 | door"))
+  expect decided.set_aside.map(item => item.reason) is [:several_places(_, [_, _])]
+}
+
+test "a chapter that opens in lower case takes its notes" {
+  whole = book.read("Chapter 1\n\nIt rained.\n\nChapter 2\n…and then it was dry.")
+  expect lines_by_retake(plan.make(whole, notes.read("2 | 0:01 | dry\n1 | 0:01 | then"))) == [[1]]
 }
 
 // --- Whole sheets ---

@@ -4,7 +4,7 @@ import server/scenarios { CommandResult, run_command, write_file }
 import ./book { Chapter }
 import ./main
 import ./notes
-import ./plan
+import ./plan { Plan }
 import ./sheet
 
 // Returns the sheet for a manuscript and its notes, without running the command.
@@ -85,3 +85,8 @@ pub fn spell(token: Token, marks: Marks) -> Text { "{marks.before}{token.text}{m
 
 pub fn titles(chapters: [Chapter]) -> List<Text> { chapters.map(chapter => Text(chapter.title())) }
 pub fn titles_in(manuscript: Str) -> List<Text> { titles(book.read(manuscript).chapters) }
+
+// Returns the lines of the notes in each retake.
+pub fn lines_by_retake(decided: Plan) -> List<List<Int>> {
+  decided.retakes.map(retake => retake.pickups.map(pickup => pickup.note.line))
+}

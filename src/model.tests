@@ -480,7 +480,7 @@ test "the sheet matches a simple model" (
   expect_model_sheet(front, sections, remarks.map(remark => (remark, Role.timed)))
 }
 
-test "the sheet matches it with all notes and exceptions too" (
+test "the sheet matches the model with all notes and exceptions" (
   front: List<Sentence>,
   sections: List<Section>,
   remarks: List<(Remark, Role)>,
@@ -490,7 +490,7 @@ test "the sheet matches it with all notes and exceptions too" (
 
 // Drawn notes seldom meet, so these all begin their faults on one word, which the all note quotes
 // alone.
-test "the sheet matches it where the three kinds of note meet" (
+test "the sheet matches the model where the three kinds of note meet" (
   front: List<Sentence>,
   sections: List<Section>,
   remark: Remark,
@@ -506,7 +506,7 @@ test "the sheet matches it where the three kinds of note meet" (
   expect_model_sheet(front, sections, remarks)
 }
 
-test "the sheet matches it for each way that an exception can overlap an all note's place" {
+test "the sheet matches the model for each way that an exception overlaps an all note" {
   front = [Shape.endings, Shape.plain, Shape.titled].map(shape => {
     Sentence { gap: :space, shape, first: :bo, second: :cy, is_wrapped: true }
   })
@@ -524,7 +524,7 @@ test "the sheet matches it for each way that an exception can overlap an all not
   }
 }
 
-test "the sheet matches it for each choice of marked sentences and headings" {
+test "the sheet matches the model for each choice of marked sentences and headings" {
   sentence = Sentence {
     gap: each(Gap.all),
     shape: :plain,
@@ -554,7 +554,7 @@ test "the sheet matches it for each choice of marked sentences and headings" {
   for remarks in choices { expect_model_sheet(front, sections, remarks) }
 }
 
-test "the sheet matches it for each heading below each other" {
+test "the sheet matches the model for each heading below each other" {
   sentence = Sentence { gap: :space, shape: :plain, first: :bo, second: :cy, is_wrapped: false }
   sections = [each(Heading.all), each(Heading.all)].map(heading => {
     Section { heading, is_spaced: true, sentences: [sentence] }

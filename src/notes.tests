@@ -1,3 +1,5 @@
+// How a line of notes is read, or why it can't be.
+
 fn parse(text: Str) -> Mistake { Note { line: 1, text }.mistake() }
 
 test "every line is a note, but for blank ones and remarks" {

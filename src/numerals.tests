@@ -1,3 +1,4 @@
+// The ways to write a chapter's number.
 import ./words
 
 test "a number may be in digits, Roman numerals or words" {

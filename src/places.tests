@@ -1,3 +1,4 @@
+// Where a note's words fit, and which sentences are around them.
 import ./notes { Note }
 
 // Its sentences begin at words 0, 1, 3, 6, 8 and 9.

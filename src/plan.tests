@@ -1,14 +1,10 @@
 // What becomes of each note: a timed one, an `all` note or an exception.
 import server/scenarios
-import ./helpers { expect_sheet }
+import ./helpers { expect_sheet, lines_by_retake }
 
 const manuscript = "# 1\nIt rained. It poured. Tom ran.\n# 2\nThe sun rose."
 
 fn plan_for(file: Str) -> Plan { make(book.read(manuscript), notes.read(file)) }
-
-fn lines_by_retake(plan: Plan) -> List<List<Int>> {
-  plan.retakes.map(retake => retake.pickups.map(pickup => pickup.note.line))
-}
 
 test "notes are gathered into retakes in book order, whatever their times" {
   plan = plan_for("2 | 0:01 | sun\n1 | 0:01 | ran\n1 | 0:09 | rained\n1 | 0:05 | Tom")
@@ -30,27 +26,6 @@ test "a note without exactly one place is set aside, with the reason" {
     :not_found(_, []),
     :several_places(_, [1, 3]),
   ]
-}
-
-test "prose that looks like a heading doesn't hide a note's other place" {
-  prose =
-    each("He read Smith’s\nIntroduction. It was dull.", "Dedication. That was what he lacked.")
-  whole = book.read("Chapter 1\n\nThe door shut.\n\n{prose}\n\nThe door opened.")
-  plan = make(whole, notes.read("1 | 9:00 | door"))
-  expect plan.set_aside.map(item => item.reason) is [:several_places(_, [_, _])]
-}
-
-test "a chapter that opens in lower case takes its notes" {
-  whole = book.read("Chapter 1\n\nIt rained.\n\nChapter 2\n…and then it was dry.")
-  expect lines_by_retake(make(whole, notes.read("2 | 0:01 | dry\n1 | 0:01 | then"))) == [[1]]
-}
-
-test "a note may name a chapter by a title that's a number" {
-  whole =
-    book.read("Chapter 2: Seven\n\nIt was dry.\n\nChapter 3: 1984\n\nSo.\n\nChapter 7\n\nDry.")
-  plan = make(whole, notes.read("Seven | 0:01 | dry\n1984 | 0:01 | so"))
-  expect plan.set_aside.map(item => item.reason) is [:several_places(_, [_, _])]
-  expect lines_by_retake(plan) == [[2]]
 }
 
 test "an all note has a pickup at each place in its chapter, and is given once" {

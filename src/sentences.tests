@@ -1,5 +1,5 @@
 // Where a sentence ends, apart from the rules in abbreviations.tests and speech_tags.tests.
-import ./book
+import ./book { Book }
 import ./helpers { Marks, Token, expect_sentences, spell }
 
 test "a period, a question mark and an exclamation mark end a sentence" {
@@ -20,6 +20,20 @@ test "an ellipsis is a pause, unless a sentence must begin after it" {
 
 test "a list's numbers belong to their items" {
   expect_sentences("1. Boil it.\n\n/ 2. Count to 10. / Serve.")
+}
+
+fn first_words(whole: Book) -> List<Text> {
+  var found = List<Text>()
+  for at, word in whole.words {
+    if whole.starts_sentence[at] { found.push("{word.line}:{word.text}") }
+  }
+
+  found
+}
+
+test "a sentence runs over a line's end, but not over a heading or a scene break" {
+  whole = book.read("# 1\nit rained\nAll day. We sat,\n* * *\nand Dr.\n# 2\n\n\nso on")
+  expect first_words(whole) == ["1:1", "2:it", "3:We", "5:and", "6:2", "9:so"]
 }
 
 test "a blank line ends a sentence, unless it interrupts one" {

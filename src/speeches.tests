@@ -1,3 +1,5 @@
+// Which words of a paragraph are inside quotes.
+
 // Expects just the words in capitals to be in a speech.
 fn expect_spoken(paragraph: Str) {
   for word in words.split(paragraph) {
