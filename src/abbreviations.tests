@@ -336,3 +336,77 @@ test "a degree and a lawsuit's v. don't end a retake, but Henry V. may" with sce
       """,
   )
 }
+
+test "dotted forms and initials don't end a retake, but the pronoun I does" with scenarios {
+  expect_sheet(
+    """
+      Chapter 1
+
+      We met Lt.Col. Voss there. It rained.
+
+      Ask a friend, e.g. Tom. It rained.
+
+      We left at 5 p.m. Tuesday. It rained.
+
+      She has a Ph.D. The fees were high.
+
+      So did I. Tom stayed.
+
+      John F. “Jack” Hale spoke. It rained.
+
+      """,
+    """
+      1 | 0:01 | Voss
+      1 | 0:02 | friend
+      1 | 0:03 | left
+      1 | 0:04 | fees
+      1 | 0:05 | stayed
+      1 | 0:06 | spoke
+
+      """,
+    """
+      6 notes: 6 in 6 retakes, 0 set aside.
+
+
+      Chapter 1
+      =========
+
+      Retake 1 (manuscript line 3)
+
+          We met Lt.Col. [[Voss]] there.
+
+        * [note 1] 0:01 "Voss"
+
+      Retake 2 (manuscript line 5)
+
+          Ask a [[friend]], e.g. Tom.
+
+        * [note 2] 0:02 "friend"
+
+      Retake 3 (manuscript line 7)
+
+          We [[left]] at 5 p.m. Tuesday.
+
+        * [note 3] 0:03 "left"
+
+      Retake 4 (manuscript line 9)
+
+          The [[fees]] were high.
+
+        * [note 4] 0:04 "fees"
+
+      Retake 5 (manuscript line 11)
+
+          Tom [[stayed]].
+
+        * [note 5] 0:05 "stayed"
+
+      Retake 6 (manuscript line 13)
+
+          John F. “Jack” Hale [[spoke]].
+
+        * [note 6] 0:06 "spoke"
+
+      """,
+  )
+}

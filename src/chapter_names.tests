@@ -342,3 +342,92 @@ test "a heading may have a comma, brackets or a numbered label" with scenarios {
       """,
   )
 }
+
+test "a note may name a chapter by its number, its title or its whole heading" with scenarios {
+  expect_sheet(
+    """
+      # 2 (1984)
+
+      Tom hid.
+
+      Chapter 3, Once upon a Time
+
+      Tom woke.
+
+      Chapter Twenty: One
+
+      Tom ran.
+
+      Chapter Twenty-One
+
+      Tom sat.
+
+      # Learning C# ##
+
+      Tom read.
+
+      """,
+    """
+      Ch. II | 0:01 | Tom
+      Once upon a Time | 0:02 | Tom
+      Chapter Twenty: One | 0:03 | Tom
+      Chapter Twenty-One | 0:04 | Tom
+      Learning C# | 0:05 | Tom
+
+      """,
+    """
+      5 notes: 5 in 5 retakes, 0 set aside.
+
+
+      2 (1984)
+      ========
+
+      Retake 1 (manuscript line 3)
+
+          [[Tom]] hid.
+
+        * [note 1] 0:01 "Tom"
+
+
+      Chapter 3, Once upon a Time
+      ===========================
+
+      Retake 2 (manuscript line 7)
+
+          [[Tom]] woke.
+
+        * [note 2] 0:02 "Tom"
+
+
+      Chapter Twenty: One
+      ===================
+
+      Retake 3 (manuscript line 11)
+
+          [[Tom]] ran.
+
+        * [note 3] 0:03 "Tom"
+
+
+      Chapter Twenty-One
+      ==================
+
+      Retake 4 (manuscript line 15)
+
+          [[Tom]] sat.
+
+        * [note 4] 0:04 "Tom"
+
+
+      Learning C#
+      ===========
+
+      Retake 5 (manuscript line 19)
+
+          [[Tom]] read.
+
+        * [note 5] 0:05 "Tom"
+
+      """,
+  )
+}

@@ -516,3 +516,62 @@ test "prose with a comma or brackets after a label stays in its chapter" with sc
       """,
   )
 }
+
+test "a label in the middle of a sentence is prose, and one alone is a heading" with scenarios {
+  expect_sheet(
+    """
+      Chapter 1
+
+      It is all told in
+      Chapter 2.
+
+      He read Smith’s
+      Introduction.
+
+      Dedication: it was all that he lacked
+
+      Tom sat.
+
+      Chapter 2
+      …and then Tom ran.
+
+      """,
+    "1 | 0:02 | told\n1 | 0:05 | read\n1 | 0:09 | Tom\n2 | 0:02 | Tom\n",
+    """
+      4 notes: 4 in 4 retakes, 0 set aside.
+
+
+      Chapter 1
+      =========
+
+      Retake 1 (manuscript line 3)
+
+          It is all [[told]] in Chapter 2.
+
+        * [note 1] 0:02 "told"
+
+      Retake 2 (manuscript line 6)
+
+          He [[read]] Smith’s Introduction.
+
+        * [note 2] 0:05 "read"
+
+      Retake 3 (manuscript line 11)
+
+          [[Tom]] sat.
+
+        * [note 3] 0:09 "Tom"
+
+
+      Chapter 2
+      =========
+
+      Retake 4 (manuscript line 14)
+
+          …and then [[Tom]] ran.
+
+        * [note 4] 0:02 "Tom"
+
+      """,
+  )
+}

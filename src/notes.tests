@@ -1,4 +1,6 @@
 // How a line of notes is read, or why it can't be.
+import server/scenarios
+import ./helpers { expect_sheet }
 
 fn parse(text: Str) -> Mistake { Note { line: 1, text }.mistake() }
 
@@ -144,4 +146,56 @@ test "only a time's first number and its fraction may pass 59" {
       expect (time, is_time(time)) == (time, value < 60)
     }
   }
+}
+
+// --- Whole sheets ---
+
+test "each kind of unreadable line is set aside with its reason" with scenarios {
+  expect_sheet(
+    "Chapter 1\n\nTom walked home.\n",
+    """
+      lamp sounds odd
+       | 0:01 | Tom
+      1 | 4:60 | Tom
+      1 | 0:02 | ?! | click
+      1 | 0:03 | [[walk]]ed
+      1 | 1:04:07.25 | home | hum | hiss
+
+      """,
+    """
+      6 notes: 1 in 1 retake, 5 set aside.
+
+
+      Chapter 1
+      =========
+
+      Retake 1 (manuscript line 3)
+
+          Tom walked [[home]].
+
+        * [note 6] 1:04:07.25 "home": hum | hiss
+
+
+      SET ASIDE: for a person to resolve
+      ==================================
+
+        * [note 1] lamp sounds odd
+          This isn't in the form: chapter | time | words | comment.
+
+        * [note 2] | 0:01 | Tom
+          The chapter is missing.
+
+        * [note 3] 1 | 4:60 | Tom
+          The time isn't in the form 4:07 or 1:04:07.
+
+        * [note 4] 1 | 0:02 | ?! | click
+          No words are given.
+
+        * [note 5] 1 | 0:03 | [[walk]]ed
+          There has to be just one [[ and then one ]], with whole words between
+          them.
+
+      """,
+    exit_code: 1,
+  )
 }

@@ -1,4 +1,6 @@
 // Where a note's words fit, and which sentences are around them.
+import server/scenarios
+import ./helpers { expect_sheet }
 import ./notes { Note }
 
 // Its sentences begin at words 0, 1, 3, 6, 8 and 9.
@@ -75,4 +77,44 @@ test "a capital anywhere in an all note's faulty words asks for one somewhere in
 test "capitals outside the marks count for nothing, in the note or in the book" {
   expect fitted("In nice weather, in Nice weather.", "In [[nice]] Weather") == ["nice", "Nice"]
   expect fitted("In nice Weather, in Nice weather.", "in [[Nice]] weather") == ["Nice"]
+}
+
+// --- Whole sheets ---
+
+test "words are found without their case, accents, hyphens or italics" with scenarios {
+  expect_sheet(
+    "For Søren, who waited.\r\n\r\nChapter 1\r\n\r\n"
+      + "The café was well-known.\r\nWe paced the _Titanic_’s deck.\r\n",
+    "1 | 0:08 | Titanic's [[deck]]\r\n1 | 0:03 | CAFE was well known\r\n0 | 0:02 | Soren\r\n",
+    """
+      3 notes: 3 in 3 retakes, 0 set aside.
+
+
+      Front matter
+      ============
+
+      Retake 1 (manuscript line 1)
+
+          For [[Søren]], who waited.
+
+        * [note 3] 0:02 "Soren"
+
+
+      Chapter 1
+      =========
+
+      Retake 2 (manuscript line 5)
+
+          The [[café was well-known]].
+
+        * [note 2] 0:03 "CAFE was well known"
+
+      Retake 3 (manuscript line 6)
+
+          We paced the _Titanic_’s [[deck]].
+
+        * [note 1] 0:08 "Titanic's [[deck]]"
+
+      """,
+  )
 }

@@ -336,3 +336,28 @@ test "a suggested quote shows double brackets as round, and can be pasted back" 
     exit_code: 1,
   )
 }
+
+test "a note that fits seven places lists five, and counts the rest" with scenarios {
+  expect_sheet(
+    "Chapter 1\n\nNo, no, no, no, no, no, no!\n",
+    "1 | 0:01 | no\n",
+    """
+      1 note: 0 in 0 retakes, 1 set aside.
+
+
+      SET ASIDE: for a person to resolve
+      ==================================
+
+        * [note 1] 1 | 0:01 | no
+          These words fit 7 places. Quote more, to choose one:
+          - Chapter 1, line 3: Chapter 1 / [[No]], no, no, no, no,
+          - Chapter 1, line 3: Chapter 1 / No, [[no]], no, no, no, no,
+          - Chapter 1, line 3: Chapter 1 / No, no, [[no]], no, no, no, no!
+          - Chapter 1, line 3: 1 / No, no, no, [[no]], no, no, no!
+          - Chapter 1, line 3: No, no, no, no, [[no]], no, no!
+          - and 2 more
+
+      """,
+    exit_code: 1,
+  )
+}

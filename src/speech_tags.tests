@@ -720,3 +720,141 @@ test "a retake keeps the tag of a thought" with scenarios {
       """,
   )
 }
+
+test "italics, angled quotes and apostrophes don't change where a retake ends" with scenarios {
+  expect_sheet(
+    """
+      Chapter 1
+
+      We met _Dr_. Reyes at noon. It rained.
+
+      “Why?” **Anna** asked the driver. It rained.
+
+      « Where? » Anna asked the guard. It rained.
+
+      ‘Is the boys’ dog in? I asked the maid.’
+
+      'Tis late. Is he home? I asked myself.
+
+      """,
+    "1 | 0:01 | noon\n1 | 0:02 | Why\n1 | 0:03 | Where\n1 | 0:04 | maid\n1 | 0:05 | home\n",
+    """
+      5 notes: 5 in 5 retakes, 0 set aside.
+
+
+      Chapter 1
+      =========
+
+      Retake 1 (manuscript line 3)
+
+          We met _Dr_. Reyes at [[noon]].
+
+        * [note 1] 0:01 "noon"
+
+      Retake 2 (manuscript line 5)
+
+          “[[Why]]?” **Anna** asked the driver.
+
+        * [note 2] 0:02 "Why"
+
+      Retake 3 (manuscript line 7)
+
+          « [[Where]]? » Anna asked the guard.
+
+        * [note 3] 0:03 "Where"
+
+      Retake 4 (manuscript line 9)
+
+          I asked the [[maid]].’
+
+        * [note 4] 0:04 "maid"
+
+      Retake 5 (manuscript line 11)
+
+          Is he [[home]]? I asked myself.
+
+        * [note 5] 0:05 "home"
+
+      """,
+  )
+}
+
+test "a retake keeps a tag over a period or a blank line, but not over both" with scenarios {
+  expect_sheet(
+    """
+      Chapter 1
+
+      “Why?” Anna, smiling, asked. It rained.
+
+      “When?” Tom would, of course, ask. It rained.
+
+      “Who?” She asked softly. It rained.
+
+      “Go.” Anna said softly. It rained.
+
+      “How?”
+
+      Anna asked. It rained.
+
+      “Stay.”
+
+      Anna said. It rained.
+
+      """,
+    """
+      1 | 0:01 | Why
+      1 | 0:02 | When
+      1 | 0:03 | Who
+      1 | 0:04 | Go
+      1 | 0:05 | How
+      1 | 0:06 | Stay
+
+      """,
+    """
+      6 notes: 6 in 6 retakes, 0 set aside.
+
+
+      Chapter 1
+      =========
+
+      Retake 1 (manuscript line 3)
+
+          “[[Why]]?” Anna, smiling, asked.
+
+        * [note 1] 0:01 "Why"
+
+      Retake 2 (manuscript line 5)
+
+          “[[When]]?” Tom would, of course, ask.
+
+        * [note 2] 0:02 "When"
+
+      Retake 3 (manuscript line 7)
+
+          “[[Who]]?” She asked softly.
+
+        * [note 3] 0:03 "Who"
+
+      Retake 4 (manuscript line 9)
+
+          “[[Go]].” Anna said softly.
+
+        * [note 4] 0:04 "Go"
+
+      Retake 5 (manuscript line 11)
+
+          “[[How]]?”
+
+          Anna asked.
+
+        * [note 5] 0:05 "How"
+
+      Retake 6 (manuscript line 15)
+
+          “[[Stay]].”
+
+        * [note 6] 0:06 "Stay"
+
+      """,
+  )
+}
