@@ -17,7 +17,7 @@ pub fn Heading.answers_to(self, names: [Name]) -> Bool { names.any(name => @name
 // Says whether a line is a label with no title after it.
 pub fn is_bare_label(line: Str) -> Bool {
   parts = words.split(line)
-  chapter_names.find_label(parts) is some((_, size)) and size == parts.size
+  chapter_names.find_label(parts) is some(label) and label.end == parts.size
 }
 
 // Drops the marks that end "## Rain ##", but not the # of "C#".
@@ -37,10 +37,10 @@ pub fn read(line: Str) -> Heading? {
   if parts.is_empty() { return none }
 
   var names: List<Name> = [chapter_names.title_of(parts)]
-  if chapter_names.find_label(parts) is some((label, size)) {
-    if not is_marked and reads_like_prose(parts, size) { return none }
-    names.push(label)
-    if size < parts.size { names.push(chapter_names.title_of(parts[size..])) }
+  if chapter_names.find_label(parts) is some(label) {
+    if not is_marked and reads_like_prose(parts, label.end) { return none }
+    names.push(label.name)
+    if label.end < parts.size { names.push(chapter_names.title_of(parts[label.end..])) }
   } else if not is_marked {
     return none
   }
@@ -86,11 +86,11 @@ fn has_full_stop(line: [Word], at: Int) -> Bool {
 
 // Says whether a line that begins with a label is prose all the same, as `Chapter 11. That was it.`
 // and `Chapter 1, “Dreams,” follows` are.
-fn reads_like_prose(line: [Word], label_size: Int) -> Bool {
+fn reads_like_prose(line: [Word], label_end: Int) -> Bool {
   line[0].text != line[0].text.upper_ascii()
     and any at in 0..line.size { is_sure_prose_word(line, at) }
-    and (line[label_size - 1].closing.has(',')
-      or any at in label_size..line.size { has_full_stop(line, at) })
+    and (line[label_end - 1].closing.has(',')
+      or any at in label_end..line.size { has_full_stop(line, at) })
 }
 
 // Says whether a line that begins with a label could be the rest of a sentence, as "Chapter 2. It
@@ -107,7 +107,7 @@ pub fn could_end_sentence(line: Str) -> Bool {
 pub fn is_front_label_in_prose(line: Str) -> Bool {
   parts = words.split(line)
   [first, second, ..] = parts else return false
-  first.key is "dedication" | "epigraph" | "foreword" | "introduction" | "preface"
+  chapter_names.front_part_names.has(first.key)
     and chapter_names.has_separator(first)
     and has_prose_word(parts)
     and (first.closing.has('.') or second.is_lower_case())
