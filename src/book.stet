@@ -77,27 +77,6 @@ pub fn Book.starts_chapter(self, at: Int) -> Bool {
 
 type Line = blank | scene_break | heading(Heading) | prose
 
-// Says whether the line at `at` is in the middle of a sentence, as "Chapter 2." is after "as told
-// in".
-fn is_mid_sentence(lines: [Text], at: Int) -> Bool {
-  previous = lines.get(at - 1) else ""
-  before = if headings.read(previous) is none { words.split(previous) } else { [] }
-
-  // Wrapping wouldn't end a paragraph's first line after just a label.
-  if before.is_empty() and headings.is_bare_label(lines[at]) { return false }
-  if lines.get(at + 1) is some(next) and words.split(next).first() is some(word) {
-    if word.is_lower_case() and headings.read(next) is none { return true }
-  }
-
-  last = before.last() else return false
-  if last.closing is not "" | "," | "'" | "’" { return false }
-  if last.is_lower_case() and last.closing is "" | "," { return true }
-
-  // A title or a signature may end in a name too, so both lines have to look like prose.
-  is_punctuated = last.opening.has('(') or last.closing != ""
-  (is_punctuated or headings.has_prose_word(before)) and headings.could_end_sentence(lines[at])
-}
-
 // `current` is the heading of the chapter that the line follows.
 fn classify(lines: [Text], at: Int, current: Heading?) -> Line {
   line = unicode.trim(lines[at])
@@ -106,11 +85,7 @@ fn classify(lines: [Text], at: Int, current: Heading?) -> Line {
     return :scene_break
   }
 
-  heading = headings.read(line) else return :prose
-  if heading.depth > 0 { return :heading(heading) }
-  is_past_front = current is some(chapter) and (chapter.is_numbered() or chapter.depth > 0)
-  if is_past_front and headings.is_front_label_in_prose(line) { return :prose }
-  if is_mid_sentence(lines, at) { :prose } else { :heading(heading) }
+  if headings.read(lines, at, current) is some(heading) { :heading(heading) } else { :prose }
 }
 
 type Reader {

@@ -1,13 +1,12 @@
 // Which names a chapter's heading answers to.
 import server/scenarios
 import ./book
-import ./headings
-import ./helpers { expect_sheet, lines_by_retake }
+import ./helpers { expect_sheet, heading_of, lines_by_retake }
 import ./notes
 import ./plan
 
 fn answers_to(line: Str, chapter: Str) -> Bool {
-  headings.read(line) is some(heading) and heading.answers_to(names_of(chapter))
+  heading_of(line) is some(heading) and heading.answers_to(names_of(chapter))
 }
 
 test "a chapter answers to its number, however either is written" {
@@ -65,7 +64,7 @@ test "a chapter answers to just its own number, whatever title is set off from i
       line = "Chapter {spelled.text}{setting.replace("@", title)}"
       for written in [line, "# {line}", line.upper_ascii()] {
         numbers =
-          headings.read(written).map(heading => heading.names.filter(name => name is :number(_)))
+          heading_of(written).map(heading => heading.names.filter(name => name is :number(_)))
         expect (written, numbers) == (written, some([Name.number(spelled.number)]))
         expect answers_to(written, title) and answers_to(written, line)
       }

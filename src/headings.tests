@@ -1,14 +1,16 @@
 // Whether a line is a heading or prose.
 import server/scenarios
 import ./book
-import ./helpers { Marks, Token, expect_sheet, lines_by_retake, spell, titles, titles_in }
+import ./helpers {
+  Marks, Token, expect_sheet, heading_of, lines_by_retake, spell, titles, titles_in,
+}
 import ./notes
 import ./plan
 
 // --- A line by itself ---
 
 test "prose isn't a heading" {
-  expect read(
+  expect heading_of(
     each(
       "Chapter 2 was the worst.",
       "chapter 2.",
@@ -25,7 +27,7 @@ test "prose isn't a heading" {
 }
 
 test "a label doesn't make a heading of a line that goes on without a title" {
-  expect read(
+  expect heading_of(
     each(
       "Chapter 2 (see page 40) gives these rules:",
       "Chapter 2 (1984) and Chapter 3 (1985)",
@@ -42,19 +44,20 @@ test "a label doesn't make a heading of a line that goes on without a title" {
 }
 
 test "a heading loses its marks, but not a # of its own" {
-  expect read(each("# Learning C#", "## Learning C# ##", "# Learning C#\t#"))?.text == "Learning C#"
+  expect heading_of(each("# Learning C#", "## Learning C# ##", "# Learning C#\t#"))?.text
+    == "Learning C#"
 }
 
-table Label  | text: Str                     | is_in_capitals: Bool {
-  digits     | "Chapter 11"                  | false
-  roman      | "Chapter I"                   | false
-  hyphenated | "Chapter Twenty-One"          | false
-  lower_half | "Chapter Twenty-one"          | false
-  long       | "Chapter One Hundred and Two" | false
-  part       | "Epilogue"                    | false
-  counted    | "Interlude II"                | false
-  capitals   | "CHAPTER Two"                 | true
-  loud_part  | "PROLOGUE"                    | true
+table LabelForm | text: Str                     | is_in_capitals: Bool {
+  digits        | "Chapter 11"                  | false
+  roman         | "Chapter I"                   | false
+  hyphenated    | "Chapter Twenty-One"          | false
+  lower_half    | "Chapter Twenty-one"          | false
+  long          | "Chapter One Hundred and Two" | false
+  part          | "Epilogue"                    | false
+  counted       | "Interlude II"                | false
+  capitals      | "CHAPTER Two"                 | true
+  loud_part     | "PROLOGUE"                    | true
 }
 
 // What may follow a label on its line.
@@ -88,7 +91,7 @@ fn expect_read_as(line: Str, is_heading: Bool) {
   }
 }
 
-fn expect_heading_unless_prose(label: Label, joint: Str, clauses: [Clause]) {
+fn expect_heading_unless_prose(label: LabelForm, joint: Str, clauses: [Clause]) {
   // A comma never sets these off.
   if joint == ", " and label is :part | :counted | :loud_part { return }
   end = if joint == " (" { ")" } else { "" }
@@ -109,7 +112,7 @@ fn expect_heading_unless_prose(label: Label, joint: Str, clauses: [Clause]) {
 const joints: List<Text> = [". ", ": ", " — ", ", ", " ("]
 
 test "a line with a label is a heading, unless it reads like prose" (
-  label: Label,
+  label: LabelForm,
   first: Clause,
   rest: List<Clause>,
 ) {
@@ -117,7 +120,7 @@ test "a line with a label is a heading, unless it reads like prose" (
 }
 
 test "every label and clause are a heading, unless they read like prose" {
-  for label in Label.all {
+  for label in LabelForm.all {
     for clause in Clause.all {
       for joint in joints { expect_heading_unless_prose(label, joint, [clause]) }
     }
@@ -129,7 +132,7 @@ test "front matter with a number or a bracketed title is a heading anywhere in t
 }
 
 test "a comma after the whole of a label makes its line prose" {
-  label = each(Label.all.filter(label => not label.is_in_capitals))
+  label = each(LabelForm.all.filter(label => not label.is_in_capitals))
   expect_read_as("{label.text}, which Tom wrote for", is_heading: false)
 }
 

@@ -2,6 +2,7 @@
 import unicode
 import server/scenarios { CommandResult, run_command, write_file }
 import ./book { Chapter }
+import ./headings { Heading }
 import ./main
 import ./notes
 import ./plan { Plan }
@@ -90,3 +91,6 @@ pub fn titles_in(manuscript: Str) -> List<Text> { titles(book.read(manuscript).c
 pub fn lines_by_retake(decided: Plan) -> List<List<Int>> {
   decided.retakes.map(retake => retake.pickups.map(pickup => pickup.note.line))
 }
+
+// Returns the heading that a line is, if it's the whole manuscript.
+pub fn heading_of(line: Str) -> Heading? { headings.read([Text(line)], 0, none) }
