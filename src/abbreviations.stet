@@ -1,6 +1,6 @@
 // The abbreviations whose period may not end a sentence. An entry with a capital only matches a
 // capitalized word, so "Sat." is a day and "sat." isn't.
-import ./words { Word, closes_quote, opens_quote, stop_after }
+import ./words { Word, closes_quote, opens_quote, stop_after, word_set }
 
 pub type Kind =
   | leads_on       // Something always follows, as after "Dr."
@@ -23,8 +23,6 @@ const may_end = word_set("""
   Mon Tue Tues Wed Thu Thur Thurs Fri Sat Sun Wm Geo Chas Thos
   etc al approx ca vol vols ch chap pp ed apt ext ft lb lbs oz yd mi hr hrs min sec mph b.sc m.sc ph.d
   """)
-
-pub fn word_set(list: Str) -> Set<Text> { Set.of(list.words().map(word => Text(word))) }
 
 fn is_listed(list: Set<Text>, key: Str, is_capitalized: Bool) -> Bool {
   if list.has(key) { return true }

@@ -1,8 +1,8 @@
 // Finds where a reader would end each sentence of English prose. Where the reader could either stop
 // or go on, the sentence goes on, since a long retake can be spliced in and half a sentence can't.
-import ./abbreviations { word_set }
+import ./abbreviations
 import ./speech_tags
-import ./words { Word, closes_quote, opens_quote, stop_after }
+import ./words { Word, closes_quote, opens_quote, stop_after, word_set }
 
 // Words that have a capital only at the start of a sentence. "I" always has one, so it isn't here.
 const starters = word_set("""

@@ -1,8 +1,8 @@
 // Recognizes a speech tag that begins with a capital, such as "Anna asked" or "I said". One in
 // lower case, such as "she asked", needs no recognizing, since no sentence starts that way.
-import ./abbreviations { word_set }
+import ./abbreviations
 import ./speech_verbs { ongoing_verbs, participles, phrases, plain_verbs, verbs }
-import ./words { Word, closes_quote, opens_quote, stop_after }
+import ./words { Word, closes_quote, opens_quote, stop_after, word_set }
 
 // The helpers that lead to each form of a verb, as in "would ask", "has asked" and "was asking".
 const before_plain = word_set("'d 'll shall to will would")

@@ -1,5 +1,5 @@
 // The verbs of speech. Each is listed once, so that it's known in every tense.
-import ./abbreviations { word_set }
+import ./words { word_set }
 
 // A verb whose past and -ing forms aren't regular has them after slashes, and then the form that
 // follows "has", if that isn't its past.

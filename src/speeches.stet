@@ -1,7 +1,6 @@
 // Finds the words of a paragraph that are inside quotes. A single quote may be an apostrophe, and a
 // speech of several paragraphs lacks some of its quotes, so they can't just be paired up.
-import ./abbreviations { word_set }
-import ./words { Word }
+import ./words { Word, word_set }
 
 type Style = double | single
 type Shape = straight | opening | closing

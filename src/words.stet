@@ -189,6 +189,9 @@ pub fn split(paragraph: Str, first_line: Int = 1) -> List<Word> {
 
 pub fn keys(text: Str) -> List<Text> { split(text).map(word => word.key) }
 
+// Makes a set of the entries in a list that has white space between them.
+pub fn word_set(list: Str) -> Set<Text> { Set.of(list.words().map(word => Text(word))) }
+
 // Where files were joined into one, each may have left its byte order mark at the start of a line.
 fn without_byte_order_marks(line: Str) -> Text {
   var rest = line
