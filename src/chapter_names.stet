@@ -1,6 +1,7 @@
 // Works out the names that a chapter goes by, in its heading and in a note.
 import unicode
 import ./numerals
+import ./punctuation { is_emphasis }
 import ./words { Word }
 
 // A title is compared by its words' keys. Its punctuation only counts where it divides words that
@@ -29,7 +30,7 @@ fn keys_of(line: [Word]) -> List<Text> { line.map(word => word.key) }
 // space beside it, may come between them.
 fn are_linked(word: Word, next: Word) -> Bool {
   gap = "{word.closing}{next.opening}"
-  seen = gap.chars.filter(c => not words.is_emphasis(c) and not unicode.is_default_ignorable(c))
+  seen = gap.chars.filter(c => not is_emphasis(c) and not unicode.is_default_ignorable(c))
   seen is [] | [' ' | '-' | '\u{2010}'..='\u{2013}' | '\u{2212}']
 }
 
@@ -81,7 +82,7 @@ pub fn has_separator(word: Word) -> Bool {
 fn is_rest_in_brackets(line: [Word], start: Int) -> Bool {
   var rest = copy line[start - 1].closing
   for word in line[start..] { rest.add("{word.opening}{word.text}{word.closing}") }
-  chars = rest.chars.filter(c => c != ' ' and not words.is_emphasis(c))
+  chars = rest.chars.filter(c => c != ' ' and not is_emphasis(c))
   if chars.first() is not some('(') { return false }
   var depth = 0
   for at, c in chars {

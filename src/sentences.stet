@@ -1,6 +1,7 @@
 // Finds where a reader would end each sentence of English prose. Where the reader could either stop
 // or go on, the sentence goes on, since a long retake can be spliced in and half a sentence can't.
 import ./abbreviations
+import ./punctuation { emphasis }
 import ./speech_tags
 import ./words { Word, closes_quote, opens_quote, stop_after, word_set }
 
@@ -15,8 +16,6 @@ const starters = word_set("""
   they're this those though to until was we we'd we'll we're were what what's when where while who
   why with without would yes yet you you'd you'll you're your
   """)
-
-const emphasis = ascii_set("_*")
 
 fn is_initial(word: Word) -> Bool { word.is_letter() and word.closing.starts_with(".") }
 
@@ -51,7 +50,7 @@ fn is_item_number(prose: [Word], at: Int) -> Bool {
 // outside one, as in "_Why me?_ I asked myself."
 fn ends_utterance(word: Word) -> Bool {
   closes_quote(word)
-    or (not word.is_in_speech and word.closing.chars.any(c => c is '?' | '!' | '‽'))
+    or (not word.is_in_speech and word.closing.chars.any(punctuation.is_question_or_exclamation))
 }
 
 fn period_ends_sentence(prose: [Word], at: Int) -> Bool {

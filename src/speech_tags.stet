@@ -1,6 +1,7 @@
 // Recognizes a speech tag that begins with a capital, such as "Anna asked" or "I said". One in
 // lower case, such as "she asked", needs no recognizing, since no sentence starts that way.
 import ./abbreviations
+import ./punctuation { without_emphasis }
 import ./speech_verbs { ongoing_verbs, participles, phrases, plain_verbs, verbs }
 import ./words { Word, closes_quote, opens_quote, stop_after, word_set }
 
@@ -53,13 +54,6 @@ fn needs_speech(word: Word) -> Bool {
 
 fn is_adverb(word: Word) -> Bool { word.key.ends_with("ly") }
 
-// Italics and bold change nothing about who is speaking.
-fn without_emphasis(marks: Str) -> Text {
-  claim if not marks.has('_') and not marks.has('*') { result == marks }
-
-  marks.replace("_", "").replace("*", "")
-}
-
 // Says whether a word's apostrophe comes after it, as in "James' mother".
 fn is_bare_possessive(word: Word) -> Bool {
   word.key.ends_with("s") and word.closing is "' " | "’ "
@@ -67,7 +61,8 @@ fn is_bare_possessive(word: Word) -> Bool {
 
 fn is_possessive(word: Word) -> Bool { word.key.ends_with("'s") or is_bare_possessive(word) }
 
-// Says whether the next word is in the same phrase as `prose[at]`.
+// Says whether the next word is in the same phrase as `prose[at]`. Italics and bold change nothing
+// about who is speaking.
 fn runs_on(prose: [Word], at: Int) -> Bool {
   word = prose[at]
   if at + 1 == prose.size or word.break_after is not :inline { return false }

@@ -1,20 +1,7 @@
 // Finds the words of a paragraph that are inside quotes. A single quote may be an apostrophe, and a
 // speech of several paragraphs lacks some of its quotes, so they can't just be paired up.
+import ./punctuation { QuoteStyle, is_emphasis, is_straight_quote, shape_of }
 import ./words { Word, word_set }
-
-type Style = double | single
-type Shape = straight | opening | closing
-
-// Returns none unless `c` is a quote of this style.
-table shape_of(style: Style, c: Char) -> Shape? {
-  :double | '"'               => :straight
-  :double | '“' or '«' or '„' => :opening
-  :double | '”' or '»'        => :closing
-  :single | '\''              => :straight
-  :single | '‘'               => :opening
-  :single | '’'               => :closing
-  _       | _                 => none
-}
 
 // How well the marks on one side of a word show that it's in a speech.
 type Sign = absent | doubtful | sure
@@ -34,13 +21,14 @@ table is_inside(opened: Sign, closed: Sign) -> Bool {
 const shortened = word_set("bout cause cept d em n s til tis twas twere twill twould")
 
 // Returns none if there's no quote or apostrophe before `paragraph[at]`.
-fn opening_sign(paragraph: [Word], at: Int, style: Style) -> Sign? {
+fn opening_sign(paragraph: [Word], at: Int, style: QuoteStyle) -> Sign? {
   word = paragraph[at]
   gap = paragraph.get(at - 1)?.closing else ""
 
   // The word before has the quote if there's no space between them, as in `said—“Go`, or if it's a
   // straight one with a space on each side. A straight one there may just as well close.
-  is_in_gap = at > 0 and (not gap.has(' ') or gap.ends_with(` " `) or gap.ends_with(" ' "))
+  is_spaced = gap.bytes is [.., ' ', mark, ' '] and is_straight_quote(Char(mark))
+  is_in_gap = at > 0 and (not gap.has(' ') or is_spaced)
   marks = if is_in_gap and word.opening.is_empty() { gap } else { word.opening }
   quotes = marks.chars.filter_map(c => shape_of(style, c))
   if quotes.is_empty() { return none }
@@ -55,10 +43,10 @@ fn opening_sign(paragraph: [Word], at: Int, style: Style) -> Sign? {
 
 // A quote surely closes a speech if it follows punctuation, unlike those in `boys’` and `6"`. After
 // a space, it needs the shape of a closing one.
-fn closing_sign(word: Word, style: Style) -> Sign {
+fn closing_sign(word: Word, style: QuoteStyle) -> Sign {
   if not word.closing.chars.any(c => shape_of(style, c) is not none) { return :absent }
   if word.break_after is :inline and not word.closing.has(' ') { return :doubtful }
-  marks = word.closing.chars.filter(c => not words.is_emphasis(c))
+  marks = word.closing.chars.filter(c => not is_emphasis(c))
   is_sure = marks.find_where(c => shape_of(style, c) is not none) is some(at)
     and at > 0
     and (marks[at - 1] != ' ' or shape_of(style, marks[at]) == :closing)
@@ -67,7 +55,7 @@ fn closing_sign(word: Word, style: Style) -> Sign {
 
 // Adds the words that are inside quotes of one style. The marks on a word that's found already say
 // nothing about the words outside its speech.
-fn add_quoted(edit found: [Bool], paragraph: [Word], style: Style) {
+fn add_quoted(edit found: [Bool], paragraph: [Word], style: QuoteStyle) {
   var opened = List<Sign>(), sign = Sign.absent
   for at, word in paragraph {
     if not found[at] {
@@ -92,6 +80,6 @@ fn add_quoted(edit found: [Bool], paragraph: [Word], style: Style) {
 // Says for each word of a paragraph whether it's in a speech.
 pub fn find(paragraph: [Word]) -> List<Bool> {
   var found = List.filled(paragraph.size, false)
-  for style in Style.all { add_quoted(edit found, paragraph, style) }
+  for style in QuoteStyle.all { add_quoted(edit found, paragraph, style) }
   found
 }

@@ -1,6 +1,7 @@
 // Splits prose into words, each with the punctuation around it. The manuscript and the notes are
 // both split here, so they agree on what a word is.
 import unicode
+import ./punctuation { can_close_quote, can_open_quote, is_apostrophe, is_emphasis }
 import ./speeches
 
 // What divides a word from the next one, beyond its punctuation.
@@ -24,16 +25,9 @@ pub fn Word.has_capital(self) -> Bool { @text.chars.any(unicode.is_upper) }
 pub fn Word.is_letter(self) -> Bool { @key.char_count() == 1 and not @is_number() }
 pub fn Word.is_number(self) -> Bool { @text.chars.first() is some(c) and c.is_digit() }
 
-fn is_straight_quote(c: Char) -> Bool { c is '"' | '\'' }
-fn can_open_quote(c: Char) -> Bool { is_straight_quote(c) or c is '“' | '‘' | '«' | '„' }
-fn can_close_quote(c: Char) -> Bool { is_straight_quote(c) or c is '”' | '’' | '»' }
-
-fn is_apostrophe(c: Char) -> Bool { c is '\'' | '’' | '‘' | 'ʼ' }
 fn is_alphanumeric(c: Char) -> Bool { unicode.is_letter(c) or unicode.category(c).label[0] == 'N' }
 
 const max_emphasis = 3  // As in "***", which is bold and italic.
-
-pub fn is_emphasis(c: Char) -> Bool { c is '_' | '*' }
 
 // Says whether italics or bold end at `at` before an ending such as the 's of "_Titanic_'s".
 fn leads_to_ending(chars: [Char], at: Int) -> Bool {
@@ -105,7 +99,8 @@ fn opening_start(gap: Str) -> Int {
 // Straight quotes with a space on each side are taken to close, as in `'no.' " He`.
 fn is_opening(piece: Str) -> Bool {
   first = piece.chars.first() else return false
-  (can_open_quote(first) or first is '(' | '[') and not piece.chars.all(is_straight_quote)
+  (can_open_quote(first) or first is '(' | '[')
+    and not piece.chars.all(punctuation.is_straight_quote)
 }
 
 // Returns the text with one space for each run of white space, and none for a run that it begins
@@ -207,7 +202,7 @@ pub fn lines(file: Str) -> List<Text> {
 // The punctuation after a word, as a reader hears it.
 pub type Stop = period | question_or_exclamation | ellipsis | dash | comma | unmarked
 
-fn is_silent(c: Char) -> Bool { can_close_quote(c) or c is ' ' | ')' | ']' | '_' | '*' }
+fn is_silent(c: Char) -> Bool { can_close_quote(c) or is_emphasis(c) or c is ' ' | ')' | ']' }
 
 // Says whether a word ends a question or a cry in double quotes, as in `“Why?”`.
 pub spec fn ends_speech(word: Word) -> Bool {
@@ -251,7 +246,7 @@ pub fn stop_after(word: Word) -> Stop {
   prove if is_quoted { heard.size == 1 and heard[0] == marks[0] }
   match heard {
     [.., ',' | ';'] => :comma
-    [.., '?' | '!' | '‽'] => :question_or_exclamation
+    [.., last] if punctuation.is_question_or_exclamation(last) => :question_or_exclamation
     [.., '…'] | [.., '.' | '…', '.'] => :ellipsis
     [.., '.'] => :period
     [.., '—' | '–' | '-'] => :dash
