@@ -48,7 +48,7 @@ fn is_item_number(prose: [Word], at: Int) -> Bool {
 
 // Says whether a word ends something that can have a tag: a speech, or a question or a cry that's
 // outside one, as in "_Why me?_ I asked myself."
-fn ends_utterance(word: Word) -> Bool {
+fn can_take_tag(word: Word) -> Bool {
   closes_quote(word)
     or (not word.is_in_speech and word.closing.chars.any(punctuation.is_question_or_exclamation))
 }
@@ -56,7 +56,7 @@ fn ends_utterance(word: Word) -> Bool {
 fn period_ends_sentence(prose: [Word], at: Int) -> Bool {
   word = prose[at]
   next = prose[at + 1]
-  if ends_utterance(word) and speech_tags.is_stranded_tag(prose, at + 1) { return false }
+  if can_take_tag(word) and speech_tags.is_certain_tag(prose, at + 1) { return false }
   if not word.closing.trim_chars(emphasis).starts_with(".") { return true }
   if closes_quote(word) {
     return abbreviations.kind(prose, at) != :leads_on or is_sure_start(next)
@@ -95,8 +95,8 @@ fn closes_inset(prose: [Word], at: Int) -> Bool {
 fn utterance_ends_sentence(prose: [Word], at: Int) -> Bool {
   next = prose[at + 1]
   if opens_quote(next) { return true }
-  if speech_tags.is_bare_tag(prose, at + 1) { return false }
-  has_tag = ends_utterance(prose[at]) and speech_tags.is_tag(prose, at + 1)
+  if speech_tags.is_likely_tag(prose, at + 1) { return false }
+  has_tag = can_take_tag(prose[at]) and speech_tags.is_possible_tag(prose, at + 1)
   if is_sure_start(next) { return not (has_tag and speech_tags.may_be_name(next)) }
   not (has_tag or closes_inset(prose, at))
 }
@@ -108,7 +108,7 @@ fn ends_within_paragraph(prose: [Word], at: Int) -> Bool {
     :period => period_ends_sentence(prose, at)
     :question_or_exclamation => utterance_ends_sentence(prose, at)
     :ellipsis | :dash if closes_quote(prose[at]) => utterance_ends_sentence(prose, at)
-    :ellipsis if ends_utterance(prose[at]) =>
+    :ellipsis if can_take_tag(prose[at]) =>
       is_sure_start(next) and utterance_ends_sentence(prose, at)
     :ellipsis => is_sure_start(next)
     :dash | :comma | :unmarked => false
@@ -127,7 +127,7 @@ fn ends_at_blank_line(prose: [Word], at: Int) -> Bool {
     }
     :comma => false
     :question_or_exclamation | :ellipsis | :dash => not (next.is_lower_case()
-      or (closes_quote(word) and speech_tags.is_stranded_tag(prose, at + 1)))
+      or (closes_quote(word) and speech_tags.is_certain_tag(prose, at + 1)))
     :unmarked => not next.is_lower_case()
   }
 }
@@ -149,8 +149,8 @@ pub spec fn follows_title(prose: [Word], at: Int) -> Bool {
 // sentence, and after both, the speech is finished.
 pub spec fn begins_tag(prose: [Word], at: Int) -> Bool {
   if not 0 < at < prose.size { return false }
-  is_question = words.ends_speech(prose[at - 1])
-  if not is_question and not words.ends_statement(prose[at - 1]) { return false }
+  is_question = words.ends_quoted_question_or_cry(prose[at - 1])
+  if not is_question and not words.ends_quoted_statement(prose[at - 1]) { return false }
   if prose[at].is_lower_case() { return true }
   if not speech_tags.is_name_and_verb(prose, at) { return false }
   is_inline = prose[at - 1].break_after is :inline

@@ -1,5 +1,16 @@
 // Recognizes a speech tag that begins with a capital, such as "Anna asked" or "I said". One in
 // lower case, such as "she asked", needs no recognizing, since no sentence starts that way.
+//
+// The more it looks as if a speech has ended, the surer a tag has to be to stay with it. So there
+// are three tests, given here from the loosest to the strictest:
+//
+//   is_possible_tag  "Anna asked the driver". It's enough after a question, a cry or a speech that
+//                    breaks off, but not inside a speech, or if it begins with a word such as "He".
+//   is_likely_tag    "She asked softly". It's enough in those two cases as well.
+//   is_certain_tag   "Anna asked." Only this is enough after a period or a blank line.
+//
+// Each reads the words for itself, so an odd phrase can pass a stricter test and fail a looser one.
+// sentences.stet applies them.
 import ./abbreviations
 import ./punctuation { without_emphasis }
 import ./speech_verbs { ongoing_verbs, participles, phrases, plain_verbs, verbs }
@@ -235,16 +246,6 @@ fn tells_of_silence(prose: [Word], at: Int) -> Bool {
 // Says whether a common first word of a sentence may be a name here, as in "Can" or "So-yeon".
 pub fn may_be_name(word: Word) -> Bool { namesakes.has(word.key) or word.closing == "-" }
 
-// Says whether a tag begins at `start`, however it goes on, as in "Anna asked the driver".
-pub fn is_tag(prose: [Word], start: Int) -> Bool {
-  verb = find_verb(prose, start, allows_aside: true, is_verb: at => {
-    is_noun = is_possessive(prose[at - 1]) and prose[at].key.ends_with("s")  // "Tom's orders"
-    not is_noun and (is_listed_verb(prose, start, at) or may_be_speech(prose, at))
-  }) else return false
-
-  not (runs_on(prose, verb) and tells_of_silence(prose, verb + 1))
-}
-
 // Says whether the words from `start` are a name, a listed verb and a period, as in "Anna asked."
 pub spec fn is_name_and_verb(prose: [Word], start: Int) -> Bool {
   0 <= start
@@ -259,8 +260,20 @@ pub spec fn is_name_and_verb(prose: [Word], start: Int) -> Bool {
     and abbreviations.kind(prose, start + 1) is none
 }
 
-// Says whether a tag begins at `start` that couldn't stand as a sentence, as in "She asked softly."
-pub fn is_bare_tag(prose: [Word], start: Int) -> Bool {
+// Says whether a speaker and a verb that may be one of speech begin at `start`. They may have an
+// aside, and go on in any way that doesn't tell of silence.
+pub fn is_possible_tag(prose: [Word], start: Int) -> Bool {
+  verb = find_verb(prose, start, allows_aside: true, is_verb: at => {
+    is_noun = is_possessive(prose[at - 1]) and prose[at].key.ends_with("s")  // "Tom's orders"
+    not is_noun and (is_listed_verb(prose, start, at) or may_be_speech(prose, at))
+  }) else return false
+
+  not (runs_on(prose, verb) and tells_of_silence(prose, verb + 1))
+}
+
+// Says whether a speaker and a listed verb begin at `start`, with no aside. The verb has to end its
+// phrase, or lead to an adverb or a word such as "him", so "He asked the driver" isn't enough.
+pub fn is_likely_tag(prose: [Word], start: Int) -> Bool {
   claim if is_name_and_verb(prose, start) { result }
 
   verb = find_verb(
@@ -280,9 +293,9 @@ pub fn is_bare_tag(prose: [Word], start: Int) -> Bool {
   true
 }
 
-// Says whether the words from `start` are a whole tag that could be nothing else, as in "Anna
-// asked." or "Anna said softly."
-pub fn is_stranded_tag(prose: [Word], start: Int) -> Bool {
+// Says whether the words from `start` could be nothing but a tag: a speaker with no aside, a verb
+// such as "asked" or "said" that needs a speech, at most one adverb, and a period.
+pub fn is_certain_tag(prose: [Word], start: Int) -> Bool {
   claim if is_name_and_verb(prose, start) and prose[start + 1].key is "asked" | "said" { result }
 
   if opens_quote(prose[start]) { return false }

@@ -16,7 +16,7 @@ pub data Word {
   key: Text,      // Two words match if their keys are equal.
   line: Int,
   break_after: Break = :inline,
-  is_in_speech: Bool = false,
+  is_in_speech: Bool = false,  // It's between quotes, as speeches.stet finds them.
 }
 
 pub fn Word.is_capitalized(self) -> Bool { @text.chars.first() is some(c) and unicode.is_upper(c) }
@@ -205,7 +205,7 @@ pub type Stop = period | question_or_exclamation | ellipsis | dash | comma | unm
 fn is_silent(c: Char) -> Bool { can_close_quote(c) or is_emphasis(c) or c is ' ' | ')' | ']' }
 
 // Says whether a word ends a question or a cry in double quotes, as in `“Why?”`.
-pub spec fn ends_speech(word: Word) -> Bool {
+pub spec fn ends_quoted_question_or_cry(word: Word) -> Bool {
   match word.break_after {
     :inline => word.closing is "?” " | "!” " | "?\" " | "!\" "
     :paragraph => word.closing is "?”" | "!”" | "?\"" | "!\""
@@ -214,7 +214,7 @@ pub spec fn ends_speech(word: Word) -> Bool {
 }
 
 // Says whether a word ends a statement in double quotes, as in `“Go.”`.
-pub spec fn ends_statement(word: Word) -> Bool {
+pub spec fn ends_quoted_statement(word: Word) -> Bool {
   match word.break_after {
     :inline => word.closing is ".” " | ".\" "
     :paragraph => word.closing is ".”" | ".\""
@@ -225,17 +225,17 @@ pub spec fn ends_statement(word: Word) -> Bool {
 pub fn stop_after(word: Word) -> Stop {
   claim if word.closing is "." | ". " { result is :period }
   claim if word.closing == " " { result is :unmarked }
-  claim if ends_speech(word) { result is :question_or_exclamation }
-  claim if ends_statement(word) { result is :period }
+  claim if ends_quoted_question_or_cry(word) { result is :question_or_exclamation }
+  claim if ends_quoted_statement(word) { result is :period }
 
   spec marks = word.closing.char_list()
-  spec is_quoted = ends_speech(word) or ends_statement(word)
+  spec is_quoted = ends_quoted_question_or_cry(word) or ends_quoted_statement(word)
   prove if is_quoted {
     marks.size >= 2 and every c in marks[1..] { is_silent(c) }
   }
 
-  prove if ends_speech(word) { marks[0] is '?' | '!' }
-  prove if ends_statement(word) { marks[0] == '.' }
+  prove if ends_quoted_question_or_cry(word) { marks[0] is '?' | '!' }
+  prove if ends_quoted_statement(word) { marks[0] == '.' }
   prove if is_quoted {
     marks == [marks[0]] + marks[1..] and marks[1..].filter(c => not is_silent(c)).size == 0
   }
@@ -260,7 +260,7 @@ pub fn opens_quote(word: Word) -> Bool {
 }
 
 pub fn closes_quote(word: Word) -> Bool {
-  claim if ends_speech(word) or ends_statement(word) { result }
+  claim if ends_quoted_question_or_cry(word) or ends_quoted_statement(word) { result }
 
   word.closing.chars.any(can_close_quote)
 }
