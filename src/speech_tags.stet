@@ -165,40 +165,55 @@ fn may_name_speaker(prose: [Word], start: Int) -> Bool {
   true
 }
 
+// Returns the position after the aside that begins at `aside`, if it ends at its first comma, dash
+// or bracket.
+fn skip_short_aside(prose: [Word], aside: Int) -> Int? {
+  var at = aside
+  while runs_on(prose, at) { at += 1 }
+  if borders_aside(prose, at) { at + 1 } else { none }
+}
+
 // Returns the position of a tag's listed verb, if just helpers and adverbs lead to it from `from`,
 // as in "would always ask". The speaker begins at `start`.
+//
+// An aside among those words is seldom more than a phrase, as in "would, of course, ask". So it's
+// skipped whole, and only helpers and adverbs may come between it and the verb.
 fn find_led_verb(prose: [Word], start: Int, from: Int, allows_aside: Bool) -> Int? {
-  var helper = contracted_helper(prose[from - 1]), is_in_aside = false
-  for at in from..prose.size {
+  var helper = contracted_helper(prose[from - 1]), at = from
+  loop {
     word = prose[at]
-    if not is_in_aside {
-      is_verb = if helper is some(key) {
-        is_helped_verb(prose, key, at)
-      } else {
-        at > from and is_listed_verb(prose, start, at)
-      }
-
-      if is_verb {
-        return if may_name_speaker(prose, start) { at } else { none }
-      }
-
-      if is_next_helper(helper, word.key) {
-        helper = word.key[..]
-      } else if not (modifiers.has(word.key) or is_adverb(word)) {
-        return none
-      }
+    is_verb = if helper is some(key) {
+      is_helped_verb(prose, key, at)
+    } else {
+      at > from and is_listed_verb(prose, start, at)
     }
 
-    if runs_on(prose, at) { continue }
-    if not (allows_aside and borders_aside(prose, at)) { return none }
-    is_in_aside = not is_in_aside
-  }
+    if is_verb {
+      return if may_name_speaker(prose, start) { at } else { none }
+    }
 
-  none
+    if is_next_helper(helper, word.key) {
+      helper = word.key[..]
+    } else if not (modifiers.has(word.key) or is_adverb(word)) {
+      return none
+    }
+
+    if runs_on(prose, at) {
+      at += 1
+    } else if allows_aside and borders_aside(prose, at) {
+      at = try skip_short_aside(prose, at + 1)
+    } else {
+      return none
+    }
+  }
 }
 
 // Returns the position of a listed verb that follows the aside which begins at `aside`, as in
 // "Anna, smiling, asked". The speaker begins at `start`.
+//
+// `skip_short_aside` won't do here. An aside about a speaker may have commas of its own, as in
+// "Anna, tired, cold and wet, asked", and nothing shows which one ends it. So the verb is looked
+// for after each comma, dash, hyphen or bracket, and any other words are passed over.
 fn find_verb_after_aside(prose: [Word], start: Int, aside: Int) -> Int? {
   var is_due = false
   for at in aside..prose.size {
