@@ -3,6 +3,27 @@ import server/scenarios
 import ./book
 import ./helpers { Marks, Token, expect_sentences, expect_sheet, spell }
 
+// --- The lists ---
+
+test "every entry matches as its own list's kind" {
+  for (list, expected) in [
+    (leads_on, Kind.leads_on),
+    (before_number, Kind.before_number),
+    (may_end, Kind.may_end),
+  ] {
+    for entry in list {
+      prose = words.split("See {entry}.")
+      expect (entry, listed_kind(prose, prose.size - 1)) == (entry, some(expected))
+    }
+  }
+}
+
+test "an entry may have capitals after its first letter" {
+  list = entries("M.Phil")
+  expect is_listed(list, "m.phil", is_capitalized: true)
+  expect not is_listed(list, "m.phil", is_capitalized: false)
+}
+
 // --- Titles ---
 
 test "a title's period never ends a sentence" {
