@@ -70,7 +70,7 @@ table plain_spelling(c: Char) -> Str? {
 // Drops what a proofer wouldn't type: case, accents, ligatures, italics, soft hyphens and curly
 // apostrophes.
 fn key_of(text: Str) -> Text {
-  if text.is_ascii() and not text.chars.any(is_emphasis) { return text.lower_ascii() }
+  if text.bytes.all(b => b < 128 and not punctuation.emphasis.has(b)) { return text.lower_ascii() }
   var key = ""
   for c in unicode.fold_full(unicode.nfkd(text)).chars {
     if c is '\u{300}'..='\u{36f}' or is_emphasis(c) or unicode.is_default_ignorable(c) { continue }
