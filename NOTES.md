@@ -76,9 +76,9 @@
   - A title such as "Dr." never ends a sentence, even where it means "Drive", unless a quote closes
     after it. Nor does "vs." or a lower-case "v."
   - After "etc.", "p.m.", "Ph.D.", "B.Sc.", "M.Sc.", "St.", "Sr.", "Sra.", "Srta.", an initial or an
-    ellipsis, the sentence only ends before a word such as "The" or "She", an opening quote, or a blank
-    line that no word in lower case follows. A quoted phrase, as in `John F. “Jack” Kennedy`, doesn't
-    end an abbreviation's sentence.
+    ellipsis, a sentence within a paragraph only ends before a word such as "The" or "She", or an opening
+    quote. A quoted phrase, as in `John F. “Jack” Kennedy`, doesn't end an abbreviation's sentence. A
+    blank line does, as it must after "Baker St.", unless a word in lower case follows.
   - "I." is an initial at the start of a sentence or after an abbreviation, and otherwise the pronoun.
 - A tag is read the same way in italics or bold, and may have an aside, as in "Anna, smiling, asked".
   "Tom said nothing" isn't a tag, but "Anna asked no one" is.

@@ -2,6 +2,7 @@
 // simulated machine.
 import server/scenarios { CommandResult, run_command, start_command, write_file }
 
+const readme: [u8] = embed "../README.md"
 const example_manuscript: [u8] = embed "../example/manuscript.txt"
 const example_notes: [u8] = embed "../example/notes.txt"
 const example_sheet: [u8] = embed "../example/sheet.txt"
@@ -19,6 +20,12 @@ test "the example gives its sheet, and 1 for the notes that are set aside" with 
     expect run_command("book notes")
       == CommandResult { exit_code: 1, stdout: example_sheet.utf8_lossy() }
   })
+}
+
+test "README.md shows the example's three files whole" {
+  for file in [example_manuscript, example_notes, example_sheet] {
+    expect readme.contains("```text\n{file.utf8_lossy()}```\n")
+  }
 }
 
 test "a listed place resolves its note, and then the exit code is 0" with scenarios {
